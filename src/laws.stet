@@ -1,0 +1,90 @@
+// The bills that can be moved, and the roads, taxes and pastures that they change.
+import ./land { Province, Road, Trade }
+
+pub const top_rate = 3
+pub const paving_cost = 20
+
+// Crowns a year from each share of a trade.
+pub type Rate = Int where 0 <= it <= top_rate
+
+pub type Bill = pave(Road) | tax(Trade) | ease(Trade) | enclose(Province) | open(Province)
+
+// This is also how the player types it.
+pub fn Bill.title(self) -> Text {
+  match self {
+    :pave(road) => "pave {road.start.title}-{road.end.title}"
+    :tax(trade) => "tax {trade.name}"
+    :ease(trade) => "ease {trade.name}"
+    :enclose(province) => "enclose {province.title}"
+    :open(province) => "open {province.title}"
+  }
+}
+
+// The bill that would undo this one.
+pub fn Bill.repeal(self) -> Bill? {
+  match self {
+    :pave(_) => none
+    :tax(trade) => Bill.ease(trade)
+    :ease(trade) => Bill.tax(trade)
+    :enclose(province) => Bill.open(province)
+    :open(province) => Bill.enclose(province)
+  }
+}
+
+pub fn Bill.cost(self) -> Int {
+  if self is :pave(_) { paving_cost } else { 0 }
+}
+
+pub fn all_bills() -> List<Bill> {
+  var bills = List<Bill>()
+  for trade in Trade.all { bills.extend([:tax(trade), :ease(trade)]) }
+  for province in Province.all { bills.extend([:enclose(province), :open(province)]) }
+  for road in Road.all { bills.push(:pave(road)) }
+  bills
+}
+
+pub data Laws {
+  rates: [Rate; 4] = [1; 4],
+  paved: [Bool; 13] = [false; 13],
+  enclosed: [Bool; 9] = [false; 9],
+}
+
+pub fn Laws.rate(self, trade: Trade) -> Rate { @rates[Int(trade)] }
+pub fn Laws.is_paved(self, road: Road) -> Bool { @paved[Int(road)] }
+pub fn Laws.is_enclosed(self, province: Province) -> Bool { @enclosed[Int(province)] }
+
+pub fn Laws.would_change(self, bill: Bill) -> Bool {
+  match bill {
+    :pave(road) => not @is_paved(road)
+    :tax(trade) => @rate(trade) < top_rate
+    :ease(trade) => @rate(trade) > 0
+    :enclose(province) => not @is_enclosed(province)
+    :open(province) => @is_enclosed(province)
+  }
+}
+
+pub fn Laws.enact(edit self, bill: Bill) {
+  require @would_change(bill)
+
+  match bill {
+    :pave(road) => @paved[Int(road)] = true
+    :tax(trade) => @rates[Int(trade)] += 1
+    :ease(trade) => @rates[Int(trade)] -= 1
+    :enclose(province) => @enclosed[Int(province)] = true
+    :open(province) => @enclosed[Int(province)] = false
+  }
+}
+
+// The laws as a rider finds them. A defiant province pulls its fences down, and doesn't keep up the
+// paving on any road that leads to it.
+pub fn Laws.defied_by(self, defiant: [Province]) -> Laws {
+  var kept = self
+  for province in defiant {
+    kept.enclosed[Int(province)] = false
+    for road in Road.all {
+      if road.touches(province) { kept.paved[Int(road)] = false }
+    }
+  }
+
+  kept
+}
