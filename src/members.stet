@@ -1,0 +1,120 @@
+// One member: why they come and go, and how they ride.
+import random
+import ./calendar
+import ./horses { Breed, Horse, Pace }
+import ./land { Place, Province, Road, Trade, distance }
+import ./laws { Laws }
+
+pub const seats_per_province = 4
+
+// In order of seat. A member's name begins with the same letter as their province.
+const names: List<Text> = [
+  "Abney", "Alder", "Arkwright", "Askew",
+  "Bellwether", "Birkett", "Blount", "Burr",
+  "Capstan", "Chandler", "Clegg", "Crabbe",
+  "Dapple", "Dibble", "Dorling", "Drage",
+  "Eames", "Egerton", "Elwes", "Everard",
+  "Fallow", "Finch", "Flail", "Frome",
+  "Gascon", "Gimlet", "Glebe", "Grist",
+  "Heriot", "Hilder", "Hogshead", "Hurdle",
+  "Ibbot", "Idle", "Ilbert", "Ives",
+]
+
+// A member sets out when parliament is bound for a town within `joins` leagues of home, and follows
+// it to any within `follows`.
+pub table Temper | joins: Int | follows: Int {
+  homely         | 27         | 34
+  steady         | 42         | 57
+  zealous        | 42         | 100
+}
+
+// Every errand but `attending` takes the member home.
+pub type Errand = attending | too_far | harvesting | defying
+
+// What every member knows in the morning.
+pub data News {
+  day: Int,
+  camp: Place,  // where the Speaker will be tonight
+  bound_for: Province,
+  laws: Laws,
+  defiant: List<Province>,
+}
+
+pub type Member {
+  pub readonly name: Text,
+  pub readonly home: Province,
+  pub readonly trade: Trade,
+  pub readonly temper: Temper,
+  pub readonly horse: Horse,
+  pub readonly place: Place,
+  pub readonly errand: Errand = :too_far,
+}
+
+pub fn Member.new(name: Str, home: Province, trade: Trade, temper: Temper, breed: Breed) -> Member {
+  Member { name, home, trade, temper, horse: Horse { breed }, place: :town(home) }
+}
+
+// At least half of each province's members live by its staple.
+pub fn elect(edit rng: random.Rng) -> List<Member> {
+  List.filled_by(names.size, seat => {
+    home = Province.all[seat / seats_per_province]
+    trade = if seat % 2 == 0 { home.staple } else { Trade.all[rng.below(Trade.all.size)] }
+    temper = Temper.all[rng.below(Temper.all.size)]
+    Member(names[seat], home, trade, temper, Breed.all[rng.below(Breed.all.size)])
+  })
+}
+
+// Those who are in town on other business, such as the harvest, aren't present.
+pub fn Member.is_present(self, camp: Place) -> Bool { @errand == :attending and @place == camp }
+
+fn Member.choose_errand(self, news: News) -> Errand {
+  if @trade != :cargo and calendar.is_harvest(@home, news.day) { return :harvesting }
+  if news.defiant.has(@home) and news.bound_for != @home { return :defying }
+
+  limit = if @errand == :attending { @temper.follows } else { @temper.joins }
+  if distance(:town(@home), :town(news.bound_for)) <= limit { :attending } else { :too_far }
+}
+
+// Members make for the Speaker's camp if it's on their way, and otherwise go ahead to meet it.
+fn Member.goal(self, news: News) -> Place {
+  if @errand != :attending { return :town(@home) }
+
+  end = Place.town(news.bound_for)
+  is_on_way = distance(@place, news.camp) + distance(news.camp, end) == distance(@place, end)
+  if is_on_way { news.camp } else { end }
+}
+
+pub fn bonus_on(road: Road, laws: Laws) -> Size {
+  if laws.is_paved(road) { horses.paving_bonus } else { 0 }
+}
+
+// Whether the member's horse could carry them to this place in a day, along one road of the map.
+pub spec fn could_reach(member: Member, place: Place, laws: Laws) -> Bool {
+  any road: Road {
+    land.is_within(
+      member.place,
+      place,
+      road,
+      member.horse.pace() + if laws.is_paved(road) { 3 } else { 0 },
+    )
+  }
+}
+
+// This is the only way that a member moves.
+pub fn Member.spend_day(edit self, news: News) {
+  claim could_reach(old self, @place, news.laws)
+
+  @errand = @choose_errand(news)
+  goal = @goal(news)
+
+  // Nobody goes faster than a trot, except to be with the Speaker.
+  is_hurrying = @errand == :attending and goal == news.camp
+  effort: Size = if is_hurrying { @horse.pace() } else { min(@horse.pace(), Pace.trot.leagues) }
+  stage = land.stage_toward(@place, goal, road => effort + bonus_on(road, news.laws))
+  @place = stage.end
+  if stage.leagues == 0 {
+    @horse.graze(news.laws.is_enclosed(@place.province()))
+  } else {
+    @horse.tire(stage.leagues - bonus_on(stage.road, news.laws))
+  }
+}
