@@ -2,12 +2,23 @@
 import ./land { Province }
 
 pub const season_days = 60
-pub const harvest_days = 10
+const winter_days = 50
+const harvest_days = 10
 
 // Days count from 1. Those after `season_days` are winter.
 pub data Date { year: Int, day: Int }
 
 pub fn Date.title(self) -> Text { "year {@year}, day {@day}" }
+
+pub fn Date.is_winter(self) -> Bool { @day > season_days }
+
+// This counts today.
+pub fn Date.days_left(self) -> Int { season_days - @day + 1 }
+
+pub fn Date.next(self) -> Date {
+  if @day == season_days + winter_days { return Date { year: @year + 1, day: 1 } }
+  Date { year: @year, day: @day + 1 }
+}
 
 pub table harvest_start(province: Province) -> Int {
   :inchport  => 7

@@ -1,0 +1,60 @@
+// The parliament on the road: where the Speaker is, and who has kept up.
+import ./calendar { Date }
+import ./horses { Pace }
+import ./land { Place, Province }
+import ./laws { Laws }
+import ./members { Member, News }
+
+// A member's position in `Assembly.members`, which never changes.
+pub type Seat = Size
+
+pub type Assembly {
+  pub readonly date: Date,
+  pub readonly camp: Place,
+  pub readonly members: List<Member>,
+}
+
+pub fn Assembly.new(date: Date, town: Province, take elected: List<Member>) -> Assembly {
+  Assembly { date, camp: :town(town), members: elected }
+}
+
+// The seats of those who are present, in order.
+pub fn Assembly.roll(self) -> List<Seat> {
+  claim every seat in result { seat < @members.size }
+  claim every seat, member in @members {
+    result.has(seat) == (member.place == @camp and member.errand == :attending)
+  }
+
+  claim every i in 1..result.size { result[i - 1] < result[i] }
+
+  var seats = List<Seat>()
+  for seat, member in @members {
+    if member.is_present(@camp) { seats.push(seat) }
+  }
+
+  seats
+}
+
+// The Speaker changes horses at every inn, and so always keeps the pace.
+pub fn next_camp(camp: Place, bound_for: Province, pace: Pace, laws: Laws) -> Place {
+  land.stage_toward(camp, :town(bound_for), road => pace.leagues + members.bonus_on(road, laws)).end
+}
+
+// This is the only way that time passes, or that anyone moves.
+pub fn Assembly.pass_day(
+  edit self,
+  bound_for: Province,
+  pace: Pace,
+  laws: Laws,
+  defiant: [Province],
+) {
+  claim @date == (old @date).next() and @members.size == old @members.size
+  claim every seat, member in old @members {
+    members.could_reach(member, @members[seat].place, laws)
+  }
+
+  @date = @date.next()
+  @camp = next_camp(@camp, bound_for, pace, laws)
+  news = News { day: @date.day, camp: @camp, bound_for, laws, defiant }
+  for edit member in @members { member.spend_day(news) }
+}
