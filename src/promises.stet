@@ -1,0 +1,55 @@
+// The book of bargains between the Speaker and the members.
+import ./assembly { Seat }
+import ./land { Province }
+import ./laws { Bill }
+
+// What the Speaker owes a province before winter.
+pub type Price = visit | law(Bill)
+
+pub type Status = owed | kept | broken
+
+// Some of a province's members pledge their votes for a bill, until it passes or the year ends.
+pub data Promise {
+  year: Int,
+  province: Province,
+  pledged: List<Seat>,
+  bill: Bill,
+  price: Price,
+  status: Status = :owed,
+}
+
+// A promise's number is its position in the book, counting from 1.
+pub type Book { pub readonly entries: List<Promise> = [] }
+  // No promise is ever lost or reworded, and one that's kept or broken stays so.
+  claim every method {
+    @entries.size >= old @entries.size and every at, before in old @entries {
+      @entries[at] == Promise { ..before, status: @entries[at].status }
+        and (before.status == :owed or @entries[at].status == before.status)
+    }
+  }
+
+pub fn Book.new() -> Book { Book {} }
+
+pub fn Book.record(edit self, take promise: Promise) { @entries.push(promise) }
+
+pub fn Book.has_bargained(self, province: Province, year: Int) -> Bool {
+  @entries.any(promise => promise.province == province and promise.year == year)
+}
+
+// Marks the promises that a vote has fulfilled, by where it was held or by what it passed.
+pub fn Book.note_vote(edit self, host: Province, passed: Bill?) {
+  for edit promise in @entries {
+    is_paid = match promise.price {
+      :visit => promise.province == host
+      :law(bill) => passed == bill
+    }
+
+    if is_paid and promise.status == :owed { promise.status = :kept }
+  }
+}
+
+pub fn Book.close_year(edit self) {
+  for edit promise in @entries {
+    if promise.status == :owed { promise.status = :broken }
+  }
+}
