@@ -1,0 +1,149 @@
+// Why a member is for or against a bill. Nothing else, and no chance, goes into a vote.
+import ./assembly { Seat }
+import ./land { Province, Road, Trade }
+import ./laws { Bill, Laws }
+import ./members { Member }
+import ./promises { Promise }
+
+// A weight is toward taxing, enclosing or paving. It counts the other way for easing or opening.
+pub table Interest | weight: Int | text: Str {
+  pays_tax         | -4          | "pays this tax"
+  home_staple      | -2          | "home lives by this trade"
+  customer         | -2          | "buys from this trade"
+  top_rate         | -1          | "thinks the top rate is robbery"
+  others_pay       | 1           | "likes others to pay for the Hall"
+  pays_more        | 1           | "wants this trade taxed as hard as their own"
+
+  more_fields      | 2           | "a farmer wants fenced fields"
+  safe_vines       | 1           | "a vintner wants sheep out of the vines"
+  packhorses       | -1          | "a merchant's packhorses graze the commons"
+  flocks           | -3          | "a grazier's flocks need the commons"
+  own_common       | -3          | "must face the commoners at home"
+  tired_horse      | -1          | "has a tired horse to graze"
+
+  road_home        | 5           | "this road leads home"
+  road_near        | 1           | "this road serves a neighbor"
+  wagons           | 2           | "a merchant's wagons stick in mud"
+  casks            | 1           | "a vintner's casks burst on ruts"
+  hooves           | -1          | "a grazier's sheep go lame on stone"
+  road_cost        | -2          | "grudges the cost"
+}
+
+// A pledge or a grudge holds the position of its promise in the book.
+pub type Reason = interest(Interest) | petition | pledge(Size) | grudge(Size)
+
+pub fn Reason.weight(self, bill: Bill) -> Int {
+  match self {
+    :interest(interest) => if bill is :ease(_) | :open(_) {
+      -interest.weight
+    } else {
+      interest.weight
+    }
+    :petition => 3
+    :pledge(_) => 5
+    :grudge(_) => -3
+  }
+}
+
+table supplier(trade: Trade) -> Trade {
+  :grain => :wine
+  :wool  => :grain
+  :wine  => :cargo
+  :cargo => :wool
+}
+
+// `high_rate` is the higher of the two rates that the vote chooses between.
+fn tax_interests(member: Member, trade: Trade, high_rate: Int, own_rate: Int) -> List<Interest> {
+  var found = List<Interest>()
+  found.push(if member.trade == trade { :pays_tax } else { :others_pay })
+  if member.home.staple == trade { found.push(:home_staple) }
+  if supplier(member.trade) == trade { found.push(:customer) }
+  if high_rate == laws.top_rate { found.push(:top_rate) }
+  if member.trade != trade and own_rate >= high_rate { found.push(:pays_more) }
+  found
+}
+
+fn pasture_interests(member: Member, province: Province) -> List<Interest> {
+  var found = List<Interest>()
+  found.push(match member.trade {
+    :grain => :more_fields
+    :wool => :flocks
+    :wine => :safe_vines
+    :cargo => :packhorses
+  })
+
+  if member.home == province { found.push(:own_common) }
+  if member.horse.pace() < member.horse.breed.best { found.push(:tired_horse) }
+  found
+}
+
+fn road_interests(member: Member, road: Road) -> List<Interest> {
+  var found = List<Interest>()
+  if road.touches(member.home) {
+    found.push(:road_home)
+  } else if member.home.neighbors().any(neighbor => road.touches(neighbor)) {
+    found.push(:road_near)
+  }
+
+  match member.trade {
+    :grain => {}
+    :wool => found.push(:hooves)
+    :wine => found.push(:casks)
+    :cargo => found.push(:wagons)
+  }
+
+  found.push(:road_cost)
+  found
+}
+
+pub fn interests_in(bill: Bill, member: Member, law: Laws) -> List<Interest> {
+  match bill {
+    :tax(trade) => tax_interests(member, trade, law.rate(trade) + 1, law.rate(member.trade))
+    :ease(trade) => tax_interests(member, trade, law.rate(trade), law.rate(member.trade))
+    :enclose(province) | :open(province) => pasture_interests(member, province)
+    :pave(road) => road_interests(member, road)
+  }
+}
+
+// A bill, and all that members may consider as they vote on it.
+pub data Question {
+  bill: Bill,
+  year: Int,
+  laws: Laws,
+  petitioners: List<Province>,
+  promises: List<Promise>,
+}
+
+// Whether the reason is true of this member.
+pub spec fn applies(reason: Reason, seat: Seat, member: Member, question: Question) -> Bool {
+  match reason {
+    :interest(interest) => interests_in(question.bill, member, question.laws).has(interest)
+    :petition => question.petitioners.has(member.home)
+    :pledge(at) => question.promises.get(at) is some(promise)
+      and promise.pledged.has(seat)
+      and promise.year == question.year
+      and promise.bill == question.bill
+    :grudge(at) => question.promises.get(at) is some(promise)
+      and promise.pledged.has(seat)
+      and promise.year + 1 == question.year
+      and promise.status == :broken
+  }
+}
+
+pub fn reasons(seat: Seat, member: Member, question: Question) -> List<Reason> {
+  // No reason is made up, and none is left out.
+  claim every reason: Reason {
+    result.has(reason) == applies(reason, seat, member, question)
+  }
+
+  var found =
+    interests_in(question.bill, member, question.laws).map(interest => Reason.interest(interest))
+  if question.petitioners.has(member.home) { found.push(:petition) }
+  for at, promise in question.promises {
+    if not promise.pledged.has(seat) { continue }
+    if promise.year == question.year and promise.bill == question.bill { found.push(:pledge(at)) }
+    if promise.year == question.year - 1 and promise.status == :broken { found.push(:grudge(at)) }
+  }
+
+  found
+}

@@ -1,0 +1,50 @@
+fn member_of(home: Province, trade: Trade) -> Member { Member("Test", home, trade, :steady, :pony) }
+
+fn asking(bill: Bill) -> Question {
+  Question { bill, year: 2, laws: Laws {}, petitioners: [], promises: [] }
+}
+
+fn leaning(home: Province, trade: Trade, bill: Bill) -> Int {
+  reasons(0, member_of(home, trade), asking(bill)).sum(reason => reason.weight(bill))
+}
+
+expect Trade.all.map(trade => leaning(:emberley, trade, :tax(:wool))) == [1, -4, 1, -1]
+expect Trade.all.map(trade => leaning(:ashfell, trade, :tax(:wool))) == [-1, -6, -1, -3]
+expect Trade.all.map(trade => leaning(:ashfell, trade, :enclose(:dunwold))) == [2, -3, 1, -1]
+expect Trade.all.map(trade => leaning(:dunwold, trade, :open(:dunwold))) == [1, 6, 2, 4]
+expect Trade.all.map(trade => leaning(:emberley, trade, :pave(:causeway))) == [3, 2, 4, 5]
+expect Trade.all.map(trade => leaning(:dunwold, trade, :pave(:causeway))) == [-1, -2, 0, 1]
+expect Trade.all.map(trade => leaning(:ashfell, trade, :pave(:causeway))) == [-2, -3, -1, 0]
+
+test "nobody wants both a law and its repeal" (home: Province, trade: Trade, before: Laws) {
+  member = member_of(home, trade)
+  for bill in laws.all_bills().filter(bill => before.would_change(bill)) {
+    repeal = bill.repeal() else continue
+    var after = before
+    after.enact(bill)
+    for_bill = reasons(0, member, Question { ..asking(bill), laws: before })
+    for_repeal = reasons(0, member, Question { ..asking(repeal), laws: after })
+    expect for_bill.sum(reason => reason.weight(bill))
+      == -for_repeal.sum(reason => reason.weight(repeal))
+  }
+}
+
+test "a pledge binds its members to its bill for its year, and a grudge lasts the next" {
+  bill = Bill.tax(:wool)
+  pledge = Promise { year: 2, province: :emberley, pledged: [16], bill, price: :visit }
+  question = Question {
+    ..asking(bill),
+    petitioners: [:emberley],
+    promises: [
+      Promise { ..pledge, year: 0, status: :broken },
+      Promise { ..pledge, year: 1, status: :kept },
+      Promise { ..pledge, year: 1, status: :broken },
+      Promise { ..pledge, bill: :tax(:wine) },
+      pledge,
+    ],
+  }
+
+  member = member_of(:emberley, :wool)
+  expect reasons(16, member, question) == [:interest(:pays_tax), :petition, :grudge(2), :pledge(4)]
+  expect reasons(17, member, question) == [:interest(:pays_tax), :petition]
+}
