@@ -1,0 +1,79 @@
+// One vote of the house: who voted, how and why, and what that adds up to.
+import ./assembly { Assembly, Seat }
+import ./calendar { Date }
+import ./interests { Question, Reason }
+import ./land { Province }
+import ./laws { Bill }
+
+pub const quorum = 15
+
+pub type Vote = aye | no | abstain
+pub data Ballot { seat: Seat, reasons: List<Reason>, vote: Vote }
+pub type Outcome = carried | lost | no_quorum
+
+pub type Division {
+  pub readonly bill: Bill,
+  pub readonly date: Date,
+  pub readonly host: Province,
+  pub readonly ballots: List<Ballot>,
+  pub readonly ayes: Int,
+  pub readonly noes: Int,
+  pub readonly abstentions: Int,
+}
+  // The tally matches the roll, and nobody is on the roll twice.
+  claim @ayes == @ballots.count(ballot => ballot.vote == :aye)
+  claim @noes == @ballots.count(ballot => ballot.vote == :no)
+  claim @abstentions == @ballots.count(ballot => ballot.vote == :abstain)
+  claim @ayes + @noes + @abstentions == @ballots.size
+  claim every i in 1..@ballots.size { @ballots[i - 1].seat < @ballots[i].seat }
+
+  // Each vote goes the way that its recorded reasons add up.
+  claim every ballot in @ballots { follows_reasons(ballot, @bill) }
+
+spec fn follows_reasons(ballot: Ballot, bill: Bill) -> Bool {
+  total = ballot.reasons.sum(reason => reason.weight(bill))
+  (ballot.vote == :aye) == (total > 0) and (ballot.vote == :no) == (total < 0)
+}
+
+pub fn ballot_of(seat: Seat, house: Assembly, question: Question) -> Ballot {
+  claim result.seat == seat and follows_reasons(result, question.bill)
+
+  reasons = interests.reasons(seat, house.members[seat], question)
+  total = reasons.sum(reason => reason.weight(question.bill))
+  Ballot { seat, reasons, vote: if total > 0 { :aye } else if total < 0 { :no } else { :abstain } }
+}
+
+// Counts the house as it stands. This changes nothing, so it also serves as a forecast.
+pub fn Division.new(house: Assembly, question: Question) -> Division {
+  // Those who vote are just those who are with the Speaker.
+  claim every ballot in result.ballots { ballot.seat < house.members.size }
+  claim every seat, member in house.members {
+    result.ballots.any(ballot => ballot.seat == seat)
+      == (member.place == house.camp and member.errand == :attending)
+  }
+
+  // The reasons on a ballot are that member's own, and none is left out.
+  claim result.bill == question.bill
+  claim every ballot in result.ballots {
+    every reason: Reason {
+      ballot.reasons.has(reason)
+        == interests.applies(reason, ballot.seat, house.members[ballot.seat], question)
+    }
+  }
+
+  ballots = house.roll().map(seat => ballot_of(seat, house, question))
+  Division {
+    bill: question.bill,
+    date: house.date,
+    host: house.camp.province(),
+    ayes: ballots.count(ballot => ballot.vote == :aye),
+    noes: ballots.count(ballot => ballot.vote == :no),
+    abstentions: ballots.count(ballot => ballot.vote == :abstain),
+    ballots,
+  }
+}
+
+// The Speaker has no vote, so a tie is lost.
+pub fn Division.outcome(self) -> Outcome {
+  if @ballots.size < quorum { :no_quorum } else if @ayes > @noes { :carried } else { :lost }
+}

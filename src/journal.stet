@@ -1,0 +1,29 @@
+// The laws, and the votes that made them. No other module can change either.
+import ./division { Division }
+import ./laws { Bill, Laws }
+
+pub type Journal { pub readonly laws: Laws, pub readonly divisions: List<Division> = [] }
+  // No law changes without a new vote on record, with 15 present and more ayes than noes.
+  claim every method {
+    @laws == old @laws
+      or (@divisions.last() is some(vote)
+        and @divisions.size > old @divisions.size
+        and vote.ballots.size >= 15
+        and vote.ayes > vote.noes)
+  }
+
+pub fn Journal.new(inherited: Laws) -> Journal { Journal { laws: inherited } }
+
+pub fn Journal.enter(edit self, take vote: Division) {
+  require @laws.would_change(vote.bill)
+  claim (@laws != old @laws) == old (vote.ballots.size >= 15 and vote.ayes > vote.noes)
+
+  if vote.outcome() == :carried { @laws.enact(vote.bill) }
+  @divisions.push(vote)
+}
+
+pub fn Journal.passed_in(self, year: Int) -> List<Bill> {
+  @divisions.filter_map(vote => {
+    if vote.date.year == year and vote.outcome() == :carried { vote.bill } else { none }
+  })
+}
