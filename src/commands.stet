@@ -1,0 +1,75 @@
+// Reads a line of the player's. Case doesn't matter, and any word can be cut short.
+import ./horses { Pace }
+import ./land { Province }
+import ./prose
+
+pub type Command = ride(Province, Pace) | wait(days: Int) | look | roll | help | quit
+
+pub data Misread { message: Text }
+
+pub table Verb | operands: Str | summary: Str {
+  ride         | "TOWN [PACE]" | "go to a neighboring town, at a trot unless you say"
+  wait         | "[DAYS]"      | "rest the horses, and let stragglers come in"
+  look         | ""            | "where you are, and who is with you"
+  roll         | ""            | "every member, their horse and where they are"
+  help         | ""            | "this list"
+  quit         | ""            | "leave the game"
+}
+
+type Words { left: Deque<Text> }
+
+// Takes the next word as the one choice whose name it begins.
+fn Words.one_of<T: Copy>(edit self, kind: Str, choices: [T], name: fn(T) -> Text) -> T {
+  word = @left.pop_front()
+    else fail Misread { message: "Which {kind}? Say {prose.series(choices.map(name), "or")}." }
+
+  matches = choices.filter(choice => name(choice).lower_ascii().starts_with(word))
+  match matches {
+    [only] => only
+    [] => fail Misread { message: "The clerk knows of no such {kind}. Try help." }
+    else => fail Misread { message: "Do you mean {prose.series(matches.map(name), "or")}?" }
+  }
+}
+
+fn Words.is_done(self) -> Bool { @left.is_empty() }
+
+fn Words.province(edit self) -> Province {
+  @one_of("province", Province.all, province => province.title)
+}
+
+fn Words.pace(edit self) -> Pace {
+  if @is_done() { :trot } else { @one_of("pace", Pace.all, pace => pace.name) }
+}
+
+// Returns none at the end of the line.
+fn Words.number(edit self) -> Int? {
+  word = try @left.pop_front()
+  if word.to_int() is some(number) and number >= 1 { return number }
+  fail Misread { message: "The clerk expected a number, such as 1 or 2." }
+}
+
+fn Words.command(edit self, verb: Verb) -> Command {
+  match verb {
+    :ride => :ride(@province(), @pace())
+    :wait => :wait(@number() else 1)
+    :look => :look
+    :roll => :roll
+    :help => :help
+    :quit => :quit
+  }
+}
+
+pub fn parse(line: Str) -> Command {
+  var words = Words { left: Deque() }
+  for word in line.lower_ascii().words() { words.left.push_back(word) }
+
+  verb = words.one_of("command", Verb.all, verb => verb.name)
+  command = words.command(verb)
+  if not words.is_done() {
+    fail Misread { message: "Too many words. Say: {verb.usage()}" }
+  }
+
+  command
+}
+
+pub fn Verb.usage(self) -> Text { "{@name} {@operands}".trim() }

@@ -1,0 +1,24 @@
+// How to play, and why a move was refused.
+import ../commands { Verb }
+import ../game { Game, Refusal }
+import ../prose
+
+pub fn help() -> Text {
+  rows: List<List<Text>> = Verb.all.map(verb => [verb.usage(), verb.summary])
+  prose.columns(rows) + """
+    A PACE is walk, trot or gallop.
+    Any word can be cut short: "ri d g" rides to Dunwold at a gallop.
+
+    """
+}
+
+pub fn refusal(reason: Refusal, game: Game) -> Text {
+  host = game.host()
+  prose.paragraph(match reason {
+    :no_road(town) if town == host => "Parliament is already at {host.title}."
+    :no_road(town) => "No road runs straight from {host.title} to {town.title}. Ride to "
+      + "{prose.series(host.neighbors().map(next => "{next.title}"), "or")}."
+    :winter_first(days) => "That takes {prose.days(days)}, and winter comes in "
+      + "{prose.days(game.house.date.days_left())}."
+  })
+}
