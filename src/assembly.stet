@@ -58,3 +58,7 @@ pub fn Assembly.pass_day(
   news = News { day: @date.day, camp: @camp, bound_for, laws, defiant }
   for edit member in @members { member.spend_day(news) }
 }
+
+pub fn Assembly.sup(edit self, is_enough: Bool) {
+  for edit member in @members { member.sup(@camp, is_enough) }
+}

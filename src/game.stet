@@ -7,13 +7,18 @@ import ./journal { Journal }
 import ./land { Place, Province }
 import ./laws { Laws }
 import ./members
+import ./realm { Realm }
 
 const capital = Province.emberley
 
 // A move that's refused changes nothing.
 pub type Refusal = no_road(Province) | winter_first(days: Int)
 
-pub type Game { pub readonly house: Assembly, pub readonly journal: Journal }
+pub type Game {
+  pub readonly house: Assembly,
+  pub readonly journal: Journal,
+  pub readonly realm: Realm,
+}
 
 pub fn Game.new(seed: Int) -> Game {
   var rng = random.new(seed)
@@ -21,17 +26,18 @@ pub fn Game.new(seed: Int) -> Game {
   for province in rng.sample(Province.all, 2) { inherited.enact(:enclose(province)) }
 
   // Everyone starts at home, and has a winter in which to ride to the first sitting.
-  autumn = Date { year: 0, day: calendar.season_days }
+  winter = Date { year: 0, day: calendar.season_days + 1 }
   var game = Game {
-    house: Assembly(autumn, capital, members.elect(edit rng)),
+    house: Assembly(winter, capital, members.elect(edit rng)),
     journal: Journal(inherited),
+    realm: Realm(),
   }
 
   game.await_spring()
   game
 }
 
-// Between moves, parliament is always in this province's town.
+// The province that feeds parliament tonight. Between moves, parliament is always in its town.
 pub fn Game.host(self) -> Province { @house.camp.province() }
 
 pub fn Game.year(self) -> Int { @house.date.year }
@@ -39,7 +45,9 @@ pub fn Game.year(self) -> Int { @house.date.year }
 pub fn Game.laws_in_force(self) -> Laws { @journal.laws }
 
 fn Game.pass_day(edit self, bound_for: Province, pace: Pace = :walk) {
+  pays_own_way = @house.date.is_winter()
   @house.pass_day(bound_for, pace, @laws_in_force(), [])
+  @house.sup(pays_own_way or @realm.feed(@host(), @house.roll().size))
 }
 
 fn Game.await_spring(edit self) {

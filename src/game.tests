@@ -19,3 +19,19 @@ test "a ride needs a road, and time to finish" {
   game.ride(:dunwold, :gallop)
   expect game.house.date.is_winter()
 }
+
+test "each province feeds parliament on its own half of the road" {
+  var game = Game(1)
+  game.ride(:dunwold, :walk)
+  expect Province.all.filter(province => game.realm.standing(province).stores.eaten > 0)
+    == [:dunwold, :emberley]
+}
+
+test "when the stores run out, all but the host's own members leave" (seed: Int) {
+  var game = Game(seed)
+  game.rest(5)
+  expect game.realm.standing(:emberley).stores.rations == 240 - 5 * 20
+  while game.realm.standing(:emberley).stores.rations > 0 { game.rest(1) }
+  game.rest(5)
+  expect game.house.roll() == [16, 17, 18, 19]
+}

@@ -21,15 +21,15 @@ const names: List<Text> = [
 ]
 
 // A member sets out when parliament is bound for a town within `joins` leagues of home, and follows
-// it to any within `follows`.
-pub table Temper | joins: Int | follows: Int {
-  homely         | 27         | 34
-  steady         | 42         | 57
-  zealous        | 42         | 100
+// it to any within `follows`. They turn for home after `patience` hungry nights in a row.
+pub table Temper | joins: Int | follows: Int | patience: Int {
+  homely         | 27         | 34           | 1
+  steady         | 42         | 57           | 2
+  zealous        | 42         | 100          | 4
 }
 
 // Every errand but `attending` takes the member home.
-pub type Errand = attending | too_far | harvesting | defying
+pub type Errand = attending | too_far | harvesting | hungry | defying
 
 // What every member knows in the morning.
 pub data News {
@@ -48,6 +48,7 @@ pub type Member {
   pub readonly horse: Horse,
   pub readonly place: Place,
   pub readonly errand: Errand = :too_far,
+  hungry_nights: Size = 0,
 }
 
 pub fn Member.new(name: Str, home: Province, trade: Trade, temper: Temper, breed: Breed) -> Member {
@@ -69,6 +70,7 @@ pub fn Member.is_present(self, camp: Place) -> Bool { @errand == :attending and 
 
 fn Member.choose_errand(self, news: News) -> Errand {
   if @trade != :cargo and calendar.is_harvest(@home, news.day) { return :harvesting }
+  if @hungry_nights >= @temper.patience { return :hungry }
   if news.defiant.has(@home) and news.bound_for != @home { return :defying }
 
   limit = if @errand == :attending { @temper.follows } else { @temper.joins }
@@ -116,5 +118,18 @@ pub fn Member.spend_day(edit self, news: News) {
     @horse.graze(news.laws.is_enclosed(@place.province()))
   } else {
     @horse.tire(stage.leagues - bonus_on(stage.road, news.laws))
+  }
+}
+
+// Ends a day on which the host did or didn't have enough for those in the Speaker's camp. Members
+// always eat in their own town. One who left hungry rides all the way home, and stays there until
+// the camp is fed again, or comes to that town.
+pub fn Member.sup(edit self, camp: Place, is_enough: Bool) {
+  claim @place == old @place
+
+  if @place == :town(@home) {
+    if is_enough or camp == @place { @hungry_nights = 0 }
+  } else if @is_present(camp) {
+    @hungry_nights = if is_enough { 0 } else { @hungry_nights + 1 }
   }
 }

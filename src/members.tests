@@ -54,3 +54,18 @@ test "each province elects four members with its own initial" (seed: Int) {
   expect Province.all.all(province => elected.count(member => member.home == province) == 4)
   expect elected.all(member => member.name[0] == member.home.title[0])
 }
+
+test "a member who left hungry doesn't come back to a bare table" {
+  var member = farmer(:homely), days_present = 0
+  news = sitting_at(:emberley)
+  for _ in 0..30 {
+    member.spend_day(news)
+    member.sup(news.camp, is_enough: false)
+    if member.is_present(news.camp) { days_present += 1 }
+  }
+
+  expect days_present == 1
+  member.sup(news.camp, is_enough: true)
+  member.spend_day(news)
+  expect member.errand == :attending
+}

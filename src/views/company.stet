@@ -23,6 +23,7 @@ fn whereabouts(member: Member, house: Assembly) -> Text {
     :attending => "{leagues.with_noun("league", "leagues")} off"
     :too_far => if is_home { "at home" } else { "riding home" }
     :harvesting => "harvest to day {calendar.harvest_end(member.home)}"
+    :hungry => "leaving hungry"
     :defying => "defies the summons"
   }
 }
@@ -48,6 +49,7 @@ table Movement | heading: Str {
   joined       | "Joined"
   fell_behind  | "Fell behind"
   harvesting   | "Left for the harvest"
+  hungry       | "Left hungry"
   went_home    | "Turned for home"
 }
 
@@ -55,6 +57,7 @@ fn movement(member: Member, house: Assembly) -> Movement {
   match member.errand {
     :attending => if member.place == house.camp { :joined } else { :fell_behind }
     :harvesting => :harvesting
+    :hungry => :hungry
     :too_far | :defying => :went_home
   }
 }
