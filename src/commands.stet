@@ -1,15 +1,35 @@
 // Reads a line of the player's. Case doesn't matter, and any word can be cut short.
 import ./horses { Pace }
-import ./land { Province }
+import ./land { Province, Road, Trade }
+import ./laws { Bill }
 import ./prose
 
-pub type Command = ride(Province, Pace) | wait(days: Int) | look | roll | help | quit
+pub type Command =
+  | ride(Province, Pace)
+  | wait(days: Int)
+  | move(Bill, is_first: Bool)
+  | drop(Bill)
+  | sit
+  | bills
+  | count(Bill)
+  | why(vote: Int?)
+  | look
+  | roll
+  | help
+  | quit
 
 pub data Misread { message: Text }
 
 pub table Verb | operands: Str | summary: Str {
   ride         | "TOWN [PACE]" | "go to a neighboring town, at a trot unless you say"
   wait         | "[DAYS]"      | "rest the horses, and let stragglers come in"
+  move         | "BILL"        | "put a bill last in the order of business"
+  first        | "BILL"        | "put a bill first"
+  drop         | "BILL"        | "withdraw a bill"
+  sit          | ""            | "vote on the bills in order, at two days each"
+  bills        | ""            | "every bill, and how it would fare today"
+  count        | "BILL"        | "how each member would vote today, and why"
+  why          | "[NUMBER]"    | "each member's reasons in a past vote"
   look         | ""            | "where you are, and who is with you"
   roll         | ""            | "every member, their horse and where they are"
   help         | ""            | "this list"
@@ -41,6 +61,32 @@ fn Words.pace(edit self) -> Pace {
   if @is_done() { :trot } else { @one_of("pace", Pace.all, pace => pace.name) }
 }
 
+fn Words.trade(edit self) -> Trade { @one_of("trade", Trade.all, trade => trade.name) }
+
+fn Words.road(edit self) -> Road {
+  // The towns may be joined by a hyphen, as they are when a bill is printed.
+  if @left.pop_front() is some(word) {
+    for part in reverse word.split('-').filter(part => not part.is_empty()) {
+      @left.push_front(part)
+    }
+  }
+
+  (a, b) = (@province(), @province())
+  land.road_between(a, b) else fail Misread { message: "No road joins {a.title} and {b.title}." }
+}
+
+type Motion = pave | tax | ease | enclose | open
+
+fn Words.bill(edit self) -> Bill {
+  match @one_of("bill", Motion.all, motion => motion.name) {
+    :pave => :pave(@road())
+    :tax => :tax(@trade())
+    :ease => :ease(@trade())
+    :enclose => :enclose(@province())
+    :open => :open(@province())
+  }
+}
+
 // Returns none at the end of the line.
 fn Words.number(edit self) -> Int? {
   word = try @left.pop_front()
@@ -52,6 +98,12 @@ fn Words.command(edit self, verb: Verb) -> Command {
   match verb {
     :ride => :ride(@province(), @pace())
     :wait => :wait(@number() else 1)
+    :move | :first => :move(@bill(), verb == :first)
+    :drop => :drop(@bill())
+    :sit => :sit
+    :bills => :bills
+    :count => :count(@bill())
+    :why => :why(@number())
     :look => :look
     :roll => :roll
     :help => :help

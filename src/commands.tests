@@ -10,3 +10,12 @@ expect parse("ride paris") fails Misread {
 }
 
 expect parse("look out") fails Misread { message: "Too many words. Say: look" }
+
+expect parse("first p f e") == :move(:pave(:causeway), true)
+expect parse("move e wool") fails Misread { message: "Do you mean ease or enclose?" }
+expect parse("move tax") fails Misread { message: "Which trade? Say grain, wool, wine or cargo." }
+expect parse("move pave a-i") fails Misread { message: "No road joins Ashfell and Inchport." }
+
+test "every bill can be typed just as it's printed" {
+  for bill in laws.all_bills() { expect parse("count {bill.title()}") == :count(bill) }
+}

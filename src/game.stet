@@ -2,22 +2,33 @@
 import random
 import ./assembly { Assembly }
 import ./calendar { Date }
+import ./division { Division }
 import ./horses { Pace }
+import ./interests { Question }
 import ./journal { Journal }
 import ./land { Place, Province }
-import ./laws { Laws }
+import ./laws { Bill, Laws }
 import ./members
 import ./realm { Realm }
 
 const capital = Province.emberley
+pub const days_per_vote = 2
 
 // A move that's refused changes nothing.
-pub type Refusal = no_road(Province) | winter_first(days: Int)
+pub type Refusal =
+  | no_road(Province)
+  | winter_first(days: Int)
+  | changes_nothing(Bill)
+  | settled(Bill)
+  | not_moved
+  | no_business
+  | no_quorum
 
 pub type Game {
   pub readonly house: Assembly,
   pub readonly journal: Journal,
   pub readonly realm: Realm,
+  pub readonly agenda: List<Bill> = [],
 }
 
 pub fn Game.new(seed: Int) -> Game {
@@ -79,4 +90,49 @@ pub fn Game.ride(edit self, town: Province, pace: Pace) {
 pub fn Game.rest(edit self, days: Int) {
   @check_time_for(days)
   for _ in 0..days { @pass_day(@host()) }
+}
+
+// Why the bill can't be moved this year. A bill that was lost may be tried again at once.
+pub fn Game.objection_to(self, bill: Bill) -> Refusal? {
+  for law in @journal.passed_in(@year()) {
+    if law == bill or law.repeal() == bill { return Refusal.settled(law) }
+  }
+
+  if @journal.laws.would_change(bill) { none } else { Refusal.changes_nothing(bill) }
+}
+
+// Puts the bill first or last in the order of business, even if it's there already.
+pub fn Game.move(edit self, bill: Bill, is_first: Bool = false) {
+  if @objection_to(bill) is some(objection) { fail objection }
+  @agenda.retain(other => other != bill)
+  @agenda.insert(if is_first { 0 } else { @agenda.size }, bill)
+}
+
+pub fn Game.withdraw(edit self, bill: Bill) {
+  if not @agenda.has(bill) { fail Refusal.not_moved }
+  @agenda.retain(other => other != bill)
+}
+
+// How the house would vote at this moment.
+pub fn Game.count(self, bill: Bill) -> Division {
+  Division(@house, Question {
+    bill,
+    year: @year(),
+    laws: @journal.laws,
+    petitioners: [],
+    promises: [],
+  })
+}
+
+// Puts the first bill to those who are here now, and then lets the days of the sitting pass.
+pub fn Game.hold_vote(edit self) {
+  bill = @agenda.first() else fail Refusal.no_business
+  @check_time_for(days_per_vote)
+  vote = @count(bill)
+  outcome = vote.outcome()
+  if outcome == :no_quorum { fail Refusal.no_quorum }
+
+  @journal.enter(vote)
+  @agenda = @agenda[1..].filter(other => @objection_to(other) is none)
+  for _ in 0..days_per_vote { @pass_day(@host()) }
 }

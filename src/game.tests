@@ -35,3 +35,35 @@ test "when the stores run out, all but the host's own members leave" (seed: Int)
   game.rest(5)
   expect game.house.roll() == [16, 17, 18, 19]
 }
+
+test "a vote is taken on the day that it's called, and the house moves on" {
+  var game = Game(1)
+  game.rest(9)
+  game.move(:pave(:coast_road))
+  game.move(:pave(:high_drove), is_first: true)
+  game.hold_vote()
+  game.hold_vote()
+
+  // Brackmoor's shearing begins between the two votes.
+  expect game.journal.divisions.map(vote => (vote.bill, vote.date.day, vote.ballots.size))
+    == [(:pave(:high_drove), 10, 20), (:pave(:coast_road), 12, 16)]
+  expect game.hold_vote() fails :no_business
+}
+
+test "without a quorum, the bill waits and no time is lost" {
+  var game = Game(1)
+  game.move(:tax(:cargo))
+  game.ride(:dunwold, :gallop)
+  before = game
+  expect game.hold_vote() fails :no_quorum
+  expect game == before
+}
+
+test "a law settles its subject for the year" {
+  var game = Game(1)
+  game.move(:tax(:cargo))
+  game.move(:ease(:cargo))
+  game.hold_vote()
+  expect game.journal.laws.rate(:cargo) == 2 and game.agenda.is_empty()
+  expect game.move(each(Bill.tax(:cargo), Bill.ease(:cargo))) fails :settled(:tax(:cargo))
+}

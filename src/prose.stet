@@ -23,6 +23,10 @@ pub fn columns(rows: [List<Text>]) -> Text {
   unicode.format_table(rows, []).lines().map(line => "  {line.trim_end()}\n").join("")
 }
 
+pub fn signed(number: Int) -> Text {
+  if number > 0 { "+{number}" } else { "{number}" }
+}
+
 pub fn days(count: Int) -> Text { count.with_noun("day", "days") }
 
 expect series(["a"]) == "a" and series(["a", "b", "c"], "or") == "a, b or c"

@@ -5,6 +5,7 @@ import ./prose
 import ./views/company
 import ./views/country
 import ./views/guide
+import ./views/votes
 
 pub type Session { pub readonly game: Game, pub readonly has_quit: Bool = false }
 
@@ -31,6 +32,21 @@ fn Session.obey(edit self, command: Command) -> Text {
       news = @pass_time((edit game) => game.rest(days))
       "The horses graze for {prose.days(days)}.\n" + news + @end_turn()
     }
+    :move(bill, is_first) => {
+      @game.move(bill, is_first)
+      votes.agenda(@game)
+    }
+    :drop(bill) => {
+      @game.withdraw(bill)
+      votes.agenda(@game)
+    }
+    :sit => @sit() + @end_turn()
+    :bills => votes.bills(@game)
+    :count(bill) => {
+      if @game.objection_to(bill) is some(objection) { fail objection }
+      votes.count(@game.count(bill), @game)
+    }
+    :why(number) => votes.why(number, @game)
     :look => country.look(@game)
     :roll => company.roll(@game.house)
     :help => guide.help()
@@ -46,6 +62,23 @@ fn Session.pass_time(edit self, move: fn(edit Game) fails Refusal) -> Text {
   before = @game
   move(edit @game)
   company.comings_and_goings(before.house, @game.house)
+}
+
+fn Session.hold_vote(edit self) -> Text {
+  news = @pass_time((edit game) => game.hold_vote())
+  votes.roll_call(@game.journal.divisions.size, @game)
+    + if news.is_empty() { news } else { "While the clerks write it up:\n{news}" }
+}
+
+// Takes the bills in order, until one can't be put. That one and the rest stay for another day.
+fn Session.sit(edit self) -> Text {
+  var text = @hold_vote()
+  while not @game.agenda.is_empty() and not @game.house.date.is_winter() {
+    next = @hold_vote() catch reason { return "{text}\n{guide.refusal(reason, @game)}" }
+    text += "\n{next}"
+  }
+
+  text
 }
 
 fn Session.end_turn(self) -> Text { "\n" + country.look(@game) }

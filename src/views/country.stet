@@ -2,6 +2,7 @@
 import ../game { Game }
 import ../prose
 import ./company
+import ./votes
 
 fn larder(game: Game) -> Text {
   rations = game.realm.standing(game.host()).stores.rations
@@ -17,5 +18,6 @@ pub fn look(game: Game) -> Text {
   var text = "== {host.title}, {date.title()} ({prose.days(date.days_left())} to winter) ==\n"
   text += prose.item("{company.attendance(game.house)}.")
   text += prose.item(larder(game))
-  text + prose.item("Roads lead to {prose.series(host.neighbors().map(town => "{town.title}"))}.")
+  text += prose.item("Roads lead to {prose.series(host.neighbors().map(town => "{town.title}"))}.")
+  text + votes.agenda(game)
 }

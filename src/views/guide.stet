@@ -2,11 +2,13 @@
 import ../commands { Verb }
 import ../game { Game, Refusal }
 import ../prose
+import ./company
 
 pub fn help() -> Text {
   rows: List<List<Text>> = Verb.all.map(verb => [verb.usage(), verb.summary])
   prose.columns(rows) + """
-    A PACE is walk, trot or gallop.
+    A PACE is walk, trot or gallop. A TRADE is grain, wool, wine or cargo.
+    A BILL is tax TRADE, ease TRADE, enclose TOWN, open TOWN or pave TOWN-TOWN.
     Any word can be cut short: "ri d g" rides to Dunwold at a gallop.
 
     """
@@ -20,5 +22,10 @@ pub fn refusal(reason: Refusal, game: Game) -> Text {
       + "{prose.series(host.neighbors().map(next => "{next.title}"), "or")}."
     :winter_first(days) => "That takes {prose.days(days)}, and winter comes in "
       + "{prose.days(game.house.date.days_left())}."
+    :changes_nothing(bill) => "A bill to {bill.title()} would change nothing. Try bills."
+    :settled(law) => "The house voted this year to {law.title()}, and that stands until spring."
+    :not_moved => "That bill isn't in the order of business."
+    :no_business => "There's nothing to vote on. Move a bill first."
+    :no_quorum => "No vote can be held: {company.attendance(game.house)}."
   })
 }

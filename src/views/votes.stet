@@ -1,0 +1,92 @@
+// What the player is told about bills and votes.
+import ../division { Ballot, Division, Vote }
+import ../game { Game }
+import ../interests { Reason }
+import ../laws { Bill }
+import ../prose
+
+pub fn tally(vote: Division) -> Text { "{vote.ayes}-{vote.noes}" }
+
+pub fn forecast(vote: Division) -> Text {
+  match vote.outcome() {
+    :carried => "would pass {tally(vote)}"
+    :lost => "would fail {tally(vote)}"
+    :no_quorum => "no quorum, {tally(vote)}"
+  }
+}
+
+pub fn verdict(vote: Division) -> Text {
+  "{if vote.outcome() == :carried { "CARRIED" } else { "LOST" }} {tally(vote)}"
+}
+
+fn lobby(label: Str, side: Vote, total: Int, vote: Division, game: Game) -> Text {
+  voters = vote.ballots.filter(ballot => ballot.vote == side)
+  names = voters.map(ballot => game.house.members[ballot.seat].name).join(", ")
+  prose.item("{label} {total}{if names.is_empty() { "" } else { ": " }}{names}")
+}
+
+fn heading(number: Int, vote: Division) -> Text {
+  "Vote {number}, at {vote.host.title}, {vote.date.title()}: {vote.bill.title()}\n"
+}
+
+pub fn roll_call(number: Int, game: Game) -> Text {
+  vote = game.journal.divisions[number - 1]
+  heading(number, vote)
+    + lobby("Ayes", :aye, vote.ayes, vote, game)
+    + lobby("Noes", :no, vote.noes, vote, game)
+    + lobby("Abstaining", :abstain, vote.abstentions, vote, game)
+    + "  {verdict(vote)}, with {vote.ballots.size} present.\n"
+}
+
+fn reason_text(reason: Reason) -> Text {
+  match reason {
+    :interest(interest) => interest.text
+    :petition => "home has petitioned for it"
+    :pledge(at) => "pledged in promise {at + 1}"
+    :grudge(at) => "you broke promise {at + 1}"
+  }
+}
+
+fn explain_ballot(ballot: Ballot, bill: Bill, game: Game) -> Text {
+  reasons =
+    ballot.reasons.map(reason => "{reason_text(reason)} ({prose.signed(reason.weight(bill))})")
+  name = game.house.members[ballot.seat].name
+  prose.item("{name}, {ballot.vote.name.upper_ascii()}: {reasons.join("; ")}")
+}
+
+fn explain_ballots(vote: Division, game: Game) -> Text {
+  vote.ballots.map(ballot => explain_ballot(ballot, vote.bill, game)).join("")
+}
+
+// Gives the reasons that were recorded on the day, for the latest vote if there's no number.
+pub fn why(asked: Int?, game: Game) -> Text {
+  held = game.journal.divisions.size
+  if held == 0 { return "There has been no vote yet.\n" }
+  number = asked else held
+  vote = game.journal.divisions.get(number - 1) else return "The latest vote is number {held}.\n"
+  heading(number, vote) + explain_ballots(vote, game) + "  {verdict(vote)}.\n"
+}
+
+pub fn count(vote: Division, game: Game) -> Text {
+  "If the house voted today to {vote.bill.title()}: {forecast(vote)}.\n"
+    + explain_ballots(vote, game)
+}
+
+pub fn agenda(game: Game) -> Text {
+  if game.agenda.is_empty() { return "  No business is waiting. Try bills.\n" }
+  var text = "  Order of business, as the house stands today:\n"
+  for at, bill in game.agenda {
+    text += "    {at + 1}. {bill.title()}: {forecast(game.count(bill))}\n"
+  }
+
+  text
+}
+
+pub fn bills(game: Game) -> Text {
+  var rows = List<List<Text>>()
+  for bill in laws.all_bills().filter(bill => game.objection_to(bill) is none) {
+    rows.push([bill.title(), forecast(game.count(bill))])
+  }
+
+  prose.columns(rows)
+}
