@@ -13,6 +13,8 @@ pub type Command =
   | bills
   | count(Bill)
   | why(vote: Int?)
+  | adjourn
+  | record(year: Int?)
   | look
   | roll
   | help
@@ -27,11 +29,13 @@ pub table Verb | operands: Str | summary: Str {
   first        | "BILL"        | "put a bill first"
   drop         | "BILL"        | "withdraw a bill"
   sit          | ""            | "vote on the bills in order, at two days each"
+  adjourn      | ""            | "end the year now"
   bills        | ""            | "every bill, and how it would fare today"
   count        | "BILL"        | "how each member would vote today, and why"
   why          | "[NUMBER]"    | "each member's reasons in a past vote"
   look         | ""            | "where you are, and who is with you"
   roll         | ""            | "every member, their horse and where they are"
+  record       | "[YEAR]"      | "a past year's record"
   help         | ""            | "this list"
   quit         | ""            | "leave the game"
 }
@@ -104,6 +108,8 @@ fn Words.command(edit self, verb: Verb) -> Command {
     :bills => :bills
     :count => :count(@bill())
     :why => :why(@number())
+    :adjourn => :adjourn
+    :record => :record(@number())
     :look => :look
     :roll => :roll
     :help => :help

@@ -9,10 +9,18 @@ import ./journal { Journal }
 import ./land { Place, Province }
 import ./laws { Bill, Laws }
 import ./members
-import ./realm { Realm }
+import ./promises { Book }
+import ./realm { Realm, Record }
 
 const capital = Province.emberley
 pub const days_per_vote = 2
+pub const term_years = 5
+pub const hall_cost = 500
+
+// With this many provinces in defiance, which is most of them, there's nothing left to govern.
+pub const defiant_to_dissolve = 5
+
+pub type Ending = whole_realm | smaller_realm | no_hall | dissolved
 
 // A move that's refused changes nothing.
 pub type Refusal =
@@ -23,12 +31,16 @@ pub type Refusal =
   | not_moved
   | no_business
   | no_quorum
+  | too_dear(Bill)
 
 pub type Game {
   pub readonly house: Assembly,
   pub readonly journal: Journal,
   pub readonly realm: Realm,
   pub readonly agenda: List<Bill> = [],
+  pub readonly book: Book,
+  pub readonly records: List<Record> = [],
+  pub readonly seed: Int,
 }
 
 pub fn Game.new(seed: Int) -> Game {
@@ -41,7 +53,9 @@ pub fn Game.new(seed: Int) -> Game {
   var game = Game {
     house: Assembly(winter, capital, members.elect(edit rng)),
     journal: Journal(inherited),
-    realm: Realm(),
+    realm: Realm(edit rng),
+    book: Book(),
+    seed,
   }
 
   game.await_spring()
@@ -53,17 +67,19 @@ pub fn Game.host(self) -> Province { @house.camp.province() }
 
 pub fn Game.year(self) -> Int { @house.date.year }
 
-pub fn Game.laws_in_force(self) -> Laws { @journal.laws }
+pub fn Game.laws_in_force(self) -> Laws { @journal.laws.defied_by(@realm.defiant()) }
 
-fn Game.pass_day(edit self, bound_for: Province, pace: Pace = :walk) {
-  pays_own_way = @house.date.is_winter()
-  @house.pass_day(bound_for, pace, @laws_in_force(), [])
-  @house.sup(pays_own_way or @realm.feed(@host(), @house.roll().size))
+// In a recess, members find their own food.
+fn Game.pass_day(edit self, bound_for: Province, pace: Pace = :walk, is_recess: Bool = false) {
+  @house.pass_day(bound_for, pace, @laws_in_force(), @realm.defiant())
+  @house.sup(is_recess or @realm.feed(@host(), @house.roll().size))
 }
 
 fn Game.await_spring(edit self) {
   year = @year()
-  while @year() == year { @pass_day(@host()) }
+  while @year() == year { @pass_day(@host(), is_recess: true) }
+  var rng = random.stream(@seed, @year())
+  @realm.gather_petitions(@journal.laws, edit rng)
 }
 
 fn Game.check_time_for(self, days: Int) {
@@ -119,7 +135,7 @@ pub fn Game.count(self, bill: Bill) -> Division {
     bill,
     year: @year(),
     laws: @journal.laws,
-    petitioners: [],
+    petitioners: @realm.petitioners(bill),
     promises: [],
   })
 }
@@ -128,11 +144,28 @@ pub fn Game.count(self, bill: Bill) -> Division {
 pub fn Game.hold_vote(edit self) {
   bill = @agenda.first() else fail Refusal.no_business
   @check_time_for(days_per_vote)
+  if bill.cost() > @realm.treasury { fail Refusal.too_dear(bill) }
   vote = @count(bill)
   outcome = vote.outcome()
   if outcome == :no_quorum { fail Refusal.no_quorum }
 
   @journal.enter(vote)
+  if outcome == :carried { @realm.spend(bill.cost()) }
   @agenda = @agenda[1..].filter(other => @objection_to(other) is none)
   for _ in 0..days_per_vote { @pass_day(@host()) }
+}
+
+// Writes the year's record, and unless that ends the game, winters where parliament stands.
+pub fn Game.adjourn(edit self) {
+  @book.close_year()
+  @records.push(@realm.close_year(@year(), @journal, @book))
+  if @ending() is none { @await_spring() }
+}
+
+pub fn Game.ending(self) -> Ending? {
+  defiant = @realm.defiant().size
+  if defiant >= defiant_to_dissolve { return :dissolved }
+  if @records.size < term_years { return none }
+  if @realm.treasury < hall_cost { return :no_hall }
+  if defiant == 0 { :whole_realm } else { :smaller_realm }
 }

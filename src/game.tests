@@ -1,3 +1,5 @@
+import ./land { Road }
+
 test "parliament opens in the capital on the first day, with its neighbors present" (seed: Int) {
   game = Game(seed)
   expect game.house.date == Date { year: 1, day: 1 } and game.host() == :emberley
@@ -66,4 +68,27 @@ test "a law settles its subject for the year" {
   game.hold_vote()
   expect game.journal.laws.rate(:cargo) == 2 and game.agenda.is_empty()
   expect game.move(each(Bill.tax(:cargo), Bill.ease(:cargo))) fails :settled(:tax(:cargo))
+}
+
+test "a road is paid for when it passes, and can't be put without the money" {
+  var game = Game(1)
+  for road in [Road.wool_street, :mill_lane, :kings_ride] { game.move(:pave(road)) }
+  game.hold_vote()
+  game.hold_vote()
+  expect game.realm.treasury == 0 and game.days_to(:dunwold, :trot) == 3
+  expect game.hold_vote() fails :too_dear(:pave(:kings_ride))
+}
+
+test "a parliament that never leaves the capital loses the realm" (seed: Int) {
+  var game = Game(seed)
+  while game.ending() is none {
+    if game.house.roll().size >= division.quorum {
+      game.move(:pave(:coast_road))
+      game.hold_vote()
+    }
+
+    game.adjourn()
+  }
+
+  expect game.ending() == :dissolved and game.records.size <= 3 and game.realm.obeys(:emberley)
 }

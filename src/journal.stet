@@ -1,6 +1,7 @@
 // The laws, and the votes that made them. No other module can change either.
 import ./division { Division }
 import ./laws { Bill, Laws }
+import ./land { Province }
 
 pub type Journal { pub readonly laws: Laws, pub readonly divisions: List<Division> = [] }
   // No law changes without a new vote on record, with 15 present and more ayes than noes.
@@ -26,4 +27,10 @@ pub fn Journal.passed_in(self, year: Int) -> List<Bill> {
   @divisions.filter_map(vote => {
     if vote.date.year == year and vote.outcome() == :carried { vote.bill } else { none }
   })
+}
+
+// The last year in which a vote was held in this province. All were heard in year 0, in the old
+// Hall.
+pub fn Journal.year_last_heard(self, province: Province) -> Int {
+  @divisions.last_where(vote => vote.host == province)?.date.year else 0
 }

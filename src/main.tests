@@ -21,3 +21,11 @@ test "a seed repeats its game, and has to be a number" with scenarios {
     expect run_command("--seed oats").exit_code == 2
   })
 }
+
+test "a realm that's neglected stops obeying, and that ends the game" with scenarios {
+  with_game(() => {
+    output = run_command("--seed 1", input: "adjourn\n".repeat(3) + "help\n").stdout
+    expect output.contains("Ashfell HAS STOPPED OBEYING. It withholds 6 crowns")
+    expect output.contains("THE REALM IS DISSOLVED.") and not output.contains("this list")
+  })
+}

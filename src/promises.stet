@@ -32,8 +32,8 @@ pub fn Book.new() -> Book { Book {} }
 
 pub fn Book.record(edit self, take promise: Promise) { @entries.push(promise) }
 
-pub fn Book.has_bargained(self, province: Province, year: Int) -> Bool {
-  @entries.any(promise => promise.province == province and promise.year == year)
+pub fn Book.made_to(self, province: Province, year: Int) -> read Promise? {
+  @entries.first_where(promise => promise.province == province and promise.year == year)
 }
 
 // Marks the promises that a vote has fulfilled, by where it was held or by what it passed.

@@ -27,6 +27,7 @@ pub fn signed(number: Int) -> Text {
   if number > 0 { "+{number}" } else { "{number}" }
 }
 
+pub fn crowns(count: Int) -> Text { count.with_noun("crown", "crowns") }
 pub fn days(count: Int) -> Text { count.with_noun("day", "days") }
 
 expect series(["a"]) == "a" and series(["a", "b", "c"], "or") == "a, b or c"

@@ -1,18 +1,101 @@
-// How each province stands with parliament.
+// How each province stands with parliament, and the treasury that they pay into.
 import arrays
-import ./land { Province }
+import random
+import ./accounts { Account, Loyalty, Treatment }
+import ./journal { Journal }
+import ./land { Province, Road }
+import ./laws { Bill, Laws }
+import ./promises { Book }
 import ./stores { Stores }
 
-pub data Standing { stores: Stores }
+pub data Standing { loyalty: Loyalty, stores: Stores, petition: Bill? = none }
 
-pub type Realm { standings: [Standing; 9] }
+pub type Realm { standings: [Standing; 9], pub readonly treasury: Size = 40 }
 
-pub fn Realm.new() -> Realm {
-  Realm { standings: arrays.map(Province.all, _ => Standing { stores: Stores() }) }
+pub fn Realm.new(edit rng: random.Rng) -> Realm {
+  standings =
+    arrays.map(Province.all, _ => Standing { loyalty: rng.between(45, 60), stores: Stores() })
+  Realm { standings }
 }
 
 pub fn Realm.standing(self, province: Province) -> Standing { @standings[Int(province)] }
 
+pub fn Realm.obeys(self, province: Province) -> Bool {
+  accounts.is_obedient(@standing(province).loyalty)
+}
+
+pub fn Realm.defiant(self) -> List<Province> {
+  Province.all.filter(province => not @obeys(province))
+}
+
+pub fn Realm.petitioners(self, bill: Bill) -> List<Province> {
+  Province.all.filter(province => @standing(province).petition == bill)
+}
+
 pub fn Realm.feed(edit self, host: Province, mouths: Size) -> Bool {
   @standings[Int(host)].stores.feed(mouths)
+}
+
+pub fn Realm.spend(edit self, crowns: Int) {
+  require 0 <= crowns <= @treasury
+
+  @treasury -= crowns
+}
+
+// Each province asks for one law that would serve it, if any is left to ask for.
+pub fn Realm.gather_petitions(edit self, laws: Laws, edit rng: random.Rng) {
+  for province in Province.all {
+    var wishes = Road.all.filter(road => road.touches(province)).map(road => Bill.pave(road))
+    wishes.extend([:ease(province.staple), :open(province)])
+    @standings[Int(province)].petition = rng.choice(wishes.filter(bill => laws.would_change(bill)))
+  }
+}
+
+// The yearly record, with an account for each province in order.
+pub data Record {
+  year: Int,
+  accounts: List<Account>,
+  laws: Laws,
+  passed: List<Bill>,
+  treasury: Size,
+}
+
+fn Realm.account(self, province: Province, year: Int, journal: Journal, book: Book) -> Account {
+  standing = @standing(province)
+  treatment = Treatment {
+    years_unheard: year - journal.year_last_heard(province),
+    is_petition_granted: standing.petition is some(bill) and journal.passed_in(year).has(bill),
+    promise: book.made_to(province, year)?.status,
+    stores: standing.stores,
+  }
+
+  accounts.reckon(province, standing.loyalty, treatment, journal.laws)
+}
+
+pub fn Realm.close_year(edit self, year: Int, journal: Journal, book: Book) -> Record {
+  // The record tells the truth about who obeys, and only they pay.
+  claim result.accounts.size == Province.all.size
+  claim every province: Province {
+    account = result.accounts[Int(province)]
+    account.province == province
+      and account.obeys == @obeys(province)
+      and account.paid == if account.obeys { account.due } else { 0 }
+  }
+
+  claim @treasury == old @treasury + result.accounts.sum(account => account.paid)
+
+  reckoned = Province.all.map(province => @account(province, year, journal, book))
+  for at, edit standing in @standings {
+    standing.loyalty = reckoned[at].loyalty
+    standing.stores.restock()
+  }
+
+  @treasury += reckoned.sum(account => account.paid)
+  Record {
+    year,
+    accounts: reckoned,
+    laws: journal.laws,
+    passed: journal.passed_in(year),
+    treasury: @treasury,
+  }
 }

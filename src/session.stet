@@ -2,14 +2,17 @@
 import ./commands { Command, Misread }
 import ./game { Game, Refusal }
 import ./prose
+import ./views/annals
 import ./views/company
 import ./views/country
 import ./views/guide
 import ./views/votes
 
-pub type Session { pub readonly game: Game, pub readonly has_quit: Bool = false }
+pub type Session { pub readonly game: Game, has_quit: Bool = false }
 
 pub fn Session.new(seed: Int) -> Session { Session { game: Game(seed) } }
+
+pub fn Session.is_over(self) -> Bool { @has_quit or @game.ending() is not none }
 
 pub fn Session.answer(edit self, line: Str) -> Text {
   if line.is_blank() { return "" }
@@ -47,6 +50,8 @@ fn Session.obey(edit self, command: Command) -> Text {
       votes.count(@game.count(bill), @game)
     }
     :why(number) => votes.why(number, @game)
+    :adjourn => @end_year()
+    :record(year) => annals.past_record(year, @game)
     :look => country.look(@game)
     :roll => company.roll(@game.house)
     :help => guide.help()
@@ -81,4 +86,17 @@ fn Session.sit(edit self) -> Text {
   text
 }
 
-fn Session.end_turn(self) -> Text { "\n" + country.look(@game) }
+fn Session.end_turn(edit self) -> Text {
+  "\n" + if @game.house.date.is_winter() { @end_year() } else { country.look(@game) }
+}
+
+fn Session.end_year(edit self) -> Text {
+  @game.adjourn()
+  next = if @game.ending() is some(ending) {
+    annals.verdict(ending, @game)
+  } else {
+    country.look(@game)
+  }
+
+  "{annals.past_record(none, @game)}\n{next}"
+}

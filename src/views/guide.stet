@@ -26,6 +26,8 @@ pub fn refusal(reason: Refusal, game: Game) -> Text {
     :settled(law) => "The house voted this year to {law.title()}, and that stands until spring."
     :not_moved => "That bill isn't in the order of business."
     :no_business => "There's nothing to vote on. Move a bill first."
+    :too_dear(bill) => "To {bill.title()} costs {prose.crowns(bill.cost())}, and the treasury has "
+      + "{game.realm.treasury}. Drop that bill, or put another first."
     :no_quorum => "No vote can be held: {company.attendance(game.house)}."
   })
 }
