@@ -1,4 +1,5 @@
 // Reads a line of the player's. Case doesn't matter, and any word can be cut short.
+import ./game { Offer }
 import ./horses { Pace }
 import ./land { Province, Road, Trade }
 import ./laws { Bill }
@@ -9,12 +10,14 @@ pub type Command =
   | wait(days: Int)
   | move(Bill, is_first: Bool)
   | drop(Bill)
+  | offer(Province, Offer, Bill)
   | sit
   | bills
   | count(Bill)
   | why(vote: Int?)
   | adjourn
   | record(year: Int?)
+  | promises
   | look
   | roll
   | help
@@ -22,22 +25,24 @@ pub type Command =
 
 pub data Misread { message: Text }
 
-pub table Verb | operands: Str | summary: Str {
-  ride         | "TOWN [PACE]" | "go to a neighboring town, at a trot unless you say"
-  wait         | "[DAYS]"      | "rest the horses, and let stragglers come in"
-  move         | "BILL"        | "put a bill last in the order of business"
-  first        | "BILL"        | "put a bill first"
-  drop         | "BILL"        | "withdraw a bill"
-  sit          | ""            | "vote on the bills in order, at two days each"
-  adjourn      | ""            | "end the year now"
-  bills        | ""            | "every bill, and how it would fare today"
-  count        | "BILL"        | "how each member would vote today, and why"
-  why          | "[NUMBER]"    | "each member's reasons in a past vote"
-  look         | ""            | "where you are, and who is with you"
-  roll         | ""            | "every member, their horse and where they are"
-  record       | "[YEAR]"      | "a past year's record"
-  help         | ""            | "this list"
-  quit         | ""            | "leave the game"
+pub table Verb | operands: Str         | summary: Str {
+  ride         | "TOWN [PACE]"         | "go to a neighboring town, by default at a trot"
+  wait         | "[DAYS]"              | "rest the horses, and let stragglers come in"
+  move         | "BILL"                | "put a bill last in the order of business"
+  first        | "BILL"                | "put a bill first"
+  drop         | "BILL"                | "withdraw a bill"
+  offer        | "TOWN PRICE for BILL" | "buy pledges from that town's members here"
+  sit          | ""                    | "vote on the bills in order, at two days each"
+  adjourn      | ""                    | "end the year now"
+  bills        | ""                    | "every bill, and how it would fare today"
+  count        | "BILL"                | "how each member would vote today, and why"
+  why          | "[NUMBER]"            | "each member's reasons in a past vote"
+  look         | ""                    | "where you are, and who is with you"
+  roll         | ""                    | "every member, their horse and where they are"
+  promises     | ""                    | "the book of promises"
+  record       | "[YEAR]"              | "a past year's record"
+  help         | ""                    | "this list"
+  quit         | ""                    | "leave the game"
 }
 
 type Words { left: Deque<Text> }
@@ -91,6 +96,12 @@ fn Words.bill(edit self) -> Bill {
   }
 }
 
+fn Words.offer(edit self) -> Offer {
+  offer = @one_of("price", Offer.all, choice => choice.name)
+  if @left.first() == "for" { _ = @left.pop_front() }
+  offer
+}
+
 // Returns none at the end of the line.
 fn Words.number(edit self) -> Int? {
   word = try @left.pop_front()
@@ -104,6 +115,8 @@ fn Words.command(edit self, verb: Verb) -> Command {
     :wait => :wait(@number() else 1)
     :move | :first => :move(@bill(), verb == :first)
     :drop => :drop(@bill())
+    :offer => :offer(@province(), @offer(), @bill())
+    :promises => :promises
     :sit => :sit
     :bills => :bills
     :count => :count(@bill())

@@ -19,3 +19,6 @@ expect parse("move pave a-i") fails Misread { message: "No road joins Ashfell an
 test "every bill can be typed just as it's printed" {
   for bill in laws.all_bills() { expect parse("count {bill.title()}") == :count(bill) }
 }
+
+expect parse("offer dunwold visit for tax wine") == :offer(:dunwold, :visit, :tax(:wine))
+expect parse("o d p t wi") == :offer(:dunwold, :petition, :tax(:wine))

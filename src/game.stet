@@ -9,7 +9,7 @@ import ./journal { Journal }
 import ./land { Place, Province }
 import ./laws { Bill, Laws }
 import ./members
-import ./promises { Book }
+import ./promises { Book, Price, Promise }
 import ./realm { Realm, Record }
 
 const capital = Province.emberley
@@ -32,6 +32,10 @@ pub type Refusal =
   | no_business
   | no_quorum
   | too_dear(Bill)
+  | nobody_from(Province)
+  | already_bargained(Province)
+  | already_visited(Province)
+  | no_petition(Province)
 
 pub type Game {
   pub readonly house: Assembly,
@@ -129,6 +133,36 @@ pub fn Game.withdraw(edit self, bill: Bill) {
   @agenda.retain(other => other != bill)
 }
 
+pub type Offer = visit | petition
+
+fn Game.price_of(self, offer: Offer, province: Province) -> Price {
+  match offer {
+    :visit => {
+      if province == @host() or @is_heard(province) { fail Refusal.already_visited(province) }
+      :visit
+    }
+    :petition => {
+      wish = @realm.standing(province).petition else fail Refusal.no_petition(province)
+      if @objection_to(wish) is some(objection) { fail objection }
+      :law(wish)
+    }
+  }
+}
+
+pub fn Game.is_heard(self, province: Province) -> Bool {
+  @journal.year_last_heard(province) == @year()
+}
+
+// Buys pledges for the bill from those of the province's members who are here to shake hands.
+pub fn Game.bargain(edit self, province: Province, offer: Offer, bill: Bill) {
+  if @objection_to(bill) is some(objection) { fail objection }
+  if @book.made_to(province, @year()) is not none { fail Refusal.already_bargained(province) }
+  pledged = @house.roll().filter(seat => @house.members[seat].home == province)
+  if pledged.is_empty() { fail Refusal.nobody_from(province) }
+  price = @price_of(offer, province)
+  @book.record(Promise { year: @year(), province, pledged, bill, price })
+}
+
 // How the house would vote at this moment.
 pub fn Game.count(self, bill: Bill) -> Division {
   Division(@house, Question {
@@ -136,7 +170,7 @@ pub fn Game.count(self, bill: Bill) -> Division {
     year: @year(),
     laws: @journal.laws,
     petitioners: @realm.petitioners(bill),
-    promises: [],
+    promises: @book.entries,
   })
 }
 
@@ -150,6 +184,7 @@ pub fn Game.hold_vote(edit self) {
   if outcome == :no_quorum { fail Refusal.no_quorum }
 
   @journal.enter(vote)
+  @book.note_vote(@host(), if outcome == :carried { bill } else { none })
   if outcome == :carried { @realm.spend(bill.cost()) }
   @agenda = @agenda[1..].filter(other => @objection_to(other) is none)
   for _ in 0..days_per_vote { @pass_day(@host()) }

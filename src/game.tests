@@ -92,3 +92,31 @@ test "a parliament that never leaves the capital loses the realm" (seed: Int) {
 
   expect game.ending() == :dissolved and game.records.size <= 3 and game.realm.obeys(:emberley)
 }
+
+test "pledges turn a vote, and a promise that isn't kept comes back as a grudge" {
+  var game = Game(1)
+  bill = Bill.tax(:wine)
+  expect game.count(bill).outcome() == :lost
+  game.bargain(:dunwold, :visit, bill)
+  game.bargain(:emberley, :petition, bill)
+  game.move(bill)
+  game.hold_vote()
+  expect game.journal.laws.rate(:wine) == 2
+
+  game.ride(:dunwold, :walk)
+  game.move(:pave(:coast_road))
+  game.hold_vote()
+  game.adjourn()
+  expect game.book.entries.map(promise => promise.status) == [:kept, :broken]
+  aggrieved = game.count(bill).ballots.filter(ballot => ballot.reasons.has(:grudge(1)))
+  expect aggrieved.map(ballot => ballot.seat) == [16, 17, 18, 19]
+}
+
+test "a bargain needs members to strike it, and something to offer them" {
+  var game = Game(1)
+  bill = Bill.tax(:wine)
+  expect game.bargain(:inchport, :visit, bill) fails :nobody_from(:inchport)
+  expect game.bargain(:emberley, :visit, bill) fails :already_visited(:emberley)
+  game.bargain(:dunwold, :visit, bill)
+  expect game.bargain(:dunwold, :petition, bill) fails :already_bargained(:dunwold)
+}

@@ -3,6 +3,7 @@ import ./commands { Command, Misread }
 import ./game { Game, Refusal }
 import ./prose
 import ./views/annals
+import ./views/bargains
 import ./views/company
 import ./views/country
 import ./views/guide
@@ -43,6 +44,12 @@ fn Session.obey(edit self, command: Command) -> Text {
       @game.withdraw(bill)
       votes.agenda(@game)
     }
+    :offer(province, offer, bill) => {
+      @game.bargain(province, offer, bill)
+      bargains.entry(@game.book.entries.size, @game)
+        + "Today's count to {bill.title()}: {votes.forecast(@game.count(bill))}.\n"
+    }
+    :promises => bargains.book(@game)
     :sit => @sit() + @end_turn()
     :bills => votes.bills(@game)
     :count(bill) => {

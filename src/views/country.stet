@@ -1,6 +1,7 @@
 // What the player is told about the provinces.
 import ../game { Game }
 import ../prose
+import ./bargains
 import ./company
 import ./votes
 
@@ -19,5 +20,5 @@ pub fn look(game: Game) -> Text {
   text += prose.item("{company.attendance(game.house)}.")
   text += prose.item(larder(game))
   text += prose.item("Roads lead to {prose.series(host.neighbors().map(town => "{town.title}"))}.")
-  text + votes.agenda(game)
+  text + bargains.reminders(game) + votes.agenda(game)
 }

@@ -28,6 +28,10 @@ pub fn refusal(reason: Refusal, game: Game) -> Text {
     :no_business => "There's nothing to vote on. Move a bill first."
     :too_dear(bill) => "To {bill.title()} costs {prose.crowns(bill.cost())}, and the treasury has "
       + "{game.realm.treasury}. Drop that bill, or put another first."
+    :nobody_from(province) => "No member for {province.title} is here to bargain with."
+    :already_bargained(province) => "{province.title} has struck its bargain for this year."
+    :already_visited(province) => "Parliament has already come to {province.title} this year."
+    :no_petition(province) => "{province.title} has nothing left to ask for."
     :no_quorum => "No vote can be held: {company.attendance(game.house)}."
   })
 }
