@@ -19,6 +19,7 @@ pub type Command =
   | record(year: Int?)
   | promises
   | look
+  | map
   | roll
   | help
   | quit
@@ -38,6 +39,7 @@ pub table Verb | operands: Str         | summary: Str {
   count        | "BILL"                | "how each member would vote today, and why"
   why          | "[NUMBER]"            | "each member's reasons in a past vote"
   look         | ""                    | "where you are, and who is with you"
+  map          | ""                    | "the roads, the provinces and the treasury"
   roll         | ""                    | "every member, their horse and where they are"
   promises     | ""                    | "the book of promises"
   record       | "[YEAR]"              | "a past year's record"
@@ -124,6 +126,7 @@ fn Words.command(edit self, verb: Verb) -> Command {
     :adjourn => :adjourn
     :record => :record(@number())
     :look => :look
+    :map => :map
     :roll => :roll
     :help => :help
     :quit => :quit

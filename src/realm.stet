@@ -32,6 +32,11 @@ pub fn Realm.petitioners(self, bill: Bill) -> List<Province> {
   Province.all.filter(province => @standing(province).petition == bill)
 }
 
+// What a year would bring in under these laws, if the same provinces went on obeying.
+pub fn Realm.income(self, laws: Laws) -> Int {
+  Province.all.filter(province => @obeys(province)).sum(province => accounts.dues(province, laws))
+}
+
 pub fn Realm.feed(edit self, host: Province, mouths: Size) -> Bool {
   @standings[Int(host)].stores.feed(mouths)
 }

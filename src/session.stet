@@ -3,6 +3,7 @@ import ./commands { Command, Misread }
 import ./game { Game, Refusal }
 import ./prose
 import ./views/annals
+import ./views/atlas
 import ./views/bargains
 import ./views/company
 import ./views/country
@@ -60,6 +61,8 @@ fn Session.obey(edit self, command: Command) -> Text {
     :adjourn => @end_year()
     :record(year) => annals.past_record(year, @game)
     :look => country.look(@game)
+    :map => atlas.map(@game.host(), @game.laws_in_force(), @game.realm.defiant())
+      + "\n{country.survey(@game)}"
     :roll => company.roll(@game.house)
     :help => guide.help()
     :quit => {

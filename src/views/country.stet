@@ -1,5 +1,8 @@
 // What the player is told about the provinces.
-import ../game { Game }
+import ../accounts
+import ../calendar
+import ../game { Game, hall_cost }
+import ../land { Province, Trade }
 import ../prose
 import ./bargains
 import ./company
@@ -13,12 +16,55 @@ fn larder(game: Game) -> Text {
   "Rations in store: {rations}, enough for {prose.days(rations / mouths)}."
 }
 
+fn petition(province: Province, game: Game) -> Text {
+  wish = game.realm.standing(province).petition else return "none"
+  if game.journal.passed_in(game.year()).has(wish) { "granted" } else { wish.title() }
+}
+
+fn mood(province: Province, game: Game) -> Text {
+  defiance = if game.realm.obeys(province) { "" } else { ", DEFIANT" }
+  heard = if game.is_heard(province) { "heard" } else { "not yet heard" }
+  "Loyalty {game.realm.standing(province).loyalty}{defiance}, {heard} this year. "
+    + "Petition: {petition(province, game)}."
+}
+
+fn finances(game: Game) -> Text {
+  laws = game.journal.laws
+  rates = Trade.all.map(trade => "{trade.name} {laws.rate(trade)}").join(", ")
+  income = game.realm.income(laws)
+  "  Tax rates: {rates}.\n"
+    + "  Treasury: {game.realm.treasury} of the Hall's {hall_cost} crowns, and {income} a year coming in.\n"
+}
+
+pub fn survey(game: Game) -> Text {
+  var rows: List<List<Text>> = [
+    ["Province", "Loyal", "Trade", "Food", "Harvest", "Grass", "Petition"],
+  ]
+  for province in Province.all {
+    standing = game.realm.standing(province)
+    rows.push([
+      "{province.title}{if game.is_heard(province) { "*" } else { "" }}",
+      "{standing.loyalty}{if game.realm.obeys(province) { "" } else { "!" }}",
+      province.staple.name,
+      "{standing.stores.rations}",
+      "{calendar.harvest_start(province)}-{calendar.harvest_end(province)}",
+      if game.laws_in_force().is_enclosed(province) { "fenced" } else { "open" },
+      petition(province, game),
+    ])
+  }
+
+  prose.columns(rows)
+    + "  * heard this year   ! defiant, with loyalty under {accounts.least_to_obey}\n"
+    + finances(game)
+}
+
 pub fn look(game: Game) -> Text {
   host = game.host()
   date = game.house.date
   var text = "== {host.title}, {date.title()} ({prose.days(date.days_left())} to winter) ==\n"
   text += prose.item("{company.attendance(game.house)}.")
   text += prose.item(larder(game))
+  text += prose.item(mood(host, game))
   text += prose.item("Roads lead to {prose.series(host.neighbors().map(town => "{town.title}"))}.")
   text + bargains.reminders(game) + votes.agenda(game)
 }

@@ -82,11 +82,20 @@ pub fn agenda(game: Game) -> Text {
   text
 }
 
+fn yearly_gain(bill: Bill, game: Game) -> Int {
+  var amended = game.journal.laws
+  amended.enact(bill)
+  game.realm.income(amended) - game.realm.income(game.journal.laws)
+}
+
 pub fn bills(game: Game) -> Text {
-  var rows = List<List<Text>>()
+  var rows: List<List<Text>> = [["Bill", "A year", "Today", "Petition of"]]
   for bill in laws.all_bills().filter(bill => game.objection_to(bill) is none) {
-    rows.push([bill.title(), forecast(game.count(bill))])
+    gain = yearly_gain(bill, game)
+    askers = game.realm.petitioners(bill).map(province => "{province.title}").join(" ")
+    rows.push([bill.title(), prose.signed(gain), forecast(game.count(bill)), askers])
   }
 
   prose.columns(rows)
+    + "  A year is in crowns. Paving also costs {laws.paving_cost} when it passes.\n"
 }
