@@ -35,6 +35,11 @@ pub fn Assembly.roll(self) -> List<Seat> {
   seats
 }
 
+// How many are riding to the parliament, but aren't with it.
+pub fn Assembly.stragglers(self) -> Int {
+  @members.count(member => member.errand == :attending and member.place != @camp)
+}
+
 // The Speaker changes horses at every inn, and so always keeps the pace.
 pub fn next_camp(camp: Place, bound_for: Province, pace: Pace, laws: Laws) -> Place {
   land.stage_toward(camp, :town(bound_for), road => pace.leagues + members.bonus_on(road, laws)).end

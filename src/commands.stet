@@ -11,6 +11,7 @@ pub type Command =
   | move(Bill, is_first: Bool)
   | drop(Bill)
   | offer(Province, Offer, Bill)
+  | scout(Bill?)
   | sit
   | bills
   | count(Bill)
@@ -21,6 +22,7 @@ pub type Command =
   | look
   | map
   | roll
+  | rules
   | help
   | quit
 
@@ -37,12 +39,14 @@ pub table Verb | operands: Str         | summary: Str {
   adjourn      | ""                    | "end the year now"
   bills        | ""                    | "every bill, and how it would fare today"
   count        | "BILL"                | "how each member would vote today, and why"
+  scout        | "[BILL]"              | "how a bill would fare after each ride"
   why          | "[NUMBER]"            | "each member's reasons in a past vote"
   look         | ""                    | "where you are, and who is with you"
   map          | ""                    | "the roads, the provinces and the treasury"
   roll         | ""                    | "every member, their horse and where they are"
   promises     | ""                    | "the book of promises"
   record       | "[YEAR]"              | "a past year's record"
+  rules        | ""                    | "how it all works"
   help         | ""                    | "this list"
   quit         | ""                    | "leave the game"
 }
@@ -119,6 +123,8 @@ fn Words.command(edit self, verb: Verb) -> Command {
     :drop => :drop(@bill())
     :offer => :offer(@province(), @offer(), @bill())
     :promises => :promises
+    :scout => :scout(if @is_done() { none } else { @bill() })
+    :rules => :rules
     :sit => :sit
     :bills => :bills
     :count => :count(@bill())

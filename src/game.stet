@@ -90,6 +90,8 @@ fn Game.check_time_for(self, days: Int) {
   if days > @house.date.days_left() { fail Refusal.winter_first(days) }
 }
 
+pub fn Game.has_time_to_vote(self) -> Bool { days_per_vote <= @house.date.days_left() }
+
 pub fn Game.days_to(self, town: Province, pace: Pace) -> Int {
   var camp = @house.camp, days = 0
   while camp != Place.town(town) {

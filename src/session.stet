@@ -8,11 +8,21 @@ import ./views/bargains
 import ./views/company
 import ./views/country
 import ./views/guide
+import ./views/scouts
 import ./views/votes
 
 pub type Session { pub readonly game: Game, has_quit: Bool = false }
 
 pub fn Session.new(seed: Int) -> Session { Session { game: Game(seed) } }
+
+pub fn Session.opening(self) -> Text {
+  [guide.welcome(@game.seed), @map(), country.look(@game)].join("\n")
+}
+
+fn Session.map(self) -> Text {
+  atlas.map(@game.host(), @game.laws_in_force(), @game.realm.defiant())
+    + "\n{country.survey(@game)}"
+}
 
 pub fn Session.is_over(self) -> Bool { @has_quit or @game.ending() is not none }
 
@@ -57,13 +67,17 @@ fn Session.obey(edit self, command: Command) -> Text {
       if @game.objection_to(bill) is some(objection) { fail objection }
       votes.count(@game.count(bill), @game)
     }
+    :scout(bill) => {
+      if bill is some(asked) and @game.objection_to(asked) is some(objection) { fail objection }
+      scouts.report(bill else @game.agenda.first(), @game)
+    }
     :why(number) => votes.why(number, @game)
     :adjourn => @end_year()
     :record(year) => annals.past_record(year, @game)
     :look => country.look(@game)
-    :map => atlas.map(@game.host(), @game.laws_in_force(), @game.realm.defiant())
-      + "\n{country.survey(@game)}"
+    :map => @map()
     :roll => company.roll(@game.house)
+    :rules => guide.rules()
     :help => guide.help()
     :quit => {
       @has_quit = true

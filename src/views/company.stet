@@ -8,7 +8,7 @@ import ../prose
 
 pub fn attendance(house: Assembly) -> Text {
   present = house.roll().size
-  coming = house.members.count(member => member.errand == :attending) - present
+  coming = house.stragglers()
   var text = "{present} of {house.members.size} present"
   if present < quorum { text += ", {quorum - present} short of a quorum" }
   if coming > 0 { text += ", and {coming} on the way" }

@@ -1,14 +1,74 @@
 // How to play, and why a move was refused.
+import ../accounts
+import ../calendar
 import ../commands { Verb }
-import ../game { Game, Refusal }
+import ../division { quorum }
+import ../game { Game, Refusal, defiant_to_dissolve, hall_cost, term_years }
+import ../horses { Pace }
+import ../laws
 import ../prose
 import ./company
+
+pub fn welcome(seed: Int) -> Text {
+  "PARLIAMENT IN THE SADDLE (seed {seed})\n\n"
+    + prose.paragraph(
+      """
+        The Hall of Verrany has burned down, and its parliament has taken to the road. You are the
+        Speaker. You have {term_years} years to save {hall_cost} crowns for a new Hall, and to keep all
+        nine provinces obeying. Only the members who keep up with you can vote, and nothing passes with
+        fewer than {quorum}. Everyone would rather tax somebody else, so choose your road with care.
+        """.replace("\n", " ")
+    )
+    + "\nTry: bills, move tax wool, scout, ride hartvale, sit, why. Or: help, rules.\n"
+}
+
+pub fn rules() -> Text {
+  topics: List<Text> = [
+    """
+      RIDING. A year has {calendar.season_days} days before winter. A walk covers {Pace.walk.leagues}
+      leagues a day, a trot {Pace.trot.leagues} and a gallop {Pace.gallop.leagues}, and paving adds
+      {horses.paving_bonus}. Anything above a walk tires a horse, and slows it. Ponies can trot for
+      weeks, and coursers are quick but soon spent. Rest mends them, three times as fast on open
+      grass as among fences.
+      """,
+    """
+      MEMBERS. They set out when you make for a town near their home. The homely soon turn back, the
+      steady follow farther, and the zealous go anywhere. All but merchants leave for their own
+      province's harvest. Each eats a ration a night from the host, and leaves if kept hungry.
+      """,
+    """
+      VOTES. A vote needs {quorum} present, and a tie is lost. Each member adds up their reasons, and
+      abstains if they come to 0. Members come and go between votes, so the order matters. A bill that
+      fails can be moved again, but one that passes settles its subject until spring.
+      """,
+    """
+      LAWS. A tax rate runs from 0 to {laws.top_rate}. Each winter a province pays the rate on every
+      trade, and three times the rate on its own. Enclosing its pasture adds {accounts.rent} crowns of
+      rent. Paving costs {laws.paving_cost}, and earns {accounts.toll} a year in tolls at each end.
+      """,
+    """
+      PROMISES. Once a year you may offer each province a visit, or the law that it has petitioned
+      for. Its members who are present then pledge to your bill, which is a strong reason, though not
+      always enough. If you haven't paid by winter, they hold it against every bill next year.
+      """,
+    """
+      LOYALTY. A province is heard if you hold a vote there, won or lost. Each winter, loyalty rises
+      if it was heard or its petition passed. It falls for neglect, faster every year, and for high
+      taxes, fences, eaten stores and broken promises. Under {accounts.least_to_obey}, a province pays
+      nothing, ignores fences and paving, and sends members only to its own town. If
+      {defiant_to_dissolve} are defiant, the realm dissolves.
+      """,
+  ]
+
+  topics.map(topic => prose.paragraph(topic.replace("\n", " "))).join("\n")
+}
 
 pub fn help() -> Text {
   rows: List<List<Text>> = Verb.all.map(verb => [verb.usage(), verb.summary])
   prose.columns(rows) + """
     A PACE is walk, trot or gallop. A TRADE is grain, wool, wine or cargo.
     A BILL is tax TRADE, ease TRADE, enclose TOWN, open TOWN or pave TOWN-TOWN.
+    A PRICE is visit or petition: you promise to sit there, or to pass it.
     Any word can be cut short: "ri d g" rides to Dunwold at a gallop.
 
     """
