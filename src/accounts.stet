@@ -1,7 +1,6 @@
 // One province's year, as it's reckoned at winter: its loyalty, its obedience and what it pays.
 import ./land { Province, Road, Trade }
 import ./laws { Laws }
-import ./promises { Status }
 import ./stores { Stores }
 
 pub const least_to_obey = 30
@@ -31,7 +30,7 @@ pub fn dues(province: Province, laws: Laws) -> Size {
 pub data Treatment {
   years_unheard: Int,  // 0 if a vote was held there this year
   is_petition_granted: Bool,
-  promise: Status?,
+  is_promise_broken: Bool,
   stores: Stores,
 }
 
@@ -39,7 +38,6 @@ pub table Cause | text: Str = name {
   heard
   neglected
   petition      | "petition granted"
-  kept          | "promise kept"
   broken        | "promise broken"
   eaten         | "stores eaten"
   bare          | "barns left bare"
@@ -56,8 +54,7 @@ fn shifts(province: Province, was_obeying: Bool, year: Treatment, laws: Laws) ->
       :heard => if year.years_unheard == 0 { 10 } else { 0 }
       :neglected => -8 * year.years_unheard
       :petition => if year.is_petition_granted { 12 } else { 0 }
-      :kept => if year.promise == :kept { 3 } else { 0 }
-      :broken => if year.promise == :broken { -15 } else { 0 }
+      :broken => if year.is_promise_broken { -15 } else { 0 }
       :eaten => -(year.stores.eaten / rations_per_grumble)
       :bare => if year.stores.rations == 0 { -8 } else { 0 }
       :taxes => if was_obeying { customary_tax - taxes(province, laws) } else { 0 }

@@ -1,5 +1,10 @@
 fn unheard_for(years_unheard: Int) -> Treatment {
-  Treatment { years_unheard, is_petition_granted: false, promise: none, stores: Stores() }
+  Treatment {
+    years_unheard,
+    is_petition_granted: false,
+    is_promise_broken: false,
+    stores: Stores(),
+  }
 }
 
 fn harsh_laws() -> Laws {
@@ -36,8 +41,8 @@ test "harsh laws can drive a province out, but don't stop it from being won back
 }
 
 test "petitions and promises count" {
-  granted = Treatment { ..unheard_for(1), is_petition_granted: true, promise: :kept }
-  expect reckon(:ashfell, 50, granted, Laws {}).loyalty == 50 - 8 + 12 + 3
-  cheated = Treatment { ..unheard_for(1), promise: :broken }
+  granted = Treatment { ..unheard_for(1), is_petition_granted: true }
+  expect reckon(:ashfell, 50, granted, Laws {}).loyalty == 50 - 8 + 12
+  cheated = Treatment { ..unheard_for(1), is_promise_broken: true }
   expect reckon(:ashfell, 50, cheated, Laws {}).loyalty == 50 - 8 - 15
 }

@@ -15,7 +15,7 @@ import ./realm { Realm, Record }
 const capital = Province.emberley
 pub const days_per_vote = 2
 pub const term_years = 5
-pub const hall_cost = 500
+pub const hall_cost = 700
 
 // With this many provinces in defiance, which is most of them, there's nothing left to govern.
 pub const defiant_to_dissolve = 5

@@ -3,22 +3,22 @@
 pub table Pace | leagues: Size {
   walk         | 4
   trot         | 6
-  gallop       | 9
+  gallop       | 10
 }
 
 // A fresh horse can go `best` leagues a day, and loses one for each `stamina` points of fatigue.
 pub table Breed | best: Size | stamina: Int {
-  nag           | 7          | 5
+  nag           | 9          | 3
   pony          | 6          | 24
-  hunter        | 9          | 7
-  courser       | 12         | 4
+  hunter        | 11         | 7
+  courser       | 14         | 4
 }
 
 // Paving adds this many leagues to a day's ride, at no cost to the horse.
 pub const paving_bonus = 3
 
 // The fatigue at which even the best horse is down to a walk.
-const spent = 48
+const spent = 49
 
 pub type Fatigue = Int where 0 <= it <= spent
 pub data Horse { breed: Breed, fatigue: Fatigue = 0 }

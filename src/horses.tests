@@ -5,11 +5,11 @@ test "a galloped hunter slows down, and recovers faster on a common" {
     horse.tire(horse.pace())
   }
 
-  expect paces == [9, 9, 8, 7, 7] and horse.fatigue == 20
+  expect paces == [11, 10, 10, 9, 8] and horse.fatigue == 28
   horse.graze(is_enclosed: true)
-  expect horse.fatigue == 19
+  expect horse.fatigue == 27
   horse.graze(is_enclosed: false)
-  expect horse.fatigue == 16
+  expect horse.fatigue == 24
 }
 
 test "walking tires no horse" (before: Horse) {

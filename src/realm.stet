@@ -70,7 +70,7 @@ fn Realm.account(self, province: Province, year: Int, journal: Journal, book: Bo
   treatment = Treatment {
     years_unheard: year - journal.year_last_heard(province),
     is_petition_granted: standing.petition is some(bill) and journal.passed_in(year).has(bill),
-    promise: book.made_to(province, year)?.status,
+    is_promise_broken: book.made_to(province, year)?.status == :broken,
     stores: standing.stores,
   }
 
