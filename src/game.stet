@@ -92,6 +92,8 @@ fn Game.check_time_for(self, days: Int) {
 
 pub fn Game.has_time_to_vote(self) -> Bool { days_per_vote <= @house.date.days_left() }
 
+pub fn Game.can_afford(self, bill: Bill) -> Bool { bill.cost() <= @realm.treasury }
+
 pub fn Game.days_to(self, town: Province, pace: Pace) -> Int {
   var camp = @house.camp, days = 0
   while camp != Place.town(town) {
@@ -180,7 +182,7 @@ pub fn Game.count(self, bill: Bill) -> Division {
 pub fn Game.hold_vote(edit self) {
   bill = @agenda.first() else fail Refusal.no_business
   @check_time_for(days_per_vote)
-  if bill.cost() > @realm.treasury { fail Refusal.too_dear(bill) }
+  if not @can_afford(bill) { fail Refusal.too_dear(bill) }
   vote = @count(bill)
   outcome = vote.outcome()
   if outcome == :no_quorum { fail Refusal.no_quorum }
@@ -190,6 +192,13 @@ pub fn Game.hold_vote(edit self) {
   if outcome == :carried { @realm.spend(bill.cost()) }
   @agenda = @agenda[1..].filter(other => @objection_to(other) is none)
   for _ in 0..days_per_vote { @pass_day(@host()) }
+}
+
+// The record that would be written if the year ended now.
+pub fn Game.outlook(self) -> Record {
+  var book = copy @book, provinces = copy @realm
+  book.close_year()
+  provinces.close_year(@year(), @journal, book)
 }
 
 // Writes the year's record, and unless that ends the game, winters where parliament stands.

@@ -58,14 +58,14 @@ fn Session.obey(edit self, command: Command) -> Text {
     :offer(province, offer, bill) => {
       @game.bargain(province, offer, bill)
       bargains.entry(@game.book.entries.size, @game)
-        + "Today's count to {bill.title()}: {votes.forecast(@game.count(bill))}.\n"
+        + "Today's count to {bill.title()}: {votes.forecast(bill, @game)}.\n"
     }
     :promises => bargains.book(@game)
     :sit => @sit() + @end_turn()
     :bills => votes.bills(@game)
     :count(bill) => {
       if @game.objection_to(bill) is some(objection) { fail objection }
-      votes.count(@game.count(bill), @game)
+      votes.count(bill, @game)
     }
     :scout(bill) => {
       if bill is some(asked) and @game.objection_to(asked) is some(objection) { fail objection }

@@ -5,7 +5,7 @@ import ../prose
 
 fn debt(promise: Promise) -> Text {
   match promise.price {
-    :visit => "a vote held at {promise.province.title}"
+    :visit => "a vote in its own town"
     :law(bill) => "a law to {bill.title()}"
   }
 }

@@ -38,13 +38,14 @@ fn finances(game: Game) -> Text {
 
 pub fn survey(game: Game) -> Text {
   var rows: List<List<Text>> = [
-    ["Province", "Loyal", "Trade", "Food", "Harvest", "Grass", "Petition"],
+    ["Province", "Loyalty", "Trade", "Food", "Reaps", "Grass", "Petition"],
   ]
-  for province in Province.all {
+  for account in game.outlook().accounts {
+    province = account.province
     standing = game.realm.standing(province)
     rows.push([
       "{province.title}{if game.is_heard(province) { "*" } else { "" }}",
-      "{standing.loyalty}{if game.realm.obeys(province) { "" } else { "!" }}",
+      "{account.before}>{account.loyalty}{if account.obeys { "" } else { "!" }}",
       province.staple.name,
       "{standing.stores.rations}",
       "{calendar.harvest_start(province)}-{calendar.harvest_end(province)}",
@@ -54,8 +55,15 @@ pub fn survey(game: Game) -> Text {
   }
 
   prose.columns(rows)
-    + "  * heard this year   ! defiant, with loyalty under {accounts.least_to_obey}\n"
+    + "  * heard this year. Loyalty is now>if the year ended today; under {accounts.least_to_obey} defies.\n"
     + finances(game)
+}
+
+fn warning(game: Game) -> Text {
+  restless = game.outlook().accounts.filter(account => not account.obeys)
+  if restless.is_empty() { return "" }
+  names = prose.series(restless.map(account => "{account.province.title}"))
+  prose.item("As things stand, {names} will defy you this winter.")
 }
 
 pub fn look(game: Game) -> Text {
@@ -66,5 +74,5 @@ pub fn look(game: Game) -> Text {
   text += prose.item(larder(game))
   text += prose.item(mood(host, game))
   text += prose.item("Roads lead to {prose.series(host.neighbors().map(town => "{town.title}"))}.")
-  text + bargains.reminders(game) + votes.agenda(game)
+  text + warning(game) + bargains.reminders(game) + votes.agenda(game)
 }

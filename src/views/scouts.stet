@@ -23,11 +23,7 @@ pub fn report(bill: Bill?, game: Game) -> Text {
       ]
       if bill is some(asked) {
         row.push(
-          if future.has_time_to_vote() {
-            votes.forecast(future.count(asked))
-          } else {
-            "too late to sit"
-          }
+          if future.has_time_to_vote() { votes.forecast(asked, future) } else { "too late to sit" }
         )
       }
 

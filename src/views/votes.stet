@@ -5,9 +5,12 @@ import ../interests { Reason }
 import ../laws { Bill }
 import ../prose
 
-pub fn tally(vote: Division) -> Text { "{vote.ayes}-{vote.noes}" }
+fn tally(vote: Division) -> Text { "{vote.ayes}-{vote.noes}" }
 
-pub fn forecast(vote: Division) -> Text {
+pub fn forecast(bill: Bill, game: Game) -> Text {
+  vote = game.count(bill)
+  if not game.can_afford(bill) { return "too dear, {tally(vote)}" }
+
   match vote.outcome() {
     :carried => "would pass {tally(vote)}"
     :lost => "would fail {tally(vote)}"
@@ -15,7 +18,7 @@ pub fn forecast(vote: Division) -> Text {
   }
 }
 
-pub fn verdict(vote: Division) -> Text {
+fn verdict(vote: Division) -> Text {
   "{if vote.outcome() == :carried { "CARRIED" } else { "LOST" }} {tally(vote)}"
 }
 
@@ -67,16 +70,16 @@ pub fn why(asked: Int?, game: Game) -> Text {
   heading(number, vote) + explain_ballots(vote, game) + "  {verdict(vote)}.\n"
 }
 
-pub fn count(vote: Division, game: Game) -> Text {
-  "If the house voted today to {vote.bill.title()}: {forecast(vote)}.\n"
-    + explain_ballots(vote, game)
+pub fn count(bill: Bill, game: Game) -> Text {
+  "If the house voted today to {bill.title()}: {forecast(bill, game)}.\n"
+    + explain_ballots(game.count(bill), game)
 }
 
 pub fn agenda(game: Game) -> Text {
   if game.agenda.is_empty() { return "  No business is waiting. Try bills.\n" }
   var text = "  Order of business, as the house stands today:\n"
   for at, bill in game.agenda {
-    text += "    {at + 1}. {bill.title()}: {forecast(game.count(bill))}\n"
+    text += "    {at + 1}. {bill.title()}: {forecast(bill, game)}\n"
   }
 
   text
@@ -93,7 +96,7 @@ pub fn bills(game: Game) -> Text {
   for bill in laws.all_bills().filter(bill => game.objection_to(bill) is none) {
     gain = yearly_gain(bill, game)
     askers = game.realm.petitioners(bill).map(province => "{province.title}").join(" ")
-    rows.push([bill.title(), prose.signed(gain), forecast(game.count(bill)), askers])
+    rows.push([bill.title(), prose.signed(gain), forecast(bill, game), askers])
   }
 
   prose.columns(rows)
