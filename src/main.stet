@@ -19,7 +19,7 @@ fn main() -> u8 {
 fn play(seed: Int) {
   var session = Session(seed), input = io.stdin()
   Console.print(session.opening())
-  while not session.is_over() {
+  while not session.has_quit {
     line = input.read_line() else return
     Console.print(session.answer(line.utf8_lossy()))
   }

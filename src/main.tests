@@ -24,8 +24,9 @@ test "a seed repeats its game, and has to be a number" with scenarios {
 
 test "a realm that's neglected stops obeying, and that ends the game" with scenarios {
   with_game(() => {
-    output = run_command("--seed 1", input: "adjourn\n".repeat(3) + "help\n").stdout
+    output = run_command("--seed 1", input: "adjourn\n".repeat(3) + "adjourn\nrecord 1\n").stdout
     expect output.contains("Ashfell HAS STOPPED OBEYING. It withholds 6 crowns")
-    expect output.contains("THE REALM IS DISSOLVED.") and not output.contains("this list")
+    expect output.contains("THE REALM IS DISSOLVED.") and not output.contains("YEAR 4")
+    expect output.count("THE RECORD OF YEAR 1") == 2
   })
 }

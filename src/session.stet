@@ -11,7 +11,7 @@ import ./views/guide
 import ./views/scouts
 import ./views/votes
 
-pub type Session { pub readonly game: Game, has_quit: Bool = false }
+pub type Session { pub readonly game: Game, pub readonly has_quit: Bool = false }
 
 pub fn Session.new(seed: Int) -> Session { Session { game: Game(seed) } }
 
@@ -24,8 +24,6 @@ fn Session.map(self) -> Text {
     + "\n{country.survey(@game)}"
 }
 
-pub fn Session.is_over(self) -> Bool { @has_quit or @game.ending() is not none }
-
 pub fn Session.answer(edit self, line: Str) -> Text {
   if line.is_blank() { return "" }
   @obey(commands.parse(line)) catch e {
@@ -37,6 +35,9 @@ pub fn Session.answer(edit self, line: Str) -> Text {
 }
 
 fn Session.obey(edit self, command: Command) -> Text {
+  is_about_past = command is :why(_) | :record(_) | :promises | :rules | :help | :quit
+  if @game.ending() is not none and not is_about_past { return guide.after_the_end }
+
   match command {
     :ride(town, pace) => {
       days = prose.days(@game.days_to(town, pace))
@@ -117,7 +118,7 @@ fn Session.end_turn(edit self) -> Text {
 fn Session.end_year(edit self) -> Text {
   @game.adjourn()
   next = if @game.ending() is some(ending) {
-    annals.verdict(ending, @game)
+    "{annals.verdict(ending, @game)}\n{guide.after_the_end}"
   } else {
     country.look(@game)
   }

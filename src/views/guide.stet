@@ -9,6 +9,9 @@ import ../laws
 import ../prose
 import ./company
 
+pub const after_the_end =
+  "The game is over. You can still ask for why, record or promises, or quit.\n"
+
 pub fn welcome(seed: Int) -> Text {
   "PARLIAMENT IN THE SADDLE (seed {seed})\n\n"
     + prose.paragraph(
