@@ -65,5 +65,8 @@ pub fn Assembly.pass_day(
 }
 
 pub fn Assembly.sup(edit self, is_enough: Bool) {
+  claim @members.size == old @members.size
+  claim every seat, member in old @members { @members[seat].place == member.place }
+
   for edit member in @members { member.sup(@camp, is_enough) }
 }

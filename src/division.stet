@@ -35,7 +35,7 @@ spec fn follows_reasons(ballot: Ballot, bill: Bill) -> Bool {
   (ballot.vote == :aye) == (total > 0) and (ballot.vote == :no) == (total < 0)
 }
 
-pub fn ballot_of(seat: Seat, house: Assembly, question: Question) -> Ballot {
+fn ballot_of(seat: Seat, house: Assembly, question: Question) -> Ballot {
   claim result.seat == seat and follows_reasons(result, question.bill)
 
   reasons = interests.reasons(seat, house.members[seat], question)
@@ -43,14 +43,18 @@ pub fn ballot_of(seat: Seat, house: Assembly, question: Question) -> Ballot {
   Ballot { seat, reasons, vote: if total > 0 { :aye } else if total < 0 { :no } else { :abstain } }
 }
 
+// Whether those who voted are just those who are with the Speaker.
+pub spec fn is_roll_of(vote: Division, house: Assembly) -> Bool {
+  vote.ballots.all(ballot => ballot.seat < house.members.size)
+    and every seat, member in house.members {
+      vote.ballots.any(ballot => ballot.seat == seat)
+        == (member.place == house.camp and member.errand == :attending)
+    }
+}
+
 // Counts the house as it stands. This changes nothing, so it also serves as a forecast.
 pub fn Division.new(house: Assembly, question: Question) -> Division {
-  // Those who vote are just those who are with the Speaker.
-  claim every ballot in result.ballots { ballot.seat < house.members.size }
-  claim every seat, member in house.members {
-    result.ballots.any(ballot => ballot.seat == seat)
-      == (member.place == house.camp and member.errand == :attending)
-  }
+  claim is_roll_of(result, house)
 
   // The reasons on a ballot are that member's own, and none is left out.
   claim result.bill == question.bill

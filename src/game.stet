@@ -46,6 +46,22 @@ pub type Game {
   pub readonly records: List<Record> = [],
   pub readonly seed: Int,
 }
+  // Whatever the move, a vote that it records was cast by just those who were present as it began.
+  claim every method {
+    @journal.divisions == old @journal.divisions
+      or (@journal.divisions.last() is some(vote)
+        and @journal.divisions == old @journal.divisions + [vote]
+        and division.is_roll_of(vote, old @house))
+  }
+
+  // Whatever the move, it changes no law without a new vote that had a quorum and a majority.
+  claim every method {
+    @journal.laws == old @journal.laws
+      or (@journal.divisions.last() is some(vote)
+        and @journal.divisions.size > old @journal.divisions.size
+        and vote.ballots.size >= 15
+        and vote.ayes > vote.noes)
+  }
 
 pub fn Game.new(seed: Int) -> Game {
   var rng = random.new(seed)
@@ -180,6 +196,8 @@ pub fn Game.count(self, bill: Bill) -> Division {
 
 // Puts the first bill to those who are here now, and then lets the days of the sitting pass.
 pub fn Game.hold_vote(edit self) {
+  claim if fails { identical(self, old self) }
+
   bill = @agenda.first() else fail Refusal.no_business
   @check_time_for(days_per_vote)
   if not @can_afford(bill) { fail Refusal.too_dear(bill) }
