@@ -89,9 +89,9 @@ fn Session.obey(edit self, command: Command) -> Text {
 
 // Makes a move that takes some days, and tells what happened in them.
 fn Session.pass_time(edit self, move: fn(edit Game) fails Refusal) -> Text {
-  before = @game
+  before = @game.house
   move(edit @game)
-  company.comings_and_goings(before.house, @game.house)
+  company.comings_and_goings(before, @game.house)
 }
 
 fn Session.hold_vote(edit self) -> Text {

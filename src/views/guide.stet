@@ -84,7 +84,7 @@ pub fn refusal(reason: Refusal, game: Game) -> Text {
     :no_road(town) => "No road runs straight from {host.title} to {town.title}. Ride to "
       + "{prose.series(host.neighbors().map(next => "{next.title}"), "or")}."
     :winter_first(days) => "That takes {prose.days(days)}, and winter comes in "
-      + "{prose.days(game.house.date.days_left())}."
+      + "{prose.days(game.house.date.days_left())}. Say adjourn to end the year."
     :changes_nothing(bill) => "A bill to {bill.title()} would change nothing. Try bills."
     :settled(law) => "The house voted this year to {law.title()}, and that stands until spring."
     :not_moved => "That bill isn't in the order of business."
