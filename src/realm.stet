@@ -1,5 +1,4 @@
 // How each province stands with parliament, and the treasury that they pay into.
-import arrays
 import random
 import ./accounts { Account, Loyalty, Treatment }
 import ./journal { Journal }
@@ -13,8 +12,8 @@ pub data Standing { loyalty: Loyalty, stores: Stores, petition: Bill? = none }
 pub type Realm { standings: [Standing; 9], pub readonly treasury: Size = 40 }
 
 pub fn Realm.new(edit rng: random.Rng) -> Realm {
-  standings =
-    arrays.map(Province.all, _ => Standing { loyalty: rng.between(45, 60), stores: Stores() })
+  var standings = [Standing { loyalty: 45, stores: Stores() }; 9]
+  for edit standing in standings { standing.loyalty += rng.below(16) }
   Realm { standings }
 }
 
