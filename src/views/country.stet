@@ -38,7 +38,7 @@ fn finances(game: Game) -> Text {
 
 pub fn survey(game: Game) -> Text {
   var rows: List<List<Text>> = [
-    ["Province", "Loyalty", "Trade", "Food", "Reaps", "Grass", "Petition"],
+    ["Province", "Loyalty", "Trade", "Food", "Harvest", "Grass", "Petition"],
   ]
   for account in game.outlook().accounts {
     province = account.province
@@ -55,7 +55,8 @@ pub fn survey(game: Game) -> Text {
   }
 
   prose.columns(rows)
-    + "  * heard this year. Loyalty is now>if the year ended today; under {accounts.least_to_obey} defies.\n"
+    + "  * has been heard this year. Loyalty is given as it is, and as it would be if\n"
+    + "  the year ended today. Under {accounts.least_to_obey} (!) a province stops obeying.\n"
     + finances(game)
 }
 
