@@ -5,7 +5,7 @@ import ../prose
 
 fn debt(promise: Promise) -> Text {
   match promise.price {
-    :visit => "a vote in its own town"
+    :visit => "a sitting in its town"
     :law(bill) => "a law to {bill.title()}"
   }
 }
