@@ -16,3 +16,27 @@ SPEC.md is a brief, so these were decided without the owner.
 4. Members move only along roads on the map, and no farther in a day than their horses can go.
 5. Each tally matches its roll exactly.
 6. The yearly record names just the provinces that have stopped obeying, and they pay no tax.
+
+## Other rules
+The game's `rules` command gives the main ones. A player may also notice these.
+- A vote is taken on the first of its two days. A bill that lacks a quorum, the money or the days
+  isn't put: the sitting stops there, and no time is lost.
+- A ride goes to a neighboring town, and is refused if winter would come first.
+- Anyone who comes to a town spends the night there. The Speaker's own horse never tires.
+- Members trot at most, unless they're riding to catch the Speaker.
+- On a road, the province at the nearer end feeds the camp. Stragglers feed themselves.
+- Barns hold 240 rations, and gain 150 each winter.
+- Members never go hungry in their own town. Those who leave hungry ride all the way home, and stay
+  there until the camp is fed again or comes to them.
+- A member at the harvest is absent, even if parliament is in their own town.
+- Parliament winters where it stands, and eats no stores. Members ride in or home meanwhile, and
+  the order of business carries over.
+- Each province draws a new petition each spring.
+- A visit can't be promised to the host, or to a province that's been heard this year. It's paid by
+  holding a vote there. The Speaker owes the price even if the pledged bill fails.
+- A pledge weighs 5, so a member whose interests weigh more against the bill still votes no.
+- Loyalty changes only at winter, before dues are paid. A defiant province doesn't resent the taxes
+  and fences that it ignores, and obeys again once its loyalty is back to 30.
+- Paving is no faster while either end is defiant, but an obedient end still pays its toll.
+- The game is judged after the fifth record, or as soon as five provinces are defiant. Past votes,
+  records and promises can still be read, until `quit` or the end of the input.
