@@ -52,18 +52,20 @@ pub spec fn is_roll_of(vote: Division, house: Assembly) -> Bool {
     }
 }
 
+// Whether each ballot gives all of that member's own reasons, once each, and no others.
+pub spec fn is_explained_by(vote: Division, house: Assembly, question: Question) -> Bool {
+  every ballot in vote.ballots {
+    house.members.get(ballot.seat) is some(member)
+      and interests.are_reasons_of(ballot.reasons, ballot.seat, member, question)
+  }
+}
+
 // Counts the house as it stands. This changes nothing, so it also serves as a forecast.
 pub fn Division.new(house: Assembly, question: Question) -> Division {
   claim is_roll_of(result, house)
-
-  // The reasons on a ballot are that member's own, and none is left out.
+  claim is_explained_by(result, house, question)
   claim result.bill == question.bill
-  claim every ballot in result.ballots {
-    every reason: Reason {
-      ballot.reasons.has(reason)
-        == interests.applies(reason, ballot.seat, house.members[ballot.seat], question)
-    }
-  }
+  claim result.date == house.date and result.host == house.camp.province()
 
   ballots = house.roll().map(seat => ballot_of(seat, house, question))
   Division {

@@ -46,12 +46,22 @@ pub type Game {
   pub readonly records: List<Record> = [],
   pub readonly seed: Int,
 }
-  // Whatever the move, a vote that it records was cast by just those who were present as it began.
+  // Whatever the move, a vote that it records was cast by just those who were present as it began,
+  // for the reasons that the laws, the petitions and the book then gave them.
   claim every method {
     @journal.divisions == old @journal.divisions
       or (@journal.divisions.last() is some(vote)
         and @journal.divisions == old @journal.divisions + [vote]
-        and division.is_roll_of(vote, old @house))
+        and division.is_roll_of(vote, old @house)
+        and vote.date == old @house.date
+        and vote.host == old @host()
+        and division.is_explained_by(vote, old @house, Question {
+          bill: vote.bill,
+          year: vote.date.year,
+          laws: old @journal.laws,
+          petitioners: (old @realm).petitioners(vote.bill),
+          promises: old @book.entries,
+        }))
   }
 
   // Whatever the move, it changes no law without a new vote that had a quorum and a majority.

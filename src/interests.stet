@@ -96,7 +96,49 @@ fn road_interests(member: Member, road: Road) -> List<Interest> {
   found
 }
 
+// Whether the interest is true of this member, when the house votes on this bill.
+spec fn has_interest(member: Member, interest: Interest, bill: Bill, law: Laws) -> Bool {
+  match bill {
+    :tax(trade) | :ease(trade) => {
+      high_rate = law.rate(trade) + if bill is :tax(_) { 1 } else { 0 }
+      match interest {
+        :pays_tax => member.trade == trade
+        :home_staple => member.home.staple == trade
+        :customer => supplier(member.trade) == trade
+        :top_rate => high_rate == 3
+        :others_pay => member.trade != trade
+        :pays_more => member.trade != trade and law.rate(member.trade) >= high_rate
+        else => false
+      }
+    }
+    :enclose(province) | :open(province) => match interest {
+      :more_fields => member.trade == :grain
+      :safe_vines => member.trade == :wine
+      :packhorses => member.trade == :cargo
+      :flocks => member.trade == :wool
+      :own_common => member.home == province
+      :tired_horse => member.horse.fatigue >= member.horse.breed.stamina
+      else => false
+    }
+    :pave(road) => match interest {
+      :road_home => road.touches(member.home)
+      :road_near => not road.touches(member.home) and any link: Road {
+        link.touches(member.home) and (link.touches(road.start) or link.touches(road.end))
+      }
+      :wagons => member.trade == :cargo
+      :casks => member.trade == :wine
+      :hooves => member.trade == :wool
+      :road_cost => true
+      else => false
+    }
+  }
+}
+
 pub fn interests_in(bill: Bill, member: Member, law: Laws) -> List<Interest> {
+  claim every interest: Interest {
+    result.count_of(interest) == if has_interest(member, interest, bill, law) { 1 } else { 0 }
+  }
+
   match bill {
     :tax(trade) => tax_interests(member, trade, law.rate(trade) + 1, law.rate(member.trade))
     :ease(trade) => tax_interests(member, trade, law.rate(trade), law.rate(member.trade))
@@ -115,9 +157,9 @@ pub data Question {
 }
 
 // Whether the reason is true of this member.
-pub spec fn applies(reason: Reason, seat: Seat, member: Member, question: Question) -> Bool {
+spec fn applies(reason: Reason, seat: Seat, member: Member, question: Question) -> Bool {
   match reason {
-    :interest(interest) => interests_in(question.bill, member, question.laws).has(interest)
+    :interest(interest) => has_interest(member, interest, question.bill, question.laws)
     :petition => question.petitioners.has(member.home)
     :pledge(at) => question.promises.get(at) is some(promise)
       and promise.pledged.has(seat)
@@ -130,16 +172,31 @@ pub spec fn applies(reason: Reason, seat: Seat, member: Member, question: Questi
   }
 }
 
-pub fn reasons(seat: Seat, member: Member, question: Question) -> List<Reason> {
-  // No reason is made up, and none is left out.
-  claim every reason: Reason {
-    result.has(reason) == applies(reason, seat, member, question)
+// No reason is made up, none is left out, and none counts twice.
+pub spec fn are_reasons_of(
+  given: [Reason],
+  seat: Seat,
+  member: Member,
+  question: Question,
+) -> Bool {
+  every reason: Reason {
+    given.count_of(reason) == if applies(reason, seat, member, question) { 1 } else { 0 }
   }
+}
+
+pub fn reasons(seat: Seat, member: Member, question: Question) -> List<Reason> {
+  claim are_reasons_of(result, seat, member, question)
 
   var found =
     interests_in(question.bill, member, question.laws).map(interest => Reason.interest(interest))
   if question.petitioners.has(member.home) { found.push(:petition) }
   for at, promise in question.promises {
+    invariant every reason: Reason {
+      is_to_come = reason is :pledge(later) | :grudge(later) and later >= at
+      is_found = applies(reason, seat, member, question) and not is_to_come
+      found.count_of(reason) == if is_found { 1 } else { 0 }
+    }
+
     if not promise.pledged.has(seat) { continue }
     if promise.year == question.year and promise.bill == question.bill { found.push(:pledge(at)) }
     if promise.year == question.year - 1 and promise.status == :broken { found.push(:grudge(at)) }

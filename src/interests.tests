@@ -16,6 +16,42 @@ expect Trade.all.map(trade => leaning(:emberley, trade, :pave(:causeway))) == [3
 expect Trade.all.map(trade => leaning(:dunwold, trade, :pave(:causeway))) == [-1, -2, 0, 1]
 expect Trade.all.map(trade => leaning(:ashfell, trade, :pave(:causeway))) == [-2, -3, -1, 0]
 
+test "each trade stands up for itself and its supplier" {
+  leanings = Trade.all.map(taxed => Trade.all.map(own => leaning(:ashfell, own, :tax(taxed))))
+  expect leanings == [[-4, -1, 1, 1], [-1, -6, -1, -3], [-1, 1, -4, 1], [1, 1, -1, -4]]
+}
+
+test "a farmer wants wool taxed as hard as grain, but balks at the top rate" {
+  (grain, wool, total) = each((1, 1, 1), (2, 1, 2), (2, 2, 0), (3, 2, 1))
+  question = Question { ..asking(:tax(:wool)), laws: Laws { rates: [grain, wool, 1, 1] } }
+  found = reasons(0, member_of(:emberley, :grain), question)
+  expect found.sum(reason => reason.weight(question.bill)) == total
+}
+
+test "a member wants the commons open once their horse has begun to slow" {
+  var member = Member("Test", :dunwold, :grain, :steady, :nag), seen = List<(Int, Int)>()
+  news = members.News {
+    day: 1,
+    camp: :town(:emberley),
+    bound_for: :emberley,
+    laws: Laws {},
+    defiant: [],
+  }
+
+  bill = Bill.enclose(:ashfell)
+  for _ in 0..2 {
+    total = reasons(0, member, asking(bill)).sum(reason => reason.weight(bill))
+    seen.push((member.horse.pace(), total))
+    member.spend_day(news)
+  }
+
+  expect seen == [(9, 2), (8, 1)]
+}
+
+test "a petition, a pledge and a grudge weigh the same whatever the bill" (bill: Bill) {
+  expect [Reason.petition, :pledge(0), :grudge(0)].map(reason => reason.weight(bill)) == [3, 5, -3]
+}
+
 test "nobody wants both a law and its repeal" (home: Province, trade: Trade, before: Laws) {
   member = member_of(home, trade)
   for bill in laws.all_bills().filter(bill => before.would_change(bill)) {

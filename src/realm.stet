@@ -28,6 +28,10 @@ pub fn Realm.defiant(self) -> List<Province> {
 }
 
 pub fn Realm.petitioners(self, bill: Bill) -> List<Province> {
+  claim every province: Province {
+    result.has(province) == (@standing(province).petition == bill)
+  }
+
   Province.all.filter(province => @standing(province).petition == bill)
 }
 
