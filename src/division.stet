@@ -79,7 +79,12 @@ pub fn Division.new(house: Assembly, question: Question) -> Division {
   }
 }
 
+pub spec fn is_carried(vote: Division) -> Bool { vote.ballots.size >= 15 and vote.ayes > vote.noes }
+
 // The Speaker has no vote, so a tie is lost.
 pub fn Division.outcome(self) -> Outcome {
+  claim (result == :carried) == is_carried(self)
+  claim (result == :no_quorum) == (@ballots.size < 15)
+
   if @ballots.size < quorum { :no_quorum } else if @ayes > @noes { :carried } else { :lost }
 }

@@ -22,7 +22,6 @@ pub const defiant_to_dissolve = 5
 
 pub type Ending = whole_realm | smaller_realm | no_hall | dissolved
 
-// A move that's refused changes nothing.
 pub type Refusal =
   | no_road(Province)
   | winter_first(days: Int)
@@ -64,14 +63,28 @@ pub type Game {
         }))
   }
 
-  // Whatever the move, it changes no law without a new vote that had a quorum and a majority.
+  // The laws change just as a bill says that had a quorum and a majority, and in no other way.
   claim every method {
-    @journal.laws == old @journal.laws
-      or (@journal.divisions.last() is some(vote)
-        and @journal.divisions.size > old @journal.divisions.size
-        and vote.ballots.size >= 15
-        and vote.ayes > vote.noes)
+    match new_law(old self, self) {
+      some(bill) => laws.is_amended(old @journal.laws, @journal.laws, bill)
+      none => @journal.laws == old @journal.laws
+    }
   }
+
+  // A move that's refused changes nothing.
+  claim every pub method except [adjourn] {
+    if fails { identical(self, old self) }
+  }
+
+// The vote that a move recorded, if it held one.
+spec fn new_vote(before: Game, after: Game) -> Division? {
+  after.journal.divisions.get(before.journal.divisions.size)
+}
+
+// The bill that a move carried, if it carried one.
+spec fn new_law(before: Game, after: Game) -> Bill? {
+  if new_vote(before, after) is some(vote) and division.is_carried(vote) { vote.bill } else { none }
+}
 
 pub fn Game.new(seed: Int) -> Game {
   var rng = random.new(seed)
@@ -206,7 +219,15 @@ pub fn Game.count(self, bill: Bill) -> Division {
 
 // Puts the first bill to those who are here now, and then lets the days of the sitting pass.
 pub fn Game.hold_vote(edit self) {
-  claim if fails { identical(self, old self) }
+  // The vote is held just when there's a bill, and the days, the money and a quorum for it.
+  claim succeeds
+    == old (@agenda.first() is some(first)
+      and @house.date.day <= 59
+      and (first is not :pave(_) or @realm.treasury >= 20)
+      and @house.roll().size >= 15)
+  claim if succeeds {
+    new_vote(old self, self) is some(held) and held.bill == old @agenda.first()
+  }
 
   bill = @agenda.first() else fail Refusal.no_business
   @check_time_for(days_per_vote)

@@ -9,15 +9,16 @@ pub type Journal { pub readonly laws: Laws, pub readonly divisions: List<Divisio
     @laws == old @laws
       or (@divisions.last() is some(vote)
         and @divisions.size > old @divisions.size
-        and vote.ballots.size >= 15
-        and vote.ayes > vote.noes)
+        and division.is_carried(vote))
   }
 
 pub fn Journal.new(inherited: Laws) -> Journal { Journal { laws: inherited } }
 
 pub fn Journal.enter(edit self, take vote: Division) {
   require @laws.would_change(vote.bill)
-  claim (@laws != old @laws) == old (vote.ballots.size >= 15 and vote.ayes > vote.noes)
+  claim @divisions == old @divisions + [old vote]
+  claim (@laws != old @laws) == old division.is_carried(vote)
+  claim @laws == old @laws or laws.is_amended(old @laws, @laws, old vote.bill)
 
   if vote.outcome() == :carried { @laws.enact(vote.bill) }
   @divisions.push(vote)

@@ -63,8 +63,24 @@ pub fn Laws.would_change(self, bill: Bill) -> Bool {
   }
 }
 
+// Whether the laws differ in just what the bill names, and in the way that it says.
+pub spec fn is_amended(before: Laws, after: Laws, bill: Bill) -> Bool {
+  (every trade: Trade {
+    step = if bill == :tax(trade) { 1 } else if bill == :ease(trade) { -1 } else { 0 }
+    after.rate(trade) == before.rate(trade) + step
+  })
+    and (every road: Road {
+      after.is_paved(road) == (bill == :pave(road) or before.is_paved(road))
+    })
+    and every town: Province {
+      after.is_enclosed(town)
+        == (bill == :enclose(town) or (before.is_enclosed(town) and bill != :open(town)))
+    }
+}
+
 pub fn Laws.enact(edit self, bill: Bill) {
   require @would_change(bill)
+  claim is_amended(old self, self, bill)
 
   match bill {
     :pave(road) => @paved[Int(road)] = true
