@@ -58,6 +58,10 @@ pub fn Assembly.pass_day(
     members.could_reach(member, @members[seat].place, laws)
   }
 
+  claim every member in @members {
+    members.heeds_home(member, @date.day, bound_for, defiant.has(member.home))
+  }
+
   @date = @date.next()
   @camp = next_camp(@camp, bound_for, pace, laws)
   news = News { day: @date.day, camp: @camp, bound_for, laws, defiant }

@@ -6,7 +6,7 @@ import ./division { Division }
 import ./horses { Pace }
 import ./interests { Question }
 import ./journal { Journal }
-import ./land { Place, Province }
+import ./land { Place, Province, Road }
 import ./laws { Bill, Laws }
 import ./members
 import ./promises { Book, Price, Promise }
@@ -110,10 +110,26 @@ pub fn Game.host(self) -> Province { @house.camp.province() }
 
 pub fn Game.year(self) -> Int { @house.date.year }
 
-pub fn Game.laws_in_force(self) -> Laws { @journal.laws.defied_by(@realm.defiant()) }
+pub fn Game.laws_in_force(self) -> Laws {
+  // Paving works while both of its ends obey, and fences while their province does.
+  claim every road: Road {
+    result.is_paved(road)
+      == (@journal.laws.is_paved(road) and @realm.obeys(road.start) and @realm.obeys(road.end))
+  }
+
+  claim every town: Province {
+    result.is_enclosed(town) == (@journal.laws.is_enclosed(town) and @realm.obeys(town))
+  }
+
+  @journal.laws.defied_by(@realm.defiant())
+}
 
 // In a recess, members find their own food.
 fn Game.pass_day(edit self, bound_for: Province, pace: Pace = :walk, is_recess: Bool = false) {
+  claim every member in @house.members {
+    members.heeds_home(member, @house.date.day, bound_for, not @realm.obeys(member.home))
+  }
+
   @house.pass_day(bound_for, pace, @laws_in_force(), @realm.defiant())
   @house.sup(is_recess or @realm.feed(@host(), @house.roll().size))
 }

@@ -120,3 +120,37 @@ test "a bargain needs members to strike it, and something to offer them" {
   game.bargain(:dunwold, :visit, bill)
   expect game.bargain(:dunwold, :petition, bill) fails :already_bargained(:dunwold)
 }
+
+// Two years of neglect under these laws. Dunwold then defies parliament, and Emberley still obeys.
+fn after_dunwold_defies(inherited: Laws) -> Game {
+  var game = Game { ..Game(1), journal: Journal(inherited) }
+  for _ in 0..2 {
+    game.bargain(:dunwold, :visit, :tax(:wine))
+    game.move(:pave(:coast_road))
+    game.hold_vote()
+    game.adjourn()
+  }
+
+  expect not game.realm.obeys(:dunwold) and game.realm.obeys(:emberley) and game.ending() is none
+  game
+}
+
+fn Game.present_from(self, home: Province) -> List<Int> {
+  @house.roll().filter(seat => @house.members[seat].home == home).map(seat => Int(seat))
+}
+
+test "a defiant province keeps its members home, until parliament comes to them" {
+  var game = after_dunwold_defies(Laws {})
+  expect game.present_from(:dunwold) == []
+  game.ride(:dunwold, :trot)
+  expect game.present_from(:dunwold) == [12, 13, 14, 15]
+}
+
+test "a defiant province's paving and fences stay on the books, but don't work" {
+  var inherited = Laws {}
+  inherited.enact(:pave(:mill_lane))
+  inherited.enact(:enclose(:dunwold))
+  game = after_dunwold_defies(inherited)
+  expect game.journal.laws == inherited and game.laws_in_force() == Laws {}
+  expect game.days_to(:dunwold, :trot) == 4
+}

@@ -94,6 +94,16 @@ pub fn Laws.enact(edit self, bill: Bill) {
 // The laws as a rider finds them. A defiant province pulls its fences down, and doesn't keep up the
 // paving on any road that leads to it.
 pub fn Laws.defied_by(self, defiant: [Province]) -> Laws {
+  claim result.rates == @rates
+  claim every road: Road {
+    result.is_paved(road)
+      == (@is_paved(road) and not defiant.has(road.start) and not defiant.has(road.end))
+  }
+
+  claim every town: Province {
+    result.is_enclosed(town) == (@is_enclosed(town) and not defiant.has(town))
+  }
+
   var kept = self
   for province in defiant {
     kept.enclosed[Int(province)] = false

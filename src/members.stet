@@ -102,9 +102,18 @@ pub spec fn could_reach(member: Member, place: Place, laws: Laws) -> Bool {
   }
 }
 
+// All but merchants leave for their own harvest. A defiant province's members only attend in its
+// own town, and nobody else defies the summons.
+pub spec fn heeds_home(member: Member, day: Int, bound_for: Province, is_defiant: Bool) -> Bool {
+  is_needed = member.trade != :cargo and calendar.is_harvest(member.home, day)
+  (member.errand == :harvesting) == is_needed
+    and member.errand != if is_defiant and bound_for != member.home { :attending } else { :defying }
+}
+
 // This is the only way that a member moves.
 pub fn Member.spend_day(edit self, news: News) {
   claim could_reach(old self, @place, news.laws)
+  claim heeds_home(self, news.day, news.bound_for, news.defiant.has(@home))
 
   @errand = @choose_errand(news)
   goal = @goal(news)

@@ -20,10 +20,14 @@ pub fn Realm.new(edit rng: random.Rng) -> Realm {
 pub fn Realm.standing(self, province: Province) -> Standing { @standings[Int(province)] }
 
 pub fn Realm.obeys(self, province: Province) -> Bool {
+  claim result == (@standing(province).loyalty >= 30)
+
   accounts.is_obedient(@standing(province).loyalty)
 }
 
 pub fn Realm.defiant(self) -> List<Province> {
+  claim every province: Province { result.has(province) == not @obeys(province) }
+
   Province.all.filter(province => not @obeys(province))
 }
 
