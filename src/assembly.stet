@@ -1,6 +1,7 @@
 // The parliament on the road: where the Speaker is, and who has kept up.
 import ./calendar { Date }
 import ./horses { Pace }
+import ./journeys
 import ./land { Place, Province }
 import ./laws { Laws }
 import ./members { Member, News }
@@ -45,6 +46,15 @@ pub fn next_camp(camp: Place, bound_for: Province, pace: Pace, laws: Laws) -> Pl
   land.stage_toward(camp, :town(bound_for), road => pace.leagues + members.bonus_on(road, laws)).end
 }
 
+// Whether each member could have ridden from where they were to where they are, in the days
+// between.
+pub spec fn could_ride(before: Assembly, after: Assembly, laws: Laws) -> Bool {
+  days = after.date.days_since(before.date)
+  days >= 0 and after.members.size == before.members.size and every seat, member in before.members {
+    journeys.is_journey(member.rider(), after.members[seat].rider(), days, laws)
+  }
+}
+
 // This is the only way that time passes, or that anyone moves.
 pub fn Assembly.pass_day(
   edit self,
@@ -55,7 +65,11 @@ pub fn Assembly.pass_day(
 ) {
   claim @date == (old @date).next() and @members.size == old @members.size
   claim every seat, member in old @members {
-    members.could_reach(member, @members[seat].place, laws)
+    journeys.is_days_ride(member.rider(), @members[seat].rider(), laws)
+  }
+
+  claim every start: Assembly {
+    if could_ride(start, old self, laws) { could_ride(start, self, laws) }
   }
 
   claim every member in @members {
@@ -70,7 +84,7 @@ pub fn Assembly.pass_day(
 
 pub fn Assembly.sup(edit self, is_enough: Bool) {
   claim @members.size == old @members.size
-  claim every seat, member in old @members { @members[seat].place == member.place }
+  claim every seat, member in old @members { @members[seat].rider() == member.rider() }
 
   for edit member in @members { member.sup(@camp, is_enough) }
 }

@@ -15,7 +15,13 @@ pub fn Date.is_winter(self) -> Bool { @day > season_days }
 // This counts today.
 pub fn Date.days_left(self) -> Int { season_days - @day + 1 }
 
+pub spec fn Date.days_since(self, earlier: Date) -> Int {
+  (@year - earlier.year) * (season_days + winter_days) + @day - earlier.day
+}
+
 pub fn Date.next(self) -> Date {
+  claim result.days_since(self) == 1
+
   if @day == season_days + winter_days { return Date { year: @year + 1, day: 1 } }
   Date { year: @year, day: @day + 1 }
 }

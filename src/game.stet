@@ -71,6 +71,10 @@ pub type Game {
     }
   }
 
+  // Whatever the move, each member covers only what their horse could in the days that it took,
+  // along roads of the map, on the paving that's in force.
+  claim every method { assembly.could_ride(old @house, @house, @laws_in_force()) }
+
   // A move that's refused changes nothing.
   claim every pub method except [adjourn] {
     if fails { identical(self, old self) }
@@ -126,12 +130,33 @@ pub fn Game.laws_in_force(self) -> Laws {
 
 // In a recess, members find their own food.
 fn Game.pass_day(edit self, bound_for: Province, pace: Pace = :walk, is_recess: Bool = false) {
+  claim @house.date.days_since(old @house.date) == 1
+
+  // A journey that has come this far goes on by one day.
+  claim every start: Assembly {
+    if assembly.could_ride(start, old @house, old @laws_in_force()) {
+      assembly.could_ride(start, @house, @laws_in_force())
+    }
+  }
+
   claim every member in @house.members {
     members.heeds_home(member, @house.date.day, bound_for, not @realm.obeys(member.home))
   }
 
   @house.pass_day(bound_for, pace, @laws_in_force(), @realm.defiant())
   @house.sup(is_recess or @realm.feed(@host(), @house.roll().size))
+  prove @laws_in_force() == old @laws_in_force()
+}
+
+fn Game.pass_days(edit self, days: Int, bound_for: Province, pace: Pace = :walk) {
+  claim @house.date.days_since(old @house.date) == max(days, 0)
+
+  for passed in 0..days {
+    invariant @house.date.days_since(old @house.date) == passed
+    invariant assembly.could_ride(old @house, @house, @laws_in_force())
+
+    @pass_day(bound_for, pace)
+  }
 }
 
 fn Game.await_spring(edit self) {
@@ -160,15 +185,21 @@ pub fn Game.days_to(self, town: Province, pace: Pace) -> Int {
 }
 
 pub fn Game.ride(edit self, town: Province, pace: Pace) {
+  claim if succeeds {
+    @house.date.days_since(old @house.date) == old @days_to(town, pace)
+  }
+
   if land.road_between(@host(), town) is none { fail Refusal.no_road(town) }
   days = @days_to(town, pace)
   @check_time_for(days)
-  for _ in 0..days { @pass_day(town, pace) }
+  @pass_days(days, town, pace)
 }
 
 pub fn Game.rest(edit self, days: Int) {
+  claim if succeeds { @house.date.days_since(old @house.date) == max(days, 0) }
+
   @check_time_for(days)
-  for _ in 0..days { @pass_day(@host()) }
+  @pass_days(days, @host())
 }
 
 // Why the bill can't be moved this year. A bill that was lost may be tried again at once.
@@ -241,6 +272,7 @@ pub fn Game.hold_vote(edit self) {
       and @house.date.day <= 59
       and (first is not :pave(_) or @realm.treasury >= 20)
       and @house.roll().size >= 15)
+  claim if succeeds { @house.date.days_since(old @house.date) == 2 }
   claim if succeeds {
     new_vote(old self, self) is some(held) and held.bill == old @agenda.first()
   }
@@ -256,7 +288,7 @@ pub fn Game.hold_vote(edit self) {
   @book.note_vote(@host(), if outcome == :carried { bill } else { none })
   if outcome == :carried { @realm.spend(bill.cost()) }
   @agenda = @agenda[1..].filter(other => @objection_to(other) is none)
-  for _ in 0..days_per_vote { @pass_day(@host()) }
+  @pass_days(days_per_vote, @host())
 }
 
 // The record that would be written if the year ended now.

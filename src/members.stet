@@ -2,6 +2,7 @@
 import random
 import ./calendar
 import ./horses { Breed, Horse, Pace }
+import ./journeys { Rider }
 import ./land { Place, Province, Road, Trade, distance }
 import ./laws { Laws }
 
@@ -90,17 +91,7 @@ pub fn bonus_on(road: Road, laws: Laws) -> Size {
   if laws.is_paved(road) { horses.paving_bonus } else { 0 }
 }
 
-// Whether the member's horse could carry them to this place in a day, along one road of the map.
-pub spec fn could_reach(member: Member, place: Place, laws: Laws) -> Bool {
-  any road: Road {
-    land.is_within(
-      member.place,
-      place,
-      road,
-      member.horse.pace() + if laws.is_paved(road) { 3 } else { 0 },
-    )
-  }
-}
+pub spec fn Member.rider(self) -> Rider { Rider { place: @place, horse: @horse } }
 
 // All but merchants leave for their own harvest. A defiant province's members only attend in its
 // own town, and nobody else defies the summons.
@@ -112,7 +103,7 @@ pub spec fn heeds_home(member: Member, day: Int, bound_for: Province, is_defiant
 
 // This is the only way that a member moves.
 pub fn Member.spend_day(edit self, news: News) {
-  claim could_reach(old self, @place, news.laws)
+  claim journeys.is_days_ride(old @rider(), @rider(), news.laws)
   claim heeds_home(self, news.day, news.bound_for, news.defiant.has(@home))
 
   @errand = @choose_errand(news)
@@ -134,7 +125,7 @@ pub fn Member.spend_day(edit self, news: News) {
 // always eat in their own town. One who left hungry rides all the way home, and stays there until
 // the camp is fed again, or comes to that town.
 pub fn Member.sup(edit self, camp: Place, is_enough: Bool) {
-  claim @place == old @place
+  claim @rider() == old @rider()
 
   if @place == :town(@home) {
     if is_enough or camp == @place { @hungry_nights = 0 }

@@ -45,6 +45,10 @@ pub fn Realm.income(self, laws: Laws) -> Int {
 }
 
 pub fn Realm.feed(edit self, host: Province, mouths: Size) -> Bool {
+  claim every province: Province {
+    @standing(province).loyalty == (old self).standing(province).loyalty
+  }
+
   @standings[Int(host)].stores.feed(mouths)
 }
 
