@@ -32,3 +32,27 @@ pub spec fn is_journey(from: Rider, to: Rider, days: Int, laws: Laws) -> Bool {
     is_journey(from, eve, days - 1, laws) and is_days_ride(eve, to, laws)
   }
 }
+
+// Nobody ends up farther off than a fresh horse of their breed could go, or than a paved road's
+// three leagues a day more if there's any paving.
+pub proof fn never_outruns_horse(from: Rider, to: Rider, days: Int, laws: Laws) {
+  require is_journey(from, to, days, laws)
+  claim to.horse.breed == from.horse.breed
+  claim land.distance(from.place, to.place)
+    <= days * (from.horse.breed.best + if laws.paved.has(true) { 3 } else { 0 })
+
+  if days > 0 {
+    prove every eve: Rider {
+      every road: Road {
+        if is_journey(from, eve, days - 1, laws) and is_ride_along(road, eve, to, laws) {
+          to.horse.breed == from.horse.breed
+            and land.distance(from.place, to.place)
+              <= days * (from.horse.breed.best + if laws.paved.has(true) { 3 } else { 0 })
+        }
+      }
+    } by {
+      if is_journey(from, eve, days - 1, laws) { never_outruns_horse(from, eve, days - 1, laws) }
+      land.no_shortcut(from.place, eve.place, to.place, road)
+    }
+  }
+}

@@ -120,6 +120,25 @@ pub fn distance(from: Place, to: Place) -> Int {
   shortest
 }
 
+// Riding along a road takes you no farther from anywhere than the leagues that you ride.
+pub proof fn no_shortcut(origin: Place, from: Place, to: Place, road: Road) {
+  claim if from.mark_on(road) is some(start) and to.mark_on(road) is some(end) {
+    distance(origin, to) <= distance(origin, from) + max(end - start, start - end)
+  }
+
+  [(first, _), (second, _)] = origin.exits()
+  roads_are_shortest(first, road)
+  roads_are_shortest(second, road)
+}
+
+proof fn roads_are_shortest(town: Province, road: Road) {
+  spec to_start = town_distances[Int(town)][Int(road.start)]
+  spec to_end = town_distances[Int(town)][Int(road.end)]
+  claim -road.leagues <= to_start - to_end <= road.leagues
+  claim if town == road.start { to_start == 0 and to_end == road.leagues }
+  claim if town == road.end { to_end == 0 and to_start == road.leagues }
+}
+
 // A stretch of one road, between two marks.
 data Leg { road: Road, from: Int, to: Int }
 
