@@ -75,6 +75,16 @@ pub type Game {
   // along roads of the map, on the paving that's in force.
   claim every method { assembly.could_ride(old @house, @house, @laws_in_force()) }
 
+  // Apart from a bargain or a winter, the book only changes when a vote pays what was promised.
+  claim every method except [bargain, adjourn] {
+    match new_vote(old self, self) {
+      some(vote) => @book.entries == (old @book.entries).map(
+        promise => promise.after_vote(vote.host, new_law(old self, self))
+      )
+      none => @book.entries == old @book.entries
+    }
+  }
+
   // A move that's refused changes nothing.
   claim every pub method except [adjourn] {
     if fails { identical(self, old self) }
@@ -245,6 +255,28 @@ pub fn Game.is_heard(self, province: Province) -> Bool {
 
 // Buys pledges for the bill from those of the province's members who are here to shake hands.
 pub fn Game.bargain(edit self, province: Province, offer: Offer, bill: Bill) {
+  claim if succeeds {
+    @book.entries.last() is some(promise)
+      and @book.entries == old @book.entries + [promise]
+      and (promise.year, promise.province, promise.bill) == (@year(), province, bill)
+      and promise.status == :owed
+      and match promise.price {
+        :visit => offer == :visit
+        :law(wish) => offer == :petition and @realm.standing(province).petition == wish
+      }
+      and every seat, member in @house.members {
+        promise.pledged.has(seat)
+          == (member.home == province
+            and member.place == @house.camp
+            and member.errand == :attending)
+      }
+  }
+
+  // A province bargains at most once a year, so no member holds two pledges.
+  claim if succeeds {
+    every promise in old @book.entries { promise.province != province or promise.year != @year() }
+  }
+
   if @objection_to(bill) is some(objection) { fail objection }
   if @book.made_to(province, @year()) is not none { fail Refusal.already_bargained(province) }
   pledged = @house.roll().filter(seat => @house.members[seat].home == province)

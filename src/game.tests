@@ -154,3 +154,20 @@ test "a defiant province's paving and fences stay on the books, but don't work" 
   expect game.journal.laws == inherited and game.laws_in_force() == Laws {}
   expect game.days_to(:dunwold, :trot) == 4
 }
+
+test "members who have fallen behind aren't bound by their neighbors' bargain" {
+  var game = Game(1)
+  game.ride(:dunwold, :gallop)
+  expect game.present_from(:hartvale) == [30, 31]  // The other two ride ponies.
+  game.bargain(:hartvale, :visit, :tax(:wine))
+  expect game.book.entries[0].pledged == [30, 31]
+}
+
+test "a promised law isn't paid for by losing a vote on it" {
+  var game = Game(1)
+  wish = game.realm.standing(:hartvale).petition else panic("every province begins with a petition")
+  game.bargain(:hartvale, :petition, :tax(:wool))
+  game.move(wish)
+  game.hold_vote()
+  expect game.journal.divisions[0].outcome() == :lost and game.book.entries[0].status == :owed
+}

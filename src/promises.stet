@@ -18,6 +18,17 @@ pub data Promise {
   status: Status = :owed,
 }
 
+// The promise, once a vote has been held at this host and has passed this bill, if any.
+pub spec fn Promise.after_vote(self, host: Province, passed: Bill?) -> Promise {
+  is_paid =
+    (@price == :visit and host == @province) or (passed is some(bill) and @price == :law(bill))
+  if @status == :owed and is_paid { Promise { ..self, status: :kept } } else { self }
+}
+
+pub spec fn Promise.at_winter(self) -> Promise {
+  if @status == :owed { Promise { ..self, status: :broken } } else { self }
+}
+
 // A promise's number is its position in the book, counting from 1.
 pub type Book { pub readonly entries: List<Promise> = [] }
   // No promise is ever lost or reworded, and one that's kept or broken stays so.
@@ -38,6 +49,8 @@ pub fn Book.made_to(self, province: Province, year: Int) -> read Promise? {
 
 // Marks the promises that a vote has fulfilled, by where it was held or by what it passed.
 pub fn Book.note_vote(edit self, host: Province, passed: Bill?) {
+  claim @entries == (old @entries).map(promise => promise.after_vote(host, passed))
+
   for edit promise in @entries {
     is_paid = match promise.price {
       :visit => promise.province == host
@@ -49,6 +62,8 @@ pub fn Book.note_vote(edit self, host: Province, passed: Bill?) {
 }
 
 pub fn Book.close_year(edit self) {
+  claim @entries == (old @entries).map(promise => promise.at_winter())
+
   for edit promise in @entries {
     if promise.status == :owed { promise.status = :broken }
   }
