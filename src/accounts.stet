@@ -75,9 +75,12 @@ pub data Account {
   paid: Size,
 }
 
+pub spec fn Account.cites(self, cause: Cause) -> Bool { @shifts.any(shift => shift.cause == cause) }
+
 pub fn reckon(province: Province, before: Loyalty, year: Treatment, laws: Laws) -> Account {
   claim result.province == province and result.obeys == (result.loyalty >= 30)
   claim result.paid == if result.obeys { result.due } else { 0 }
+  claim result.cites(:petition) == year.is_petition_granted
 
   found = shifts(province, is_obedient(before), year, laws)
   loyalty = (before + found.sum(shift => shift.points)).clamp(0, 100)

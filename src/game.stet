@@ -85,6 +85,19 @@ pub type Game {
     }
   }
 
+  // Until winter, the treasury only changes by the 20 crowns for a road that the house has voted.
+  claim every method except [adjourn] {
+    @realm.treasury
+      == old @realm.treasury - if new_law(old self, self) is some(:pave(_)) { 20 } else { 0 }
+  }
+
+  // Loyalty changes, and records are written, only at winter.
+  claim every method except [adjourn] {
+    @records == old @records and every province: Province {
+      @realm.standing(province).loyalty == (old @realm).standing(province).loyalty
+    }
+  }
+
   // A move that's refused changes nothing.
   claim every pub method except [adjourn] {
     if fails { identical(self, old self) }
@@ -332,6 +345,12 @@ pub fn Game.outlook(self) -> Record {
 
 // Writes the year's record, and unless that ends the game, winters where parliament stands.
 pub fn Game.adjourn(edit self) {
+  claim @book.entries == (old @book.entries).map(promise => promise.at_winter())
+  claim @records.last() is some(record)
+    and @records == old @records + [record]
+    and record.year == old @year()
+    and realm.is_true_record(record, old @realm, @realm, @journal)
+
   @book.close_year()
   @records.push(@realm.close_year(@year(), @journal, @book))
   if @ending() is none { @await_spring() }

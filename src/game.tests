@@ -171,3 +171,24 @@ test "a promised law isn't paid for by losing a vote on it" {
   game.hold_vote()
   expect game.journal.divisions[0].outcome() == :lost and game.book.entries[0].status == :owed
 }
+
+test "a road that's voted down costs nothing" {
+  var game = Game(1)
+  game.move(:pave(:coast_road))
+  game.hold_vote()
+  expect game.journal.divisions[0].outcome() == :lost and game.realm.treasury == 40
+}
+
+test "a petition is credited in the year that it's granted, and not again" {
+  var game = Game(1)
+  expect game.realm.petitioners(:pave(:causeway)) == [:emberley]
+  game.move(:pave(:causeway))
+  game.hold_vote()
+  game.adjourn()
+  game.adjourn()
+  credited = game.records.map(record => record.accounts.filter_map(account => {
+    if account.shifts.any(shift => shift.cause == :petition) { account.province } else { none }
+  }))
+
+  expect credited == [[:emberley], []]
+}

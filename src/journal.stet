@@ -24,7 +24,15 @@ pub fn Journal.enter(edit self, take vote: Division) {
   @divisions.push(vote)
 }
 
+pub spec fn Journal.has_carried(self, bill: Bill, year: Int) -> Bool {
+  any vote in @divisions {
+    vote.bill == bill and vote.date.year == year and division.is_carried(vote)
+  }
+}
+
 pub fn Journal.passed_in(self, year: Int) -> List<Bill> {
+  claim every bill: Bill { result.has(bill) == @has_carried(bill, year) }
+
   @divisions.filter_map(vote => {
     if vote.date.year == year and vote.outcome() == :carried { vote.bill } else { none }
   })

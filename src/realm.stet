@@ -88,17 +88,28 @@ fn Realm.account(self, province: Province, year: Int, journal: Journal, book: Bo
   accounts.reckon(province, standing.loyalty, treatment, journal.laws)
 }
 
-pub fn Realm.close_year(edit self, year: Int, journal: Journal, book: Book) -> Record {
-  // The record tells the truth about who obeys, and only they pay.
-  claim result.accounts.size == Province.all.size
-  claim every province: Province {
-    account = result.accounts[Int(province)]
-    account.province == province
-      and account.obeys == @obeys(province)
-      and account.paid == if account.obeys { account.due } else { 0 }
-  }
+// The record tells the truth about who obeys, and only they pay. It credits a petition just when
+// that very bill was carried in its year.
+pub spec fn is_true_record(record: Record, before: Realm, after: Realm, journal: Journal) -> Bool {
+  record.laws == journal.laws
+    and record.treasury == after.treasury
+    and after.treasury == before.treasury + record.accounts.sum(account => account.paid)
+    and record.accounts.size == Province.all.size
+    and every province: Province {
+      account = record.accounts[Int(province)]
+      standing = before.standing(province)
+      account.province == province
+        and account.before == standing.loyalty
+        and account.loyalty == after.standing(province).loyalty
+        and account.obeys == (account.loyalty >= 30)
+        and account.paid == (if account.obeys { accounts.dues(province, journal.laws) } else { 0 })
+        and account.cites(:petition)
+          == (standing.petition is some(bill) and journal.has_carried(bill, record.year))
+    }
+}
 
-  claim @treasury == old @treasury + result.accounts.sum(account => account.paid)
+pub fn Realm.close_year(edit self, year: Int, journal: Journal, book: Book) -> Record {
+  claim result.year == year and is_true_record(result, old self, self, journal)
 
   reckoned = Province.all.map(province => @account(province, year, journal, book))
   for at, edit standing in @standings {
