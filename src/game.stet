@@ -153,6 +153,7 @@ pub fn Game.laws_in_force(self) -> Laws {
 
 // In a recess, members find their own food.
 fn Game.pass_day(edit self, bound_for: Province, pace: Pace = :walk, is_recess: Bool = false) {
+  claim @year() == old @year() or (@year() == old @year() + 1 and @house.date.day == 1)
   claim @house.date.days_since(old @house.date) == 1
 
   // A journey that has come this far goes on by one day.
@@ -183,8 +184,16 @@ fn Game.pass_days(edit self, days: Int, bound_for: Province, pace: Pace = :walk)
 }
 
 fn Game.await_spring(edit self) {
+  claim @year() == old @year() + 1 and @house.date.day == 1
+
   year = @year()
-  while @year() == year { @pass_day(@host(), is_recess: true) }
+  while @year() == year {
+    invariant @year() == year or (@year() == year + 1 and @house.date.day == 1)
+    invariant assembly.could_ride(old @house, @house, @laws_in_force())
+
+    @pass_day(@host(), is_recess: true)
+  }
+
   var rng = random.stream(@seed, @year())
   @realm.gather_petitions(@journal.laws, edit rng)
 }
@@ -350,6 +359,7 @@ pub fn Game.adjourn(edit self) {
     and @records == old @records + [record]
     and record.year == old @year()
     and realm.is_true_record(record, old @realm, @realm, @journal)
+  claim @ending() is not none or (@year() == old @year() + 1 and @house.date.day == 1)
 
   @book.close_year()
   @records.push(@realm.close_year(@year(), @journal, @book))
@@ -357,9 +367,20 @@ pub fn Game.adjourn(edit self) {
 }
 
 pub fn Game.ending(self) -> Ending? {
-  defiant = @realm.defiant().size
+  spec lost = Province.all.count(province => @realm.standing(province).loyalty < 30)
+  claim (result == :dissolved) == (lost >= 5)
+  claim (result is none) == (lost < 5 and @records.size < 5)
+
+  spec has_hall = lost < 5 and @records.size >= 5 and @realm.treasury >= 700
+  claim (result == :whole_realm) == (has_hall and lost == 0)
+  claim (result == :smaller_realm) == (has_hall and lost > 0)
+
+  judge(@records.size, @realm.defiant().size, @realm.treasury)
+}
+
+fn judge(years: Int, defiant: Int, treasury: Int) -> Ending? {
   if defiant >= defiant_to_dissolve { return :dissolved }
-  if @records.size < term_years { return none }
-  if @realm.treasury < hall_cost { return :no_hall }
+  if years < term_years { return none }
+  if treasury < hall_cost { return :no_hall }
   if defiant == 0 { :whole_realm } else { :smaller_realm }
 }

@@ -192,3 +192,14 @@ test "a petition is credited in the year that it's granted, and not again" {
 
   expect credited == [[:emberley], []]
 }
+
+test judge {
+  4, 4, 9000 => none
+  1, 5, 0    => Ending.dissolved
+  5, 5, 9000 => Ending.dissolved
+  5, 0, 699  => Ending.no_hall
+  5, 4, 699  => Ending.no_hall
+  5, 0, 700  => Ending.whole_realm
+  5, 1, 700  => Ending.smaller_realm
+  5, 4, 700  => Ending.smaller_realm
+}
