@@ -38,6 +38,15 @@ test "when the stores run out, all but the host's own members leave" (seed: Int)
   expect game.house.roll() == [16, 17, 18, 19]
 }
 
+test "an empty camp doesn't make bare barns look full to those who left hungry" {
+  var game = Game(1)
+  game.rest(27)  // The host's own members have just gone to the harvest.
+  expect game.house.roll() == [] and game.realm.standing(:emberley).stores.rations == 0
+  game.rest(2)
+  expect game.house.members.filter(member => member.home == :fenmarch).map(member => member.errand)
+    == [:hungry, :hungry, :hungry, :hungry]
+}
+
 test "a vote is taken on the day that it's called, and the house moves on" {
   var game = Game(1)
   game.rest(9)

@@ -10,15 +10,14 @@ pub type Stores {
 
 pub fn Stores.new() -> Stores { Stores {} }
 
-// Returns whether there was enough for everyone.
+// Returns whether there was enough for everyone. Bare barns are never enough, even for an empty
+// camp, or those who left hungry would ride back to them.
 pub fn Stores.feed(edit self, mouths: Size) -> Bool {
   claim @rations + @eaten == old (@rations + @eaten)
-  claim if result {
-    @rations == old @rations - mouths
-  } else {
-    @rations == 0 and mouths > old @rations
-  }
+  claim @rations == max(old @rations - mouths, 0)
+  claim result == (old @rations > 0 and old @rations >= mouths)
 
+  if @rations == 0 { return false }
   served = min(mouths, @rations)
   @rations -= served
   @eaten += served
