@@ -1,9 +1,11 @@
 // Plays at random, and checks what's printed against what else is printed, as a suspicious player
 // would. The proofs stop at the game's records, and this covers the way from there to the screen.
 import random
+import ./game { Game }
 import ./horses { Pace }
 import ./land { Province }
 import ./laws
+import ./ledger { Year }
 import ./session { Session }
 import ./commands
 
@@ -93,27 +95,34 @@ fn audit_vote(edit play: Session, bill: Str) -> Bool {
   true
 }
 
-fn audit_record(edit play: Session) {
+// Checks the record, if a year has ended since `spring`, and then moves `spring` on.
+fn audit_record(edit play: Session, edit spring: Game) {
+  if play.game.records.size == spring.records.size { return }
+
   record = ask(edit play, "record")
   for province in Province.all {
     is_defiant = play.game.realm.standing(province).loyalty < 30
     expect record.any(row => row.starts_with("{province.title}: DEFIANT")) == is_defiant
     expect record.any(row => row.starts_with("{province.title}: pays")) == not is_defiant
   }
+
+  expect record.join(" ") == Year { spring, winter: play.game }.record()
+  spring = copy play.game
 }
 
 // Returns how many votes were held. A random Speaker may never find a quorum.
 fn audit_game(seed: Int) -> Int {
   var play = Session(seed), rng = random.new(seed), votes = 0
+  var spring = copy play.game
   while play.game.ending() is none {
-    records = play.game.records.size
     line = random_line(edit rng, play.game.host())
     _ = ask(edit play, line)
+    audit_record(edit play, edit spring)
 
     // A bill that has just been bargained for is put at once, so that pledges are seen.
     if line.cut_text(" for ").1 is some(bill) { _ = ask(edit play, "move {bill}") }
     if play.game.agenda.first() is some(bill) and audit_vote(edit play, bill.title()) { votes += 1 }
-    if play.game.records.size > records { audit_record(edit play) }
+    audit_record(edit play, edit spring)
   }
 
   votes

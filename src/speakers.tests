@@ -3,6 +3,8 @@ import ./game { Ending, Game, Offer }
 import ./horses { Pace }
 import ./land { Province }
 import ./laws { Bill }
+import ./ledger { Year }
+import ./views/annals
 
 // A greedy Speaker passes whatever brings in money, and a timid one passes nothing. A careful one
 // also grants petitions, bargains, and stops taxing once the Hall is within reach.
@@ -96,13 +98,20 @@ fn best_ride(play: Game, paces: [Pace]) -> Game? {
   (try choices.max_by(choice => choice.0)).1
 }
 
-fn play_out(policy: Policy, seed: Int, paces: [Pace]) -> Game {
-  var play = Game(seed)
-  while play.ending() is none {
+fn play_year(policy: Policy, spring: Game, paces: [Pace]) -> Game {
+  var play = copy spring
+  loop {
     do_business(policy, edit play)
-    if best_ride(play, paces) is some(after) { play = after } else { play.adjourn() }
+    play = best_ride(play, paces) else break
   }
 
+  play.adjourn()
+  play
+}
+
+fn play_out(policy: Policy, seed: Int, paces: [Pace]) -> Game {
+  var play = Game(seed)
+  while play.ending() is none { play = play_year(policy, play, paces) }
   play
 }
 
@@ -120,4 +129,16 @@ test "the Hall can't be had without passing laws" { expect endings(:no_hall, :ti
 
 test "walking everywhere leaves too many provinces unheard" {
   expect endings(:whole_realm, :careful, [:walk]) <= 3
+}
+
+// Random Speakers seldom last five years or pass much, so this audits some better ones.
+test "the printed records of a full term stand up" {
+  (policy, seed) = (each(Policy.all), each(0..3))
+  var spring = Game(seed)
+  while spring.ending() is none {
+    winter = play_year(policy, spring, Pace.all)
+    expect annals.past_record(none, winter).words().list().join(" ")
+      == Year { spring, winter }.record()
+    spring = winter
+  }
 }
