@@ -1,4 +1,5 @@
 import ./horses { Breed }
+import ./land { Road }
 
 // One member on each breed: nag, pony, hunter and courser.
 fn stable() -> Assembly {
@@ -32,4 +33,13 @@ test "a nag manages one road at a trot, but not two without a rest" {
   expect house.roll() == [0, 1, 2, 3]
   house.ride(:goldcombe, :trot)
   expect house.roll() == [1, 2, 3]
+}
+
+test "the Speaker keeps the pace on every road, and gains three leagues a day on paving" {
+  (road, is_paved) = (each(Road.all), each(false, true))
+  (pace, leagues) = each((Pace.walk, 4), (Pace.trot, 6), (Pace.gallop, 10))
+  laws = Laws { paved: [is_paved; 13] }
+  ridden = leagues + if is_paved { 3 } else { 0 }
+  expect next_camp(:town(road.start), road.end, pace, laws).mark_on(road) == ridden
+  expect next_camp(:town(road.end), road.start, pace, laws).mark_on(road) == road.leagues - ridden
 }

@@ -69,3 +69,74 @@ test "a member who left hungry doesn't come back to a bare table" {
   member.spend_day(news)
   expect member.errand == :attending
 }
+
+test "a member joins at the very limit of their temper, and no farther" {
+  (home, town, temper, errand) = each(
+    (Province.dunwold, Province.ashfell, Temper.homely, Errand.attending),   // 27 leagues
+    (Province.dunwold, Province.goldcombe, Temper.homely, Errand.too_far),   // 30
+    (Province.dunwold, Province.fenmarch, Temper.steady, Errand.attending),  // 42
+    (Province.emberley, Province.inchport, Temper.zealous, Errand.too_far),  // 45
+  )
+
+  var member = Member("Test", home, :grain, temper, :pony)
+  member.spend_day(sitting_at(town))
+  expect member.errand == errand
+}
+
+// A farmer from Dunwold who is sitting at Emberley, with a fresh horse that could do 14 leagues.
+fn guest(temper: Temper) -> Member {
+  Member {
+    ..farmer(temper),
+    horse: Horse { breed: :courser },
+    place: :town(:emberley),
+    errand: :attending,
+  }
+}
+
+test "whatever the reason for leaving, a member rides all the way home, at a trot" {
+  (errand, news) = each(
+    (Errand.too_far, sitting_at(:coldhaven)),
+    (Errand.harvesting, sitting_at(:emberley, 33)),
+    (Errand.harvesting, sitting_at(:dunwold, 33)),
+    (Errand.hungry, sitting_at(:emberley)),
+    (Errand.defying, News { ..sitting_at(:emberley), defiant: [:dunwold] }),
+  )
+
+  var member = guest(:homely), leagues_left = List<Int>()
+  member.sup(member.place, is_enough: errand != :hungry)
+  for _ in 0..5 {
+    member.spend_day(news)
+    leagues_left.push(distance(member.place, :town(:dunwold)))
+  }
+
+  expect member.errand == errand and leagues_left == [18, 12, 6, 0, 0]
+}
+
+test "a member hurries after a Speaker who is ahead, and otherwise trots on to the next town" {
+  ahead = Place.wayside(land.Milestone { road: :causeway, mark: 16 })
+  behind = Place.wayside(land.Milestone { road: :mill_lane, mark: 20 })
+  (camp, leagues) = each((ahead, 14), (behind, 6))
+  var member = guest(:zealous)
+  member.spend_day(News { ..sitting_at(:fenmarch), camp })
+  expect member.place.mark_on(:causeway) == leagues
+}
+
+test "a member leaves after so many hungry nights in a row, and a meal starts the count again" {
+  (temper, patience) = each((Temper.homely, 1), (Temper.steady, 2), (Temper.zealous, 4))
+  fast = List.filled(patience - 1, false)
+  var member = guest(temper)
+  for is_enough in fast + [true] + fast + [false] {
+    expect member.is_present(:town(:emberley))
+    member.sup(:town(:emberley), is_enough)
+    member.spend_day(sitting_at(:emberley))
+  }
+
+  expect member.errand == :hungry
+}
+
+test "a member who left hungry attends again in their own town, even if its barns are bare" {
+  var member = Member { ..farmer(), errand: :hungry, hungry_nights: 2 }
+  member.sup(:town(:dunwold), is_enough: false)
+  member.spend_day(sitting_at(:dunwold))
+  expect member.is_present(:town(:dunwold))
+}
