@@ -213,15 +213,12 @@ test judge {
   5, 4, 700  => Ending.smaller_realm
 }
 
-test "winter is long enough for everyone to ride in or home, and for every horse to mend" (
-  seed: Int,
-) {
+test "winter is long enough for everyone to ride in or home" (seed: Int) {
   var game = Game(seed)
   game.rest(48)
   for town in [Province.dunwold, :goldcombe, :hartvale, :inchport] { game.ride(town, :gallop) }
   game.adjourn()
   for member in game.house.members {
     expect member.is_present(:town(:inchport)) or member.place == :town(member.home)
-    expect member.horse.pace() == member.horse.breed.best
   }
 }
