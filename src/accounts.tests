@@ -46,3 +46,10 @@ test "petitions and promises count" {
   cheated = Treatment { ..unheard_for(1), is_promise_broken: true }
   expect reckon(:ashfell, 50, cheated, Laws {}).loyalty == 50 - 8 - 15
 }
+
+test "each forty rations cost a point of loyalty, and only the last one leaves the barns bare" {
+  (eaten, points) = each((39, 0), (40, 1), (239, 5), (240, 6 + 8))
+  var year = unheard_for(0)
+  _ = year.stores.feed(Size(eaten))
+  expect reckon(:ashfell, 50, year, Laws {}).loyalty == 50 + 10 - points
+}

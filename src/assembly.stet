@@ -19,8 +19,13 @@ pub fn Assembly.new(date: Date, town: Province, take elected: List<Member>) -> A
   Assembly { date, camp: :town(town), members: elected }
 }
 
+pub spec fn Assembly.headcount(self) -> Int {
+  @members.count(member => member.place == @camp and member.errand == :attending)
+}
+
 // The seats of those who are present, in order.
 pub fn Assembly.roll(self) -> List<Seat> {
+  claim result.size == @headcount()
   claim every seat in result { seat < @members.size }
   claim every seat, member in @members {
     result.has(seat) == (member.place == @camp and member.errand == :attending)
@@ -83,6 +88,7 @@ pub fn Assembly.pass_day(
 }
 
 pub fn Assembly.sup(edit self, is_enough: Bool) {
+  claim @headcount() == old @headcount()
   claim @members.size == old @members.size
   claim every seat, member in old @members { @members[seat].rider() == member.rider() }
 

@@ -167,6 +167,13 @@ fn Game.pass_day(edit self, bound_for: Province, pace: Pace = :walk, is_recess: 
     members.heeds_home(member, @house.date.day, bound_for, not @realm.obeys(member.home))
   }
 
+  // Only the host feeds anyone, and only those who are present.
+  claim every province: Province {
+    mouths = if province == @host() and not is_recess { @house.headcount() } else { 0 }
+    @realm.standing(province).stores.rations
+      == max((old @realm).standing(province).stores.rations - mouths, 0)
+  }
+
   @house.pass_day(bound_for, pace, @laws_in_force(), @realm.defiant())
   @house.sup(is_recess or @realm.feed(@host(), @house.roll().size))
   prove @laws_in_force() == old @laws_in_force()
@@ -325,7 +332,7 @@ pub fn Game.hold_vote(edit self) {
     == old (@agenda.first() is some(first)
       and @house.date.day <= 59
       and (first is not :pave(_) or @realm.treasury >= 20)
-      and @house.roll().size >= 15)
+      and @house.headcount() >= 15)
   claim if succeeds { @house.date.days_since(old @house.date) == 2 }
   claim if succeeds {
     new_vote(old self, self) is some(held) and held.bill == old @agenda.first()

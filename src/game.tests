@@ -47,6 +47,17 @@ test "an empty camp doesn't make bare barns look full to those who left hungry" 
     == [:hungry, :hungry, :hungry, :hungry]
 }
 
+test "the record charges parliament with what it ate, and the barns gain 150 by spring" {
+  var game = Game(1)
+  game.rest(20)
+  game.adjourn()
+  account = game.records[0].accounts[Int(Province.emberley)]
+  expect account.shifts.map(shift => (shift.cause, shift.points))
+    == [(:neglected, -8), (:eaten, -6), (:bare, -8)]
+  barns = game.realm.standing(:emberley).stores
+  expect barns.rations == 150 and barns.eaten == 0
+}
+
 test "a vote is taken on the day that it's called, and the house moves on" {
   var game = Game(1)
   game.rest(9)
