@@ -98,6 +98,9 @@ pub type Game {
     }
   }
 
+  // The order of business waits through rides and winters.
+  claim every method except [move, withdraw, hold_vote] { @agenda == old @agenda }
+
   // A move that's refused changes nothing.
   claim every pub method except [adjourn] {
     if fails { identical(self, old self) }
@@ -243,6 +246,11 @@ pub fn Game.rest(edit self, days: Int) {
 
 // Why the bill can't be moved this year. A bill that was lost may be tried again at once.
 pub fn Game.objection_to(self, bill: Bill) -> Refusal? {
+  claim (result is none)
+    == (@journal.laws.would_change(bill)
+      and not @journal.has_carried(bill, @year())
+      and not (bill.repeal() is some(undone) and @journal.has_carried(undone, @year())))
+
   for law in @journal.passed_in(@year()) {
     if law == bill or law.repeal() == bill { return Refusal.settled(law) }
   }
@@ -252,12 +260,21 @@ pub fn Game.objection_to(self, bill: Bill) -> Refusal? {
 
 // Puts the bill first or last in the order of business, even if it's there already.
 pub fn Game.move(edit self, bill: Bill, is_first: Bool = false) {
+  spec others = (old @agenda).filter(other => other != bill)
+  claim succeeds == old (@objection_to(bill) is none)
+  claim if succeeds {
+    @agenda == if is_first { [bill] + others } else { others + [bill] }
+  }
+
   if @objection_to(bill) is some(objection) { fail objection }
   @agenda.retain(other => other != bill)
   @agenda.insert(if is_first { 0 } else { @agenda.size }, bill)
 }
 
 pub fn Game.withdraw(edit self, bill: Bill) {
+  claim succeeds == old @agenda.has(bill)
+  claim if succeeds { @agenda == (old @agenda).filter(other => other != bill) }
+
   if not @agenda.has(bill) { fail Refusal.not_moved }
   @agenda.retain(other => other != bill)
 }
@@ -299,6 +316,14 @@ pub fn Game.bargain(edit self, province: Province, offer: Offer, bill: Bill) {
             and member.place == @house.camp
             and member.errand == :attending)
       }
+  }
+
+  // No bargain is struck for a bill that can't be moved, or at a price that's paid or can't be.
+  claim if succeeds {
+    @objection_to(bill) is none and match offer {
+      :visit => province != @host() and not @is_heard(province)
+      :petition => @realm.standing(province).petition is some(wish) and @objection_to(wish) is none
+    }
   }
 
   // A province bargains at most once a year, so no member holds two pledges.

@@ -81,6 +81,19 @@ test "without a quorum, the bill waits and no time is lost" {
   expect game == before
 }
 
+test "a vote fits into the last two days of the year, but not into the last one" {
+  (waited, fits) = each((58, true), (59, false))
+  var game = Game(1)
+  game.move(:tax(:cargo))
+  game.rest(waited)
+  expect game.has_time_to_vote() == fits
+  if fits {
+    expect game.hold_vote() fails :no_quorum
+  } else {
+    expect game.hold_vote() fails :winter_first(2)
+  }
+}
+
 test "a law settles its subject for the year" {
   var game = Game(1)
   game.move(:tax(:cargo))
@@ -88,6 +101,8 @@ test "a law settles its subject for the year" {
   game.hold_vote()
   expect game.journal.laws.rate(:cargo) == 2 and game.agenda.is_empty()
   expect game.move(each(Bill.tax(:cargo), Bill.ease(:cargo))) fails :settled(:tax(:cargo))
+  game.adjourn()
+  expect game.move(:ease(:cargo)) succeeds
 }
 
 test "a road is paid for when it passes, and can't be put without the money" {

@@ -5,6 +5,7 @@ test "each bill changes the law, and its repeal restores it" (before: Laws) {
     var laws = before
     laws.enact(bill)
     expect laws != before
+    expect (bill.repeal() is none) == (bill is :pave(_))
     repeal = bill.repeal() else continue
     laws.enact(repeal)
     expect laws == before
