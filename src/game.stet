@@ -194,6 +194,7 @@ fn Game.pass_days(edit self, days: Int, bound_for: Province, pace: Pace = :walk)
 }
 
 fn Game.await_spring(edit self) {
+  claim @realm.has_fair_petitions(@journal.laws)
   claim @year() == old @year() + 1 and @house.date.day == 1
 
   year = @year()

@@ -214,6 +214,14 @@ test "a road that's voted down costs nothing" {
   expect game.journal.divisions[0].outcome() == :lost and game.realm.treasury == 40
 }
 
+test "each spring brings new petitions, even if no law has changed" {
+  var game = Game(1)
+  first = Province.all.filter_map(province => game.realm.standing(province).petition)
+  game.adjourn()
+  second = Province.all.filter_map(province => game.realm.standing(province).petition)
+  expect first.size == 9 and second.size == 9 and first != second
+}
+
 test "a petition is credited in the year that it's granted, and not again" {
   var game = Game(1)
   expect game.realm.petitioners(:pave(:causeway)) == [:emberley]

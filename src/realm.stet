@@ -58,8 +58,26 @@ pub fn Realm.spend(edit self, crowns: Int) {
   @treasury -= crowns
 }
 
+// Whether the bill would change the law in the province's favor.
+spec fn would_serve(bill: Bill, province: Province, laws: Laws) -> Bool {
+  laws.would_change(bill) and match bill {
+    :pave(road) => road.touches(province)
+    :ease(trade) => trade == province.staple
+    :open(common) => common == province
+    :tax(_) | :enclose(_) => false
+  }
+}
+
+pub spec fn Realm.has_fair_petitions(self, laws: Laws) -> Bool {
+  every province: Province {
+    if @standing(province).petition is some(bill) { would_serve(bill, province, laws) }
+  }
+}
+
 // Each province asks for one law that would serve it, if any is left to ask for.
 pub fn Realm.gather_petitions(edit self, laws: Laws, edit rng: random.Rng) {
+  claim @has_fair_petitions(laws)
+
   for province in Province.all {
     var wishes = Road.all.filter(road => road.touches(province)).map(road => Bill.pave(road))
     wishes.extend([:ease(province.staple), :open(province)])
