@@ -1,13 +1,15 @@
 // Plays at random, and checks what's printed against what else is printed, as a suspicious player
 // would. The proofs stop at the game's records, and this covers the way from there to the screen.
 import random
+import ./division { Ballot }
 import ./game { Game }
 import ./horses { Pace }
 import ./land { Province }
-import ./laws
+import ./laws { Bill }
 import ./ledger { Year }
 import ./session { Session }
 import ./commands
+import ./prose
 
 fn random_line(edit rng: random.Rng, host: Province) -> Text {
   bills = laws.all_bills()
@@ -65,11 +67,69 @@ fn audit_reasons(line: Str, bill: Str, book: [Text]) {
   )
 }
 
+// Returns the names of those whom the roll calls present.
+fn audit_roll(edit play: Session) -> List<Text> {
+  rows = ask(edit play, "roll")
+  for seat, member in play.game.house.members {
+    row = rows[seat + 1]
+    expect row.starts_with(member.name)
+    expect row.contains(" {member.horse.pace()}/{member.horse.breed.best} ")
+    if row.ends_with("PRESENT") {
+      expect play.game.realm.obeys(member.home) or member.home == play.game.host()
+    }
+  }
+
+  present = rows.filter(row => row.ends_with("PRESENT")).map(row => first_word(row))
+  coming = rows.count(row => row.ends_with(" off"))
+  shortfall = if present.size < 15 { ", {15 - present.size} short of a quorum" } else { "" }
+  on_the_way = if coming > 0 { ", and {coming} on the way" } else { "" }
+  expect rows.last() == "{present.size} of 36 present{shortfall}{on_the_way}."
+  present
+}
+
+// Returns the printed book of promises.
+fn audit_book(edit play: Session) -> List<Text> {
+  (book, look) = (ask(edit play, "promises"), ask(edit play, "look"))
+  var owed = List<Text>()
+  for at, promise in play.game.book.entries {
+    names = prose.series(promise.pledged.map(seat => play.game.house.members[seat].name))
+    price = if promise.price is :law(bill) {
+      "a law to {bill.title()}"
+    } else {
+      "a sitting in its town"
+    }
+
+    expect book[at]
+      == "Promise {at + 1}, year {promise.year}: {names} of {promise.province.title} "
+        + "pledged to {promise.bill.title()}, in return for {price} before winter. "
+        + "{promise.status.name.upper_ascii()}."
+    if promise.status == :owed { owed.push("You owe {promise.province.title} {price}.") }
+  }
+
+  expect look.filter(row => row.starts_with("You owe")) == owed
+  book
+}
+
+// Checks that a ballot's line gives the very reasons that were recorded.
+fn audit_wording(line: Str, ballot: Ballot, bill: Bill) {
+  recorded = ballot.reasons.map(reason => match reason {
+    :interest(interest) => "{interest.text} ({prose.signed(reason.weight(bill))})"
+    :petition => "home has petitioned for it (+3)"
+    :pledge(at) => "pledged in promise {at + 1} (+5)"
+    :grudge(at) => "you broke promise {at + 1} (-3)"
+  })
+
+  expect line.cut_text(": ").1 == recorded.join("; ")
+}
+
 // Returns whether a vote was held.
 fn audit_vote(edit play: Session, bill: Str) -> Bool {
-  present =
-    ask(edit play, "roll").filter(row => row.ends_with("PRESENT")).map(row => first_word(row))
+  present = audit_roll(edit play)
   laws_before = play.game.journal.laws
+  date = play.game.house.date
+  heading = "Vote {play.game.journal.divisions.size + 1}, at {play.game.host().title}, "
+    + "year {date.year}, day {date.day}: {bill}"
+  forecast = ask(edit play, "count {bill}")
   sitting = ask(edit play, "sit")
   if not sitting[0].starts_with("Vote") {
     expect play.game.journal.laws == laws_before
@@ -90,8 +150,17 @@ fn audit_vote(edit play: Session, bill: Str) -> Bool {
   expect ballots.map(row => first_word(row)) == present
   expect ballots.filter(row => row.contains(", AYE:")).map(row => first_word(row)) == ayes
   expect ballots.filter(row => row.contains(", NO:")).map(row => first_word(row)) == noes
-  book = ask(edit play, "promises")
-  for ballot in ballots { audit_reasons(ballot, bill, book) }
+  expect sitting[0] == heading and why[0] == heading
+  expect why.last() == "{verdict} {ayes.size}-{noes.size}."
+  expect forecast[1..] == ballots
+
+  book = audit_book(edit play)
+  vote = play.game.journal.divisions.last() else panic("a vote was held")
+  for at, line in ballots {
+    audit_reasons(line, bill, book)
+    audit_wording(line, vote.ballots[at], vote.bill)
+  }
+
   true
 }
 
@@ -112,7 +181,7 @@ fn audit_record(edit play: Session, edit spring: Game) {
 
 // Returns how many votes were held. A random Speaker may never find a quorum.
 fn audit_game(seed: Int) -> Int {
-  var play = Session(seed), rng = random.new(seed), votes = 0
+  var play = Session(seed), rng = random.new(seed), explained = List<List<Text>>()
   var spring = copy play.game
   while play.game.ending() is none {
     line = random_line(edit rng, play.game.host())
@@ -121,11 +190,16 @@ fn audit_game(seed: Int) -> Int {
 
     // A bill that has just been bargained for is put at once, so that pledges are seen.
     if line.cut_text(" for ").1 is some(bill) { _ = ask(edit play, "move {bill}") }
-    if play.game.agenda.first() is some(bill) and audit_vote(edit play, bill.title()) { votes += 1 }
+    if play.game.agenda.first() is some(bill) and audit_vote(edit play, bill.title()) {
+      explained.push(ask(edit play, "why"))
+    }
+
     audit_record(edit play, edit spring)
   }
 
-  votes
+  // Years later, each vote is still explained as it was on the day.
+  for at, why in explained { expect ask(edit play, "why {at + 1}") == why }
+  explained.size
 }
 
 test "every printed tally, reason and record stands up" {
