@@ -164,6 +164,35 @@ fn audit_vote(edit play: Session, bill: Str) -> Bool {
   true
 }
 
+// Checks the map against the present, and against what adjourning now would really bring.
+fn audit_map(edit play: Session) {
+  (map, look) = (ask(edit play, "map"), ask(edit play, "look"))
+  now = play.game
+  var winter = copy now
+  winter.adjourn()
+
+  var income = 0
+  for town in Province.all {
+    standing = now.realm.standing(town)
+    loyalty = winter.realm.standing(town).loyalty
+    obeys = standing.loyalty >= 30
+    row = map.last_where(line => line.starts_with(town.title)) else panic("no row")
+    [_, outlook, _, food, _, grass, ..] = row.words().list() else panic("a short row")
+    expect outlook == "{standing.loyalty}>{loyalty}{if loyalty < 30 { "!" } else { "" }}"
+    expect food == "{standing.stores.rations}"
+    expect (grass == "fenced") == (obeys and now.journal.laws.is_enclosed(town))
+    expect map.any(line => line.lower_ascii().contains("{town.name}!")) == not obeys
+    if obeys { income += Year { spring: now, winter }.dues(town) }
+  }
+
+  expect map.has(
+    "Treasury: {now.realm.treasury} of the Hall's 700 crowns, and {income} a year coming in."
+  )
+  expect look.any(line => line.contains("DEFIANT")) == not now.realm.obeys(now.host())
+  drawing = map.filter(line => not line.starts_with("Distances are in leagues."))
+  expect drawing.any(line => line.contains("#")) == now.laws_in_force().paved.has(true)
+}
+
 // Checks the record, if a year has ended since `spring`, and then moves `spring` on.
 fn audit_record(edit play: Session, edit spring: Game) {
   if play.game.records.size == spring.records.size { return }
@@ -186,6 +215,7 @@ fn audit_game(seed: Int) -> Int {
   while play.game.ending() is none {
     line = random_line(edit rng, play.game.host())
     _ = ask(edit play, line)
+    if line == "map" { audit_map(edit play) }
     audit_record(edit play, edit spring)
 
     // A bill that has just been bargained for is put at once, so that pledges are seen.

@@ -24,7 +24,7 @@ fn Year.paved_roads(self, town: Province) -> Int {
 
 fn Year.is_fenced(self, town: Province) -> Bool { @winter.journal.laws.is_enclosed(town) }
 
-fn Year.dues(self, town: Province) -> Int {
+pub fn Year.dues(self, town: Province) -> Int {
   @taxes(town) + 4 * @paved_roads(town) + if @is_fenced(town) { 5 } else { 0 }
 }
 

@@ -32,3 +32,76 @@ test "the Speaker is warned before a province stops obeying" {
     .contains("Inchport will defy you")
   expect session.play("adjourn").contains("Inchport HAS STOPPED OBEYING.")
 }
+
+test "the scouts foretell each ride's days, company and food" {
+  var session = Session(1), rides = 0
+  for line in session.answer("scout").lines()[2..] {
+    [town, pace, days, present, coming, food] = line.words().list() else panic("six columns")
+    var trial = copy session
+    _ = trial.answer("ride {town} {pace}")
+    house = trial.game.house
+    rations = trial.game.realm.standing(trial.game.host()).stores.rations
+    expect "{days} {present} {coming} {food}"
+      == "{house.date.day - 1} {house.roll().size} {house.stragglers()} {rations}"
+    rides += 1
+  }
+
+  expect rides == 4 * 3
+}
+
+test "the scouts report on the bill that's asked for, and say when it's too late to sit" {
+  var session = Session(1)
+  rows = session.play("move tax wool; wait 56; scout tax wine").lines()
+  expect rows[1].ends_with("tax wine")
+  in_time = rows[2..].filter(row => not row.ends_with("too late to sit"))
+  expect in_time.map(row => row.words().list()[..2].join(" ")) == ["Fenmarch gallop"]
+}
+
+test "a sitting follows the order of business, and stops at a bill that can't be put" {
+  var session = Session(1)
+  text = session.play("move pave e b; move pave e h; move tax cargo; first pave e d; sit")
+  expect text.lines().filter(line => line.starts_with("Vote")) == [
+    "Vote 1, at Emberley, year 1, day 1: pave Dunwold-Emberley",
+    "Vote 2, at Emberley, year 1, day 3: pave Brackmoor-Emberley",
+  ]
+  expect text.contains("To pave Emberley-Hartvale costs 20 crowns, and the treasury has 0.")
+  expect session.game.agenda == [:pave(:kings_ride), :tax(:cargo)]
+  expect session.game.house.date.day == 5
+}
+
+test "the year has a sixtieth day, and its record follows by itself" {
+  var session = Session(1)
+  expect session.play("wait 59").contains("year 1, day 60 (1 day to winter)")
+  expect session.play("wait").contains("THE RECORD OF YEAR 1")
+}
+
+test "a ride tells who fell behind, and a wait tells who caught up" {
+  var session = Session(1)
+  expect session.play("ride dunwold gallop")
+    .contains("Fell behind: Birkett, Blount and Burr of Brackmoor;")
+  expect session.play("wait").contains("Joined: Alder, Arkwright and Askew of Ashfell; Birkett,")
+}
+
+test "once the game is over, no move can be made, but the books can be read" {
+  var session = Session(1)
+  _ = session.play(
+    "offer dunwold visit for tax wool; move tax wool; sit; move tax wine; adjourn; adjourn; adjourn"
+  )
+  ended = session.game
+  expect ended.ending() == :dissolved
+  for line in [
+    "ride dunwold",
+    "wait",
+    "sit",
+    "adjourn",
+    "move tax cargo",
+    "drop tax wine",
+    "offer hartvale visit for tax wine",
+  ] {
+    expect session.answer(line) == guide.after_the_end and session.game == ended
+  }
+
+  expect session.answer("why").starts_with("Vote 1,")
+  expect session.answer("promises").contains("BROKEN.")
+  expect session.answer("record 1").contains("YEAR 1")
+}
