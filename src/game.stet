@@ -228,6 +228,9 @@ pub fn Game.days_to(self, town: Province, pace: Pace) -> Int {
 }
 
 pub fn Game.ride(edit self, town: Province, pace: Pace) {
+  claim succeeds
+    == old (land.road_between(@host(), town) is not none
+      and @house.date.day + @days_to(town, pace) <= 61)
   claim if succeeds {
     @house.date.days_since(old @house.date) == old @days_to(town, pace)
   }
@@ -239,6 +242,7 @@ pub fn Game.ride(edit self, town: Province, pace: Pace) {
 }
 
 pub fn Game.rest(edit self, days: Int) {
+  claim succeeds == (old @house.date.day + days <= 61)
   claim if succeeds { @house.date.days_since(old @house.date) == max(days, 0) }
 
   @check_time_for(days)

@@ -13,6 +13,14 @@ test "a ride takes as long as the road and the pace say" {
   expect game.house.camp == :town(:dunwold) and game.house.date.day == 1 + days
 }
 
+test "a ride is just so many days at the chosen pace" (seed: Int, pace: Pace) {
+  town = each(Province.emberley.neighbors())
+  var game = Game(seed), by_day = Game(seed)
+  game.ride(town, pace)
+  while by_day.house.camp != :town(town) { by_day.pass_day(town, pace) }
+  expect game == by_day
+}
+
 test "a ride needs a road, and time to finish" {
   var game = Game(1)
   expect game.ride(:ashfell, :trot) fails :no_road(:ashfell)
@@ -154,6 +162,16 @@ test "a bargain needs members to strike it, and something to offer them" {
   expect game.bargain(:emberley, :visit, bill) fails :already_visited(:emberley)
   game.bargain(:dunwold, :visit, bill)
   expect game.bargain(:dunwold, :petition, bill) fails :already_bargained(:dunwold)
+}
+
+test "a visit can't be promised to a province that's been heard, until the next year" {
+  var game = Game(1)
+  game.move(:tax(:cargo))
+  game.hold_vote()
+  game.ride(:fenmarch, :walk)
+  expect game.bargain(:emberley, :visit, :tax(:wine)) fails :already_visited(:emberley)
+  game.adjourn()
+  expect game.bargain(:emberley, :visit, :tax(:wine)) succeeds
 }
 
 // Two years of neglect under these laws. Dunwold then defies parliament, and Emberley still obeys.

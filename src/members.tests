@@ -83,6 +83,13 @@ test "a member joins at the very limit of their temper, and no farther" {
   expect member.errand == errand
 }
 
+test "after the harvest, a member only rejoins near home" {
+  var member = farmer(:zealous)
+  member.spend_day(sitting_at(:brackmoor, 42))
+  member.spend_day(sitting_at(:brackmoor, 43))
+  expect member.errand == :too_far
+}
+
 // A farmer from Dunwold who is sitting at Emberley, with a fresh horse that could do 14 leagues.
 fn guest(temper: Temper) -> Member {
   Member {
