@@ -74,6 +74,7 @@ fn audit_roll(edit play: Session) -> List<Text> {
     row = rows[seat + 1]
     expect row.starts_with(member.name)
     expect row.contains(" {member.horse.pace()}/{member.horse.breed.best} ")
+    expect row.ends_with("defies the summons") == (member.errand == :defying)
     if row.ends_with("PRESENT") {
       expect play.game.realm.obeys(member.home) or member.home == play.game.host()
     }
@@ -152,6 +153,8 @@ fn audit_vote(edit play: Session, bill: Str) -> Bool {
   expect ballots.filter(row => row.contains(", NO:")).map(row => first_word(row)) == noes
   expect sitting[0] == heading and why[0] == heading
   expect why.last() == "{verdict} {ayes.size}-{noes.size}."
+  fate = if ayes.size > noes.size { "pass" } else { "fail" }
+  expect forecast[0].ends_with("would {fate} {ayes.size}-{noes.size}.")
   expect forecast[1..] == ballots
 
   book = audit_book(edit play)
@@ -165,11 +168,12 @@ fn audit_vote(edit play: Session, bill: Str) -> Bool {
 }
 
 // Checks the map against the present, and against what adjourning now would really bring.
-fn audit_map(edit play: Session) {
+fn audit_map(edit play: Session, spring: Game) {
   (map, look) = (ask(edit play, "map"), ask(edit play, "look"))
   now = play.game
   var winter = copy now
   winter.adjourn()
+  year = Year { spring, winter }
 
   var income = 0
   for town in Province.all {
@@ -179,10 +183,13 @@ fn audit_map(edit play: Session) {
     row = map.last_where(line => line.starts_with(town.title)) else panic("no row")
     [_, outlook, _, food, _, grass, ..] = row.words().list() else panic("a short row")
     expect outlook == "{standing.loyalty}>{loyalty}{if loyalty < 30 { "!" } else { "" }}"
+    expect look.any(line => line.starts_with("As things stand") and line.contains(town.title))
+      == (loyalty < 30)
+    expect row.ends_with("granted") == year.passed().any(bill => standing.petition == bill)
     expect food == "{standing.stores.rations}"
     expect (grass == "fenced") == (obeys and now.journal.laws.is_enclosed(town))
     expect map.any(line => line.lower_ascii().contains("{town.name}!")) == not obeys
-    if obeys { income += Year { spring: now, winter }.dues(town) }
+    if obeys { income += year.dues(town) }
   }
 
   expect map.has(
@@ -215,7 +222,7 @@ fn audit_game(seed: Int) -> Int {
   while play.game.ending() is none {
     line = random_line(edit rng, play.game.host())
     _ = ask(edit play, line)
-    if line == "map" { audit_map(edit play) }
+    if line == "map" { audit_map(edit play, spring) }
     audit_record(edit play, edit spring)
 
     // A bill that has just been bargained for is put at once, so that pledges are seen.

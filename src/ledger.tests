@@ -8,7 +8,7 @@ import ./prose
 // The game as a year began, and just after its record was written.
 pub data Year { spring: Game, winter: Game }
 
-fn Year.passed(self) -> List<Bill> {
+pub fn Year.passed(self) -> List<Bill> {
   @winter.journal.divisions[@spring.journal.divisions.size..]
     .filter(vote => vote.ayes > vote.noes)
     .map(vote => vote.bill)

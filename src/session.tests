@@ -82,6 +82,24 @@ test "a ride tells who fell behind, and a wait tells who caught up" {
   expect session.play("wait").contains("Joined: Alder, Arkwright and Askew of Ashfell; Birkett,")
 }
 
+test "those who leave are listed under their reason" {
+  var session = Session(1)
+  expect session.play("wait 10").contains("Left for the harvest: Bellwether,")
+  expect session.play("wait 8").contains("Left hungry: Dapple,")
+}
+
+test "a bill's yearly gain leaves out a defiant province, and its paving" {
+  var session = Session(1)
+  _ = session.play(
+    "offer hartvale petition for tax wool; move tax wool; move pave e h; sit; adjourn"
+  )
+  expect session.game.realm.defiant() == [:hartvale]
+    and session.game.journal.laws.is_paved(:kings_ride)
+
+  // Eight provinces pay one share of wine, and Goldcombe pays two more.
+  expect session.answer("bills").words().list().join(" ").contains("tax wine +10 ")
+}
+
 test "once the game is over, no move can be made, but the books can be read" {
   var session = Session(1)
   _ = session.play(
