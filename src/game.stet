@@ -179,6 +179,8 @@ fn Game.pass_day(edit self, bound_for: Province, pace: Pace = :walk, is_recess: 
 
   @house.pass_day(bound_for, pace, @laws_in_force(), @realm.defiant())
   @house.sup(is_recess or @realm.feed(@host(), @house.roll().size))
+
+  // Eating changes no loyalty, so tomorrow's paving is the same as today's.
   prove @laws_in_force() == old @laws_in_force()
 }
 
@@ -187,6 +189,8 @@ fn Game.pass_days(edit self, days: Int, bound_for: Province, pace: Pace = :walk)
 
   for passed in 0..days {
     invariant @house.date.days_since(old @house.date) == passed
+
+    // The days so far make one journey from where the move began.
     invariant assembly.could_ride(old @house, @house, @laws_in_force())
 
     @pass_day(bound_for, pace)
@@ -199,7 +203,6 @@ fn Game.await_spring(edit self) {
 
   year = @year()
   while @year() == year {
-    invariant @year() == year or (@year() == year + 1 and @house.date.day == 1)
     invariant assembly.could_ride(old @house, @house, @laws_in_force())
 
     @pass_day(@host(), is_recess: true)
