@@ -27,26 +27,59 @@ Type a command on each line, such as these:
 `help` lists the commands, `rules` explains the game, and `map` shows who is about to defy you.
 
 ## What's proved
-These hold for the game's own records, in every game.
+These hold for the game's own records, in every game. No proof covers reading a command or printing
+an answer.
+
+**Votes and laws**
 - A vote is cast by just the members who are with the Speaker, once each, and its ayes, noes and
   abstentions match its roll.
-- No law changes without a recorded vote that had at least 15 present, and more ayes than noes.
-  Entering such a vote always changes the law.
-- Each member votes the way that their recorded reasons add up. A ballot cites just those pledges
-  and broken promises, of the ones put before the house, that bind that member.
-- The book never loses or rewords a promise, and one that's kept or broken stays so.
-- In a day, a member moves along one road of the map, and no farther than their horse's pace that
-  morning, with three leagues more on paving.
-- When a year's record is written, it marks as defiant just the provinces whose loyalty is under
-  30. They pay nothing, and the treasury gains exactly what the others pay.
+- Each member votes the way that their recorded reasons add up. Those are just the interests,
+  petition, pledge and broken promise that are true of that member on the day, and each counts
+  once. What a reason weighs, and which trade buys from which, are only tested.
+- The first bill is put to a vote just when there are 15 present, two days left and the money for it.
+- A bill with at least 15 present and more ayes than noes changes just the law that it names.
+  Nothing else changes a law.
+- A bill can be moved just when it would change the law, and neither it nor its repeal has passed
+  this year. The order of business waits through rides and winters. What's left of it after a vote
+  is only tested.
+- A move that's refused changes nothing. Each bill of a sitting is a move of its own.
 
-## What's only tested
+**Travel**
+- In any move, each member makes one day's ride for each day that passes. It follows one road of the
+  map, for no more than their horse's pace that morning, with three leagues more on paving. The
+  horse tires by the leagues beyond a walk, and mends only by standing still.
+- So nobody ends a move farther off than a fresh horse of their breed could have gone. How much a
+  tired horse slows, and how many days the Speaker's own ride takes, are only tested.
+- Paving works just while both of its ends obey, and fences while their province does.
+- Each day, all but merchants are away if it's their harvest, and a defiant province's members
+  attend only if parliament is bound for their town.
+- Each night before an adjournment, the host gives up a ration for each member present, while it
+  has any. No other province does.
+
+**Promises**
+- A bargain pledges just the province's members who are present, at most once a year. That a fair
+  offer is accepted is only tested.
+- A promise is kept just when a vote is held in the promised town, or carries the promised law.
+  One that's still owed at winter is broken. None is lost or reworded, or changes again after that.
+
+**The year**
+- Loyalty changes only at winter. The record then marks as defiant just the provinces whose loyalty
+  is under 30. They pay nothing, and the treasury gains exactly the others' dues.
+- The treasury's only other change is 20 crowns for each paving bill that's carried.
+- Each spring's petitions ask for a law that the province lacks, and the record credits one just
+  when it was carried that year. The rest of how loyalty and dues are reckoned is only tested.
+- The realm dissolves just when five or more provinces are defiant. Otherwise the game ends with
+  the fifth record, and the Hall is built just when there are 700 crowns or more. That no move is
+  taken after the end is only tested.
+
+## What else is only tested
 - That the screen agrees with those records. Random games are audited from their printed rolls,
-  tallies, reasons and promises, which also checks that the house is shown the real book.
-- Which interests a member has and what they weigh, and that a bill changes the law that it names.
-- Who sets out or turns back, that they take the shortest way, and how horses tire and hosts run out.
-- When a promise is kept, how loyalty and dues are reckoned, and which roads count as paved.
+  tallies, reasons, promises and maps. Each yearly record is compared, word for word, with a plain
+  model in src/ledger.tests. That model takes the loyalty lost for eaten stores on trust, which has
+  examples of its own.
+- Who else sets out, goes hungry or turns back, and that they take the shortest way.
 - The balance: a simple but careful automatic Speaker usually wins, and a greedy one seldom does.
   Not every seed is known to be winnable.
 
-Indexes and arithmetic that the compiler can't prove safe are checked at run time.
+The proofs are about moves that finish. Indexes, arithmetic and `require` lines that the compiler
+can't prove safe are checked at run time.
