@@ -40,8 +40,8 @@ an answer.
 - A bill with at least 15 present and more ayes than noes changes just the law that it names.
   Nothing else changes a law.
 - A bill can be moved just when it would change the law, and neither it nor its repeal has passed
-  this year. The order of business waits through rides and winters. What's left of it after a vote
-  is only tested.
+  this year. The order of business waits through rides and winters. What's left of it after a vote,
+  and which bill repeals which, are only tested.
 - A move that's refused changes nothing. Each bill of a sitting is a move of its own.
 
 **Travel**
@@ -53,8 +53,8 @@ an answer.
 - Paving works just while both of its ends obey, and fences while their province does.
 - Each day, all but merchants are away if it's their harvest, and a defiant province's members
   attend only if parliament is bound for their town.
-- Each night before an adjournment, the host gives up a ration for each member present, while it
-  has any. No other province does.
+- Each night outside a recess, the host gives up a ration for each member present, while it has
+  any. No other province does. That a recess runs just from adjourning to spring is only tested.
 
 **Promises**
 - A bargain pledges just the province's members who are present, at most once a year. That a fair
