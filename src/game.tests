@@ -55,6 +55,14 @@ test "an empty camp doesn't make bare barns look full to those who left hungry" 
     == [:hungry, :hungry, :hungry, :hungry]
 }
 
+test "members who left hungry can vote on the day that parliament reaches their town" {
+  var game = Game(1)
+  game.rest(12)
+  game.ride(:dunwold, :trot)  // Emberley's barns run out on the first night.
+  expect game.house.members[12..16].all(member => member.place == :town(:dunwold))
+  expect game.present_from(:dunwold) == [12, 13, 14, 15]
+}
+
 test "the record charges parliament with what it ate, and the barns gain 150 by spring" {
   var game = Game(1)
   game.rest(20)
