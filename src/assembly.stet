@@ -81,6 +81,10 @@ pub fn Assembly.pass_day(
     members.heeds_home(member, @date.day, bound_for, defiant.has(member.home))
   }
 
+  claim if @camp == :town(bound_for) {
+    every member in @members { members.attends_at_home(member, @camp) }
+  }
+
   @date = @date.next()
   @camp = next_camp(@camp, bound_for, pace, laws)
   news = News { day: @date.day, camp: @camp, bound_for, laws, defiant }

@@ -101,10 +101,16 @@ pub spec fn heeds_home(member: Member, day: Int, bound_for: Province, is_defiant
     and member.errand != if is_defiant and bound_for != member.home { :attending } else { :defying }
 }
 
+// While parliament is in a member's own town, nothing but the harvest keeps them from it.
+pub spec fn attends_at_home(member: Member, camp: Place) -> Bool {
+  camp != :town(member.home) or member.errand is :attending | :harvesting
+}
+
 // This is the only way that a member moves.
 pub fn Member.spend_day(edit self, news: News) {
   claim journeys.is_days_ride(old @rider(), @rider(), news.laws)
   claim heeds_home(self, news.day, news.bound_for, news.defiant.has(@home))
+  claim if news.camp == :town(news.bound_for) { attends_at_home(self, news.camp) }
 
   @errand = @choose_errand(news)
   goal = @goal(news)
