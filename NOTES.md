@@ -27,8 +27,8 @@ The game's `rules` command gives the main ones. A player may also notice these.
 - On a road, the province at the nearer end feeds the camp. Stragglers feed themselves.
 - Barns hold 240 rations, and gain 150 each winter.
 - Members never go hungry in their own town. Those who leave hungry ride all the way home, and stay
-  there until the camp is fed again or comes to them. A camp with bare barns isn't fed, even if
-  nobody is in it.
+  there until the camp is fed again. A camp with bare barns isn't fed, even if nobody is in it. If
+  parliament comes to their town, they attend that same day, or hurry in if they're still riding.
 - A member at the harvest is absent, even if parliament is in their own town.
 - Parliament winters where it stands, and eats no stores. Members ride in or home meanwhile, and
   the order of business carries over.

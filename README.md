@@ -52,7 +52,8 @@ an answer.
   tired horse slows, and how many days the Speaker's own ride takes, are only tested.
 - Paving works just while both of its ends obey, and fences while their province does.
 - Each day, all but merchants are away if it's their harvest, and a defiant province's members
-  attend only if parliament is bound for their town.
+  attend only if parliament is bound for their town. From the day that it arrives there, only the
+  harvest keeps that town's members from attending or riding to it.
 - Each night outside a recess, the host gives up a ration for each member present, while it has
   any. No other province does. That a recess runs just from adjourning to spring is only tested.
 

@@ -71,7 +71,7 @@ pub fn Member.is_present(self, camp: Place) -> Bool { @errand == :attending and 
 
 fn Member.choose_errand(self, news: News) -> Errand {
   if @trade != :cargo and calendar.is_harvest(@home, news.day) { return :harvesting }
-  if @hungry_nights >= @temper.patience { return :hungry }
+  if @hungry_nights >= @temper.patience and news.camp != :town(@home) { return :hungry }
   if news.defiant.has(@home) and news.bound_for != @home { return :defying }
 
   limit = if @errand == :attending { @temper.follows } else { @temper.joins }

@@ -115,14 +115,16 @@ fn play_out(policy: Policy, seed: Int, paces: [Pace]) -> Game {
   play
 }
 
-// How many of ten games end this way.
-fn endings(ending: Ending, policy: Policy, paces: [Pace] = Pace.all) -> Int {
-  List.filled_by(10, seed => play_out(policy, seed, paces).ending()).count(end => end == ending)
+// How many of the games end this way.
+fn endings(ending: Ending, policy: Policy, paces: [Pace] = Pace.all, games: Size = 10) -> Int {
+  List.filled_by(games, seed => play_out(policy, seed, paces).ending()).count(end => end == ending)
 }
 
+// One vote can turn a whole game, so ten games are too few to measure these rates.
 test "care usually wins, and greed seldom does" {
-  expect endings(:whole_realm, :careful) >= 6
-  expect endings(:whole_realm, :greedy) <= 3
+  set_time_limit(120s)
+  expect endings(:whole_realm, :careful, games: 100) >= 60
+  expect endings(:whole_realm, :greedy, games: 100) <= 30
 }
 
 test "the Hall can't be had without passing laws" { expect endings(:no_hall, :timid) == 10 }
