@@ -63,6 +63,17 @@ test "members who left hungry can vote on the day that parliament reaches their 
   expect game.present_from(:dunwold) == [12, 13, 14, 15]
 }
 
+test "a straggler's own meals come between two hungry nights" {
+  var game = Game(1)
+  game.rest(13)
+  game.ride(:fenmarch, :gallop)
+  game.ride(:emberley, :gallop)
+
+  // Dapple went hungry on days 14 and 17, and was behind the camp on the two nights between.
+  dapple = game.house.members[12]
+  expect dapple.temper.patience == 2 and dapple.errand == :attending
+}
+
 test "the record charges parliament with what it ate, and the barns gain 150 by spring" {
   var game = Game(1)
   game.rest(20)
