@@ -141,6 +141,31 @@ test "a member leaves after so many hungry nights in a row, and a meal starts th
   expect member.errand == :hungry
 }
 
+type Lodging = in_camp | straggling | passing_through | at_home | hosting
+
+test "only unfed nights in the camp count toward leaving, and only in a row" (
+  temper: Temper,
+  nights: List<(Lodging, Bool)>,
+) {
+  (home, away) = (Place.town(:dunwold), Place.town(:emberley))
+  var member = guest(temper), meals = List<Bool>()
+  for (lodging, is_enough) in nights {
+    member.errand = if lodging == :passing_through { :too_far } else { :attending }
+    member.place = match lodging {
+      :in_camp | :passing_through => away
+      :straggling => :town(:fenmarch)
+      :at_home | :hosting => home
+    }
+
+    member.sup(if lodging == :hosting { home } else { away }, is_enough)
+    meals.push(is_enough or lodging != :in_camp)
+    member.spend_day(sitting_at(:emberley))
+    has_left = member.errand == :hungry
+    expect has_left == (meals.last_items(temper.patience) == List.filled(temper.patience, false))
+    if has_left { return }
+  }
+}
+
 test "a member who left hungry attends again in their own town, even if its barns are bare" {
   var member = Member { ..farmer(), errand: :hungry, hungry_nights: 2 }
   member.sup(:town(:dunwold), is_enough: false)
