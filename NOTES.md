@@ -26,6 +26,8 @@ The game's `rules` command gives the main ones. A player may also notice these.
 - Members trot at most, unless they're riding to catch the Speaker.
 - On a road, the province at the nearer end feeds the camp. Stragglers feed themselves.
 - Barns hold 240 rations, and gain 150 each winter.
+- If there isn't a ration for everyone, the whole camp goes hungry. The homely leave after one such
+  night, the steady after two in a row and the zealous after four. A night away ends the run.
 - Members never go hungry in their own town. Those who leave hungry ride all the way home, and stay
   there until the camp is fed again. A camp with bare barns isn't fed, even if nobody is in it. If
   parliament comes to their town, they attend that same day, or hurry in if they're still riding.

@@ -69,9 +69,11 @@ pub fn elect(edit rng: random.Rng) -> List<Member> {
 // Those who are in town on other business, such as the harvest, aren't present.
 pub fn Member.is_present(self, camp: Place) -> Bool { @errand == :attending and @place == camp }
 
+fn Member.is_out_of_patience(self) -> Bool { @hungry_nights >= @temper.patience }
+
 fn Member.choose_errand(self, news: News) -> Errand {
   if @trade != :cargo and calendar.is_harvest(@home, news.day) { return :harvesting }
-  if @hungry_nights >= @temper.patience and news.camp != :town(@home) { return :hungry }
+  if @is_out_of_patience() and news.camp != :town(@home) { return :hungry }
   if news.defiant.has(@home) and news.bound_for != @home { return :defying }
 
   limit = if @errand == :attending { @temper.follows } else { @temper.joins }
@@ -128,14 +130,16 @@ pub fn Member.spend_day(edit self, news: News) {
 }
 
 // Ends a day on which the host did or didn't have enough for those in the Speaker's camp. Members
-// always eat in their own town. One who left hungry rides all the way home, and stays there until
-// the camp is fed again, or comes to that town.
+// always eat in their own town, and when they're absent. One who left hungry rides all the way
+// home, and stays there until the camp is fed again, or comes to that town.
 pub fn Member.sup(edit self, camp: Place, is_enough: Bool) {
   claim @rider() == old @rider()
 
-  if @place == :town(@home) {
-    if is_enough or camp == @place { @hungry_nights = 0 }
-  } else if @is_present(camp) {
-    @hungry_nights = if is_enough { 0 } else { @hungry_nights + 1 }
+  is_home = @place == :town(@home)
+  if @is_out_of_patience() {
+    if is_home and (is_enough or camp == @place) { @hungry_nights = 0 }
+  } else {
+    has_eaten = is_enough or is_home or not @is_present(camp)
+    @hungry_nights = if has_eaten { 0 } else { @hungry_nights + 1 }
   }
 }

@@ -172,3 +172,15 @@ test "a member who left hungry attends again in their own town, even if its barn
   member.spend_day(sitting_at(:dunwold))
   expect member.is_present(:town(:dunwold))
 }
+
+test "a member who left hungry hurries to a sitting at home, but goes on home if it leaves" {
+  var member = guest(:homely), days = List<(Errand, Int)>()
+  member.sup(member.place, is_enough: false)
+  for news in [sitting_at(:dunwold), sitting_at(:emberley)] {
+    member.spend_day(news)
+    member.sup(news.camp, is_enough: true)
+    days.push((member.errand, distance(member.place, :town(:dunwold))))
+  }
+
+  expect days == [(:attending, 10), (:hungry, 4)]
+}
