@@ -25,6 +25,13 @@ test "a road that can't be paid for isn't forecast to pass" {
   expect session.play("move pave e b; move pave e d; sit; move pave e h").contains("too dear")
 }
 
+test "no bill is forecast to pass on the last day, when it's too late to sit" {
+  var session = Session(1)
+  expect session.play("wait 48; ride fenmarch; wait 7; move ease grain").contains("would pass")
+  expect session.play("wait").contains("1. ease grain: too late to sit\n")
+  expect session.play("sit").starts_with("That takes 2 days, and winter comes in 1 day.")
+}
+
 test "the Speaker is warned before a province stops obeying" {
   var session = Session(1)
   expect not session.play("ride hartvale walk; wait").contains("will defy you")
