@@ -123,6 +123,23 @@ fn audit_wording(line: Str, ballot: Ballot, bill: Bill) {
   expect line.cut_text(": ").1 == recorded.join("; ")
 }
 
+// Returns the count of the first bill, whose forecast has to be the same wherever it's printed.
+fn audit_forecast(edit play: Session, bill: Str) -> List<Text> {
+  count = ask(edit play, "count {bill}")
+  fate = (count[0].cut_text(": ").1 else panic("no forecast")).trim_suffix(".")
+  expect ask(edit play, "look").any(row => row.contains(" 1. {bill}: {fate}"))
+  expect ask(edit play, "bills").any(row => row.starts_with(bill) and row.contains(fate))
+  count
+}
+
+// A bill that can't be put has to be forecast as such, and for the same reason.
+fn audit_refusal(refusal: Str, forecast: Str) {
+  expect not forecast.contains("would")
+  expect forecast.contains("too late") == refusal.starts_with("That takes 2 days")
+  expect forecast.contains("too dear") == refusal.contains("costs 20 crowns")
+  expect forecast.contains("no quorum") == refusal.starts_with("No vote can be held")
+}
+
 // Returns whether a vote was held.
 fn audit_vote(edit play: Session, bill: Str) -> Bool {
   present = audit_roll(edit play)
@@ -130,9 +147,10 @@ fn audit_vote(edit play: Session, bill: Str) -> Bool {
   date = play.game.house.date
   heading = "Vote {play.game.journal.divisions.size + 1}, at {play.game.host().title}, "
     + "year {date.year}, day {date.day}: {bill}"
-  forecast = ask(edit play, "count {bill}")
+  forecast = audit_forecast(edit play, bill)
   sitting = ask(edit play, "sit")
   if not sitting[0].starts_with("Vote") {
+    audit_refusal(sitting[0], forecast[0])
     expect play.game.journal.laws == laws_before
     if sitting[0].starts_with("No vote can be held") { expect present.size < 15 }
     _ = ask(edit play, "drop {bill}")
