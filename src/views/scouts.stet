@@ -21,12 +21,7 @@ pub fn report(bill: Bill?, game: Game) -> Text {
         "{future.house.stragglers()}",
         "{future.realm.standing(town).stores.rations}",
       ]
-      if bill is some(asked) {
-        row.push(
-          if future.has_time_to_vote() { votes.forecast(asked, future) } else { "too late to sit" }
-        )
-      }
-
+      if bill is some(asked) { row.push(votes.forecast(asked, future)) }
       rows.push(row)
     }
   }

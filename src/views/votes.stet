@@ -8,6 +8,7 @@ import ../prose
 fn tally(vote: Division) -> Text { "{vote.ayes}-{vote.noes}" }
 
 pub fn forecast(bill: Bill, game: Game) -> Text {
+  if not game.has_time_to_vote() { return "too late to sit" }
   vote = game.count(bill)
   if not game.can_afford(bill) { return "too dear, {tally(vote)}" }
 
