@@ -183,6 +183,27 @@ test "a bargain needs members to strike it, and something to offer them" {
   expect game.bargain(:dunwold, :petition, bill) fails :already_bargained(:dunwold)
 }
 
+test "no bargain is struck over a road that the treasury can't pay for this year" {
+  var game = Game(1)
+  for road in [Road.wool_street, :mill_lane] {
+    game.move(:pave(road))
+    game.hold_vote()
+  }
+
+  expect game.realm.treasury == 0 and game.realm.petitioners(:pave(:causeway)) == [:emberley]
+  expect game.bargain(:emberley, :petition, :tax(:wool)) fails _
+  expect game.bargain(:dunwold, :visit, :pave(:chalk_way)) fails _
+}
+
+test "no bargain is struck once it's too late to vote" {
+  var game = Game(1)
+  game.rest(58)
+  var last_day = copy game
+  last_day.rest(1)
+  expect game.bargain(:emberley, :petition, :tax(:wool)) succeeds
+  expect last_day.bargain(:emberley, :petition, :tax(:wool)) fails _
+}
+
 test "a visit can't be promised to a province that's been heard, until the next year" {
   var game = Game(1)
   game.move(:tax(:cargo))
