@@ -307,6 +307,22 @@ pub fn Game.is_heard(self, province: Province) -> Bool {
   @journal.year_last_heard(province) == @year()
 }
 
+// Whether the law, the days and the money allow a vote on the bill. None of them eases before
+// winter.
+spec fn Game.could_put(self, bill: Bill) -> Bool {
+  @objection_to(bill) is none
+    and @house.date.day <= 59
+    and (bill is not :pave(_) or @realm.treasury >= 20)
+}
+
+// Reaching a town in time, and finding a quorum or a majority, are the Speaker's own risk.
+spec fn Game.could_owe(self, province: Province, offer: Offer) -> Bool {
+  match offer {
+    :visit => province != @host() and not @is_heard(province)
+    :petition => @realm.standing(province).petition is some(wish) and @could_put(wish)
+  }
+}
+
 // Buys pledges for the bill from those of the province's members who are here to shake hands.
 pub fn Game.bargain(edit self, province: Province, offer: Offer, bill: Bill) {
   claim if succeeds {
@@ -326,18 +342,13 @@ pub fn Game.bargain(edit self, province: Province, offer: Offer, bill: Bill) {
       }
   }
 
-  // No bargain is struck for a bill that can't be moved, or at a price that's paid or can't be.
-  claim if succeeds {
-    @objection_to(bill) is none and match offer {
-      :visit => province != @host() and not @is_heard(province)
-      :petition => @realm.standing(province).petition is some(wish) and @objection_to(wish) is none
-    }
-  }
-
-  // A province bargains at most once a year, so no member holds two pledges.
-  claim if succeeds {
-    every promise in old @book.entries { promise.province != province or promise.year != @year() }
-  }
+  // A bargain needs a member to strike it, a bill that could be put, and a price that's still to
+  // pay. A province bargains at most once a year, so no member holds two pledges.
+  claim succeeds
+    == old (@could_put(bill)
+      and @could_owe(province, offer)
+      and @house.members.any(member => member.home == province and member.is_present(@house.camp))
+      and @book.entries.all(promise => promise.province != province or promise.year != @year()))
 
   if @objection_to(bill) is some(objection) { fail objection }
   if @book.made_to(province, @year()) is not none { fail Refusal.already_bargained(province) }
