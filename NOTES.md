@@ -37,6 +37,7 @@ The game's `rules` command gives the main ones. A player may also notice these.
 - Each province draws a new petition each spring.
 - A visit can't be promised to the host, or to a province that's been heard this year. It's paid by
   holding a vote there. The Speaker owes the price even if the pledged bill fails.
+- Nobody bargains on the last day, or for or with a road that the treasury can't pay for.
 - A pledge weighs 5, so a member whose interests weigh more against the bill still votes no.
 - Loyalty changes only at winter, before dues are paid. A defiant province doesn't resent the taxes
   and fences that it ignores, and obeys again once its loyalty is back to 30.

@@ -31,6 +31,7 @@ pub type Refusal =
   | no_business
   | no_quorum
   | too_dear(Bill)
+  | too_late_to_bargain
   | nobody_from(Province)
   | already_bargained(Province)
   | already_visited(Province)
@@ -289,6 +290,13 @@ pub fn Game.withdraw(edit self, bill: Bill) {
 
 pub type Offer = visit | petition
 
+// Pledges lapse and promises break at winter, so each bill of a bargain has to be put by then.
+fn Game.check_can_bargain_over(self, bill: Bill) {
+  if @objection_to(bill) is some(objection) { fail objection }
+  if not @has_time_to_vote() { fail Refusal.too_late_to_bargain }
+  if not @can_afford(bill) { fail Refusal.too_dear(bill) }
+}
+
 fn Game.price_of(self, offer: Offer, province: Province) -> Price {
   match offer {
     :visit => {
@@ -297,7 +305,7 @@ fn Game.price_of(self, offer: Offer, province: Province) -> Price {
     }
     :petition => {
       wish = @realm.standing(province).petition else fail Refusal.no_petition(province)
-      if @objection_to(wish) is some(objection) { fail objection }
+      @check_can_bargain_over(wish)
       :law(wish)
     }
   }
@@ -350,7 +358,7 @@ pub fn Game.bargain(edit self, province: Province, offer: Offer, bill: Bill) {
       and @house.members.any(member => member.home == province and member.is_present(@house.camp))
       and @book.entries.all(promise => promise.province != province or promise.year != @year()))
 
-  if @objection_to(bill) is some(objection) { fail objection }
+  @check_can_bargain_over(bill)
   if @book.made_to(province, @year()) is not none { fail Refusal.already_bargained(province) }
   pledged = @house.roll().filter(seat => @house.members[seat].home == province)
   if pledged.is_empty() { fail Refusal.nobody_from(province) }

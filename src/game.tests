@@ -191,8 +191,8 @@ test "no bargain is struck over a road that the treasury can't pay for this year
   }
 
   expect game.realm.treasury == 0 and game.realm.petitioners(:pave(:causeway)) == [:emberley]
-  expect game.bargain(:emberley, :petition, :tax(:wool)) fails _
-  expect game.bargain(:dunwold, :visit, :pave(:chalk_way)) fails _
+  expect game.bargain(:emberley, :petition, :tax(:wool)) fails :too_dear(:pave(:causeway))
+  expect game.bargain(:dunwold, :visit, :pave(:chalk_way)) fails :too_dear(:pave(:chalk_way))
 }
 
 test "no bargain is struck once it's too late to vote" {
@@ -201,7 +201,7 @@ test "no bargain is struck once it's too late to vote" {
   var last_day = copy game
   last_day.rest(1)
   expect game.bargain(:emberley, :petition, :tax(:wool)) succeeds
-  expect last_day.bargain(:emberley, :petition, :tax(:wool)) fails _
+  expect last_day.bargain(:emberley, :petition, :tax(:wool)) fails :too_late_to_bargain
 }
 
 test "a visit can't be promised to a province that's been heard, until the next year" {

@@ -90,7 +90,9 @@ pub fn refusal(reason: Refusal, game: Game) -> Text {
     :not_moved => "That bill isn't in the order of business."
     :no_business => "There's nothing to vote on. Move a bill first."
     :too_dear(bill) => "To {bill.title()} costs {prose.crowns(bill.cost())}, and the treasury has "
-      + "{game.realm.treasury}. Drop that bill, or put another first."
+      + "{game.realm.treasury}."
+      + if game.agenda.first() == bill { " Drop that bill, or put another first." } else { "" }
+    :too_late_to_bargain => "Nobody will bargain now, since it's too late to sit before winter."
     :nobody_from(province) => "No member for {province.title} is here to bargain with."
     :already_bargained(province) => "{province.title} has struck its bargain for this year."
     :already_visited(province) => "Parliament has already come to {province.title} this year."
