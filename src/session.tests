@@ -95,6 +95,20 @@ test "those who leave are listed under their reason" {
   expect session.play("wait 8").contains("Left hungry: Dapple,")
 }
 
+test "a long wait gives the reason that members left for, and not what they're doing by its end" {
+  var session = Session(1)
+  news = session.play("wait 33").replace("\n    ", " ").lines().map(line => "{line.trim()}")
+
+  // Dunwold's members were starved out by day 18, and their harvest only began on day 33.
+  expect news.filter(line => line.contains("Dapple")).map(line => line.cut(':').0)
+    == ["Left hungry"]
+}
+
+test "nobody falls behind a parliament that's standing still" {
+  var session = Session(64)
+  expect not session.play("wait 22").contains("Fell behind")
+}
+
 test "a bill's yearly gain leaves out a defiant province, and its paving" {
   var session = Session(1)
   _ = session.play(
