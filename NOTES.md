@@ -32,6 +32,8 @@ The game's `rules` command gives the main ones. A player may also notice these.
   there until the camp is fed again. A camp with bare barns isn't fed, even if nobody is in it. If
   parliament comes to their town, they attend that same day, or hurry in if they're still riding.
 - A member at the harvest is absent, even if parliament is in their own town.
+- After a move, the news lists those who have come or gone since it began. Each who has gone is
+  listed under what first drew them away, even if they're now riding back.
 - Parliament winters where it stands, and eats no stores. Members ride in or home meanwhile, and
   the order of business carries over.
 - Each province draws a new petition each spring.

@@ -49,6 +49,9 @@ pub type Member {
   pub readonly horse: Horse,
   pub readonly place: Place,
   pub readonly errand: Errand = :too_far,
+
+  // The first errand to draw them away since they were last present, or `attending` if none has.
+  pub readonly left_on: Errand = :too_far,
   hungry_nights: Size = 0,
 }
 
@@ -122,6 +125,7 @@ pub fn Member.spend_day(edit self, news: News) {
   effort: Size = if is_hurrying { @horse.pace() } else { min(@horse.pace(), Pace.trot.leagues) }
   stage = land.stage_toward(@place, goal, road => effort + bonus_on(road, news.laws))
   @place = stage.end
+  if @is_present(news.camp) or @left_on == :attending { @left_on = @errand }
   if stage.leagues == 0 {
     @horse.graze(news.laws.is_enclosed(@place.province()))
   } else {

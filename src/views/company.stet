@@ -54,7 +54,7 @@ table Movement | heading: Str {
 }
 
 fn movement(member: Member, house: Assembly) -> Movement {
-  match member.errand {
+  match member.left_on {
     :attending => if member.place == house.camp { :joined } else { :fell_behind }
     :harvesting => :harvesting
     :hungry => :hungry
