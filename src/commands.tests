@@ -22,3 +22,4 @@ test "every bill can be typed just as it's printed" {
 
 expect parse("offer dunwold visit for tax wine") == :offer(:dunwold, :visit, :tax(:wine))
 expect parse("o d p t wi") == :offer(:dunwold, :petition, :tax(:wine))
+expect parse("o d p f t wi") == :offer(:dunwold, :petition, :tax(:wine))
