@@ -23,3 +23,32 @@ test "every bill can be typed just as it's printed" {
 expect parse("offer dunwold visit for tax wine") == :offer(:dunwold, :visit, :tax(:wine))
 expect parse("o d p t wi") == :offer(:dunwold, :petition, :tax(:wine))
 expect parse("o d p f t wi") == :offer(:dunwold, :petition, :tax(:wine))
+
+fn sample_of(placeholder: Str) -> Text {
+  match placeholder.trim_prefix("[").trim_suffix("]") {
+    "TOWN" => "dunwold"
+    "PACE" => "gallop"
+    "BILL" => each("tax wine", "enclose ashfell", "pave emberley fenmarch")
+    "PRICE" => each("visit", "petition")
+    "DAYS" | "NUMBER" | "YEAR" => "2"
+    else => placeholder
+  }
+}
+
+test "any word of help's usages can be cut short, unless it then begins two words" {
+  line = each(Verb.all).usage().words().map(word => sample_of(word)).join(" ")
+  words = line.words().list()
+  command = parse(words.join(" "))
+  for at, word in words {
+    for size in 1..=word.size {
+      var cut = copy words
+      cut[at] = word[..size]
+      parsed = parse(cut.join(" ")) catch misread {
+        expect size == 1 and misread.message.starts_with("Do you mean")
+        continue
+      }
+
+      expect parsed == command
+    }
+  }
+}
