@@ -104,7 +104,7 @@ fn Words.bill(edit self) -> Bill {
 
 fn Words.offer(edit self) -> Offer {
   offer = @one_of("price", Offer.all, choice => choice.name)
-  if @left.first() == "for" { _ = @left.pop_front() }
+  if @left.first() is some(word) and "for".starts_with(word) { _ = @left.pop_front() }
   offer
 }
 
