@@ -31,8 +31,8 @@ pub fn rules() -> Text {
       RIDING. A year has {calendar.season_days} days before winter. A walk covers {Pace.walk.leagues}
       leagues a day, a trot {Pace.trot.leagues} and a gallop {Pace.gallop.leagues}, and paving adds
       {horses.paving_bonus}. Anything above a walk tires a horse, and slows it. Ponies can trot for
-      weeks, and coursers are quick but soon spent. Rest mends them, three times as fast on open
-      grass as among fences.
+      twelve days, and coursers are quick but soon spent. Rest mends them, three times as fast on
+      open grass as among fences.
       """,
     """
       MEMBERS. They set out when you make for a town near their home. The homely soon turn back, the
