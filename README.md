@@ -77,8 +77,8 @@ an answer.
 ## What else is only tested
 - That the screen agrees with those records. Random games are audited from their printed rolls,
   tallies, reasons, promises and maps. Each yearly record is compared, word for word, with a plain
-  model in src/ledger.tests. That model takes the loyalty lost for eaten stores on trust, which has
-  examples of its own.
+  model in src/ledger.tests. That model takes the loyalty lost for eaten stores on trust, and
+  the audit checks it against what's gone from the barns.
 - Who else sets out, goes hungry or turns back, and that they take the shortest way.
 - The balance: a simple but careful automatic Speaker usually wins, and a greedy one seldom does.
   Not every seed is known to be winnable.

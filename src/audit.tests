@@ -1,6 +1,7 @@
 // Plays at random, and checks what's printed against what else is printed, as a suspicious player
 // would. The proofs stop at the game's records, and this covers the way from there to the screen.
 import random
+import ./accounts { Cause }
 import ./division { Ballot }
 import ./game { Game }
 import ./horses { Pace }
@@ -185,6 +186,16 @@ fn audit_vote(edit play: Session, bill: Str) -> Bool {
   true
 }
 
+// Checks that adjourning now would charge parliament with just what's gone from the barns.
+fn audit_barns(town: Province, now: Game, year: Year) {
+  left = now.realm.standing(town).stores.rations
+  eaten = year.spring.realm.standing(town).stores.rations - left
+  shifts = year.winter.records[now.year() - 1].accounts[Int(town)].shifts
+  for (cause, lost) in [(Cause.eaten, eaten / 40), (Cause.bare, if left == 0 { 8 } else { 0 })] {
+    expect shifts.filter(shift => shift.cause == cause).sum(shift => shift.points) == -lost
+  }
+}
+
 // Checks the map against the present, and against what adjourning now would really bring.
 fn audit_map(edit play: Session, spring: Game) {
   (map, look) = (ask(edit play, "map"), ask(edit play, "look"))
@@ -207,6 +218,7 @@ fn audit_map(edit play: Session, spring: Game) {
     expect food == "{standing.stores.rations}"
     expect (grass == "fenced") == (obeys and now.journal.laws.is_enclosed(town))
     expect map.any(line => line.lower_ascii().contains("{town.name}!")) == not obeys
+    audit_barns(town, now, year)
     if obeys { income += year.dues(town) }
   }
 

@@ -76,6 +76,18 @@ test "a sitting follows the order of business, and stops at a bill that can't be
   expect session.game.house.date.day == 5
 }
 
+test "a sitting that runs into winter goes straight on to the record, and keeps its other bills" {
+  var session = Session(1)
+  text = session.play("wait 48; ride fenmarch; wait 7; move tax cargo; move tax wool; sit")
+  parts = text.split_text("\n\n").map(part => "{part.cut('\n').0}")
+  expect parts == [
+    "Vote 1, at Fenmarch, year 1, day 59: tax cargo",
+    "==== THE RECORD OF YEAR 1 ====",
+    "== Fenmarch, year 2, day 1 (60 days to winter) ==",
+  ]
+  expect session.game.agenda == [:tax(:wool)]
+}
+
 test "the year has a sixtieth day, and its record follows by itself" {
   var session = Session(1)
   expect session.play("wait 59").contains("year 1, day 60 (1 day to winter)")
