@@ -27,8 +27,8 @@ Type a command on each line, such as these:
 `help` lists the commands, `rules` explains the game, and `map` shows who is about to defy you.
 
 ## What's proved
-These hold for the game's own records, in every game. No proof covers reading a command or printing
-an answer.
+These hold for the game's own records, in every game. No proof covers what a command is read as, or
+how an answer is printed.
 
 **Votes and laws**
 - A vote is cast by just the members who are with the Speaker, once each, and its ayes, noes and
@@ -50,6 +50,8 @@ an answer.
   horse tires by the leagues beyond a walk, and mends only by standing still.
 - So nobody ends a move farther off than a fresh horse of their breed could have gone. How much a
   tired horse slows, and how many days the Speaker's own ride takes, are only tested.
+- Parliament waits, sits and winters in the town where it stands. That a ride ends in the town that
+  was named is only tested.
 - Paving works just while both of its ends obey, and fences while their province does.
 - Each day, all but merchants are away if it's their harvest, and a defiant province's members
   attend only if parliament is bound for their town. From the day that it arrives there, only the
@@ -68,11 +70,12 @@ an answer.
 - Loyalty changes only at winter. The record then marks as defiant just the provinces whose loyalty
   is under 30. They pay nothing, and the treasury gains exactly the others' dues.
 - The treasury's only other change is 20 crowns for each paving bill that's carried.
-- Each spring's petitions ask for a law that the province lacks, and the record credits one just
-  when it was carried that year. The rest of how loyalty and dues are reckoned is only tested.
+- Each spring's petitions ask for a law that the province lacks, and stand until winter. The record
+  credits one just when it was carried that year. That petitions are drawn at all, that neglect
+  costs loyalty, and the rest of how loyalty and dues are reckoned are only tested.
 - The realm dissolves just when five or more provinces are defiant. Otherwise the game ends with
-  the fifth record, and the Hall is built just when there are 700 crowns or more. That no move is
-  taken after the end is only tested.
+  the fifth record, and the Hall is built just when there are 700 crowns or more. After the end,
+  nothing that's typed changes the game.
 
 ## What else is only tested
 - That the screen agrees with those records. Random games are audited from their printed rolls,

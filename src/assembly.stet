@@ -48,6 +48,8 @@ pub fn Assembly.stragglers(self) -> Int {
 
 // The Speaker changes horses at every inn, and so always keeps the pace.
 pub fn next_camp(camp: Place, bound_for: Province, pace: Pace, laws: Laws) -> Place {
+  claim if camp == :town(bound_for) { result == camp }
+
   land.stage_toward(camp, :town(bound_for), road => pace.leagues + members.bonus_on(road, laws)).end
 }
 
@@ -69,6 +71,7 @@ pub fn Assembly.pass_day(
   defiant: [Province],
 ) {
   claim @date == (old @date).next() and @members.size == old @members.size
+  claim if old @camp == :town(bound_for) { @camp == old @camp }
   claim every seat, member in old @members {
     journeys.is_days_ride(member.rider(), @members[seat].rider(), laws)
   }

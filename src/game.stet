@@ -99,6 +99,18 @@ pub type Game {
     }
   }
 
+  // The petition that members vote on, and that winter credits, is the one drawn that spring.
+  claim every pub method except [adjourn] {
+    every province: Province {
+      @realm.standing(province).petition == (old @realm).standing(province).petition
+    }
+  }
+
+  // Parliament waits, sits and winters in the town where it stands.
+  claim every pub method except [ride] {
+    if old @house.camp is :town(_) { @house.camp == old @house.camp }
+  }
+
   // The order of business waits through rides and winters.
   claim every method except [move, withdraw, hold_vote] { @agenda == old @agenda }
 
@@ -159,6 +171,7 @@ pub fn Game.laws_in_force(self) -> Laws {
 fn Game.pass_day(edit self, bound_for: Province, pace: Pace = :walk, is_recess: Bool = false) {
   claim @year() == old @year() or (@year() == old @year() + 1 and @house.date.day == 1)
   claim @house.date.days_since(old @house.date) == 1
+  claim if old @house.camp == :town(bound_for) { @house.camp == old @house.camp }
 
   // A journey that has come this far goes on by one day.
   claim every start: Assembly {
@@ -187,9 +200,11 @@ fn Game.pass_day(edit self, bound_for: Province, pace: Pace = :walk, is_recess: 
 
 fn Game.pass_days(edit self, days: Int, bound_for: Province, pace: Pace = :walk) {
   claim @house.date.days_since(old @house.date) == max(days, 0)
+  claim if old @house.camp == :town(bound_for) { @house.camp == old @house.camp }
 
   for passed in 0..days {
     invariant @house.date.days_since(old @house.date) == passed
+    invariant if old @house.camp == :town(bound_for) { @house.camp == old @house.camp }
 
     // The days so far make one journey from where the move began.
     invariant assembly.could_ride(old @house, @house, @laws_in_force())
@@ -201,9 +216,11 @@ fn Game.pass_days(edit self, days: Int, bound_for: Province, pace: Pace = :walk)
 fn Game.await_spring(edit self) {
   claim @realm.has_fair_petitions(@journal.laws)
   claim @year() == old @year() + 1 and @house.date.day == 1
+  claim if old @house.camp is :town(_) { @house.camp == old @house.camp }
 
   year = @year()
   while @year() == year {
+    invariant if old @house.camp is :town(_) { @house.camp == old @house.camp }
     invariant assembly.could_ride(old @house, @house, @laws_in_force())
 
     @pass_day(@host(), is_recess: true)

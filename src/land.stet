@@ -145,6 +145,7 @@ data Leg { road: Road, from: Int, to: Int }
 // The stretch that begins the shortest way to the goal.
 fn first_leg(from: Place, goal: Place) -> Leg {
   claim from.mark_on(result.road) == result.from and 0 <= result.to <= result.road.leagues
+  claim if from == goal { result.to == result.from }
 
   whole_way = distance(from, goal)
   for road in Road.all {

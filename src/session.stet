@@ -25,6 +25,9 @@ fn Session.map(self) -> Text {
 }
 
 pub fn Session.answer(edit self, line: Str) -> Text {
+  // Whatever is typed, no move is taken after the end.
+  claim if old @game.ending() is not none { identical(@game, old @game) }
+
   if line.is_blank() { return "" }
   @obey(commands.parse(line)) catch e {
     match e {
