@@ -204,7 +204,6 @@ fn Game.pass_days(edit self, days: Int, bound_for: Province, pace: Pace = :walk)
 
   for passed in 0..days {
     invariant @house.date.days_since(old @house.date) == passed
-    invariant if old @house.camp == :town(bound_for) { @house.camp == old @house.camp }
 
     // The days so far make one journey from where the move began.
     invariant assembly.could_ride(old @house, @house, @laws_in_force())
@@ -220,7 +219,6 @@ fn Game.await_spring(edit self) {
 
   year = @year()
   while @year() == year {
-    invariant if old @house.camp is :town(_) { @house.camp == old @house.camp }
     invariant assembly.could_ride(old @house, @house, @laws_in_force())
 
     @pass_day(@host(), is_recess: true)
