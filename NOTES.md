@@ -8,6 +8,14 @@ SPEC.md is a brief, so these were decided without the owner.
 - It doesn't say to whom promises are owed. Here they pass between members and the player, who is
   the Speaker. Members make none among themselves.
 - It doesn't ask for saved games, so the program touches no file.
+- Should every seed be winnable? Here none is screened. A search of seeds 0 to 499 found a way to
+  build the Hall and keep the whole realm in all but 77 and 380.
+- May the Speaker promise a visit to a town that's too far to reach before winter? Here that's
+  allowed, and the promise breaks. It could be refused, as a road is that can't be paid for.
+- Should defiance change a member's interests? Here they still vote as one who "pays this tax",
+  though their province pays nothing.
+- Should members leave in time to reach their harvest? Here they set out on its first day, so one
+  who is far from home may spend all of it on the road.
 
 ## Rules that must always hold
 1. Only members who are with the parliament vote, and each of them is counted once.
@@ -31,11 +39,13 @@ The game's `rules` command gives the main ones. A player may also notice these.
 - Members never go hungry in their own town. Those who leave hungry ride all the way home, and stay
   there until the camp is fed again. A camp with bare barns isn't fed, even if nobody is in it. If
   parliament comes to their town, they attend that same day, or hurry in if they're still riding.
-- A member at the harvest is absent, even if parliament is in their own town.
+- A member at the harvest is absent, even if parliament is in their own town. So is one who passes
+  through the camp on the way home.
 - After a move, the news lists those who have come or gone since it began. Each who has gone is
   listed under what first drew them away, even if they're now riding back.
 - Parliament winters where it stands, and eats no stores. Members ride in or home meanwhile, and
-  the order of business carries over.
+  the order of business carries over. A spent horse may still be tired in spring.
+- When a bill is carried, its repeal drops out of the order of business.
 - Each province draws a new petition each spring.
 - A visit can't be promised to the host, or to a province that's been heard this year. It's paid by
   holding a vote there. The Speaker owes the price even if the pledged bill fails.
@@ -43,6 +53,7 @@ The game's `rules` command gives the main ones. A player may also notice these.
 - A pledge weighs 5, so a member whose interests weigh more against the bill still votes no.
 - Loyalty changes only at winter, before dues are paid. A defiant province doesn't resent the taxes
   and fences that it ignores, and obeys again once its loyalty is back to 30.
+- Taxes below the opening rates raise an obedient province's loyalty.
 - Paving is no faster while either end is defiant, but an obedient end still pays its toll.
 - The game is judged after the fifth record, or as soon as five provinces are defiant. Past votes,
   records and promises can still be read, until `quit` or the end of the input.

@@ -83,8 +83,8 @@ how an answer is printed.
   model in src/ledger.tests. That model takes the loyalty lost for eaten stores on trust, and
   the audit checks it against what's gone from the barns.
 - Who else sets out, goes hungry or turns back, and that they take the shortest way.
-- The balance: a simple but careful automatic Speaker usually wins, and a greedy one seldom does.
-  Not every seed is known to be winnable.
+- The balance: a simple but careful automatic Speaker wins about two games in three, and a greedy
+  one about one in four. Not every seed is known to be winnable.
 
 The proofs are about moves that finish. Indexes, arithmetic and `require` lines that the compiler
 can't prove safe are checked at run time.
