@@ -60,9 +60,10 @@ how an answer is printed.
   any. No other province does. That a recess runs just from adjourning to spring is only tested.
 
 **Promises**
-- A bargain pledges just the province's members who are present. It's struck just when there's one
-  of them, it's their first this year, the price is still to pay, and the law, the days and the money
-  allow a vote on each bill in it. Finding whether a town has been heard this year is only tested.
+- A bargain pledges just the province's members who are present. It's struck just when some are,
+  it's the province's first this year, and the law, the days and the money allow a vote on each bill
+  in it. A visit can't be promised to the host, or to a town that's been heard this year. Finding
+  whether it has been heard is only tested.
 - A promise is kept just when a vote is held in the promised town, or carries the promised law.
   One that's still owed at winter is broken. None is lost or reworded, or changes again after that.
 
