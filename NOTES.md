@@ -1,22 +1,5 @@
 # Notes
 
-## Open questions
-SPEC.md is a brief, so these were decided without the owner.
-- It names no goal or end. Here the player has five years to pay for a new Hall and keep the realm.
-- It doesn't say what "the required attendance" is. Here it's a fixed quorum, and members who
-  abstain count toward it.
-- It doesn't say to whom promises are owed. Here they pass between members and the player, who is
-  the Speaker. Members make none among themselves.
-- It doesn't ask for saved games, so the program touches no file.
-- Should every seed be winnable? Here none is screened. A search of seeds 0 to 499 found a way to
-  build the Hall and keep the whole realm in all but 77 and 380.
-- May the Speaker promise a visit to a town that's too far to reach before winter? Here that's
-  allowed, and the promise breaks. It could be refused, as a road is that can't be paid for.
-- Should defiance change a member's interests? Here they still vote as one who "pays this tax",
-  though their province pays nothing.
-- Should members leave in time to reach their harvest? Here they set out on its first day, so one
-  who is far from home may spend all of it on the road.
-
 ## Rules that must always hold
 1. Only members who are with the parliament vote, and each of them is counted once.
 2. No law changes without a quorum, and more ayes than noes.
@@ -24,9 +7,17 @@ SPEC.md is a brief, so these were decided without the owner.
 4. Members move only along roads on the map, and no farther in a day than their horses can go.
 5. Each tally matches its roll exactly.
 6. The yearly record names just the provinces that have stopped obeying, and they pay no tax.
+7. I never promise a visit that I couldn't then make in time, nor the repeal of the bill that I'm
+   buying.
+8. A refused offer changes nothing.
+9. Where the roll says a member is, and why, is true that day.
 
 ## Other rules
 The game's `rules` command gives the main ones. A player may also notice these.
+- The goal is to pay for a new Hall and keep the realm, in five years. Seeds aren't screened, and
+  needn't all be winnable.
+- There are no saved games, and the program touches no file.
+- The required attendance is a fixed quorum, and members who abstain count toward it.
 - A vote is taken on the first of its two days. A bill that lacks a quorum, the money or the days
   isn't put: the sitting stops there, and no time is lost.
 - A ride goes to a neighboring town, and is refused if winter would come first.
@@ -39,6 +30,8 @@ The game's `rules` command gives the main ones. A player may also notice these.
 - Members never go hungry in their own town. Those who leave hungry ride all the way home, and stay
   there until the camp is fed again. A camp with bare barns isn't fed, even if nobody is in it. If
   parliament comes to their town, they attend that same day, or hurry in if they're still riding.
+- Members set out on their harvest's first day, however far from home they are, so the dates on the
+  map are the days on which parliament loses them.
 - A member at the harvest is absent, even if parliament is in their own town. So is one who passes
   through the camp on the way home.
 - After a move, the news lists those who have come or gone since it began. Each who has gone is
@@ -47,12 +40,14 @@ The game's `rules` command gives the main ones. A player may also notice these.
   the order of business carries over. A spent horse may still be tired in spring.
 - When a bill is carried, its repeal drops out of the order of business.
 - Each province draws a new petition each spring.
+- Promises pass only between members and the Speaker. Members make none among themselves.
 - A visit can't be promised to the host, or to a province that's been heard this year. It's paid by
   holding a vote there. The Speaker owes the price even if the pledged bill fails.
 - Nobody bargains on the last day, or for or with a road that the treasury can't pay for.
 - A pledge weighs 5, so a member whose interests weigh more against the bill still votes no.
 - Loyalty changes only at winter, before dues are paid. A defiant province doesn't resent the taxes
   and fences that it ignores, and obeys again once its loyalty is back to 30.
+- A defiant province's members keep their interests, since they'll pay again once it obeys.
 - Taxes below the opening rates raise an obedient province's loyalty.
 - Paving is no faster while either end is defiant, but an obedient end still pays its toll.
 - The game is judged after the fifth record, or as soon as five provinces are defiant. Past votes,
