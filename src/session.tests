@@ -32,6 +32,48 @@ test "no bill is forecast to pass on the last day, when it's too late to sit" {
   expect session.play("sit").starts_with("That takes 2 days, and winter comes in 1 day.")
 }
 
+fn out_of_reach(town: Str) -> Text {
+  "Parliament can't reach {town} in time to sit there before winter.\n"
+}
+
+test "a visit that's too far off is refused, and the province may still bargain" {
+  var session = Session(1)
+
+  // Ashfell and Emberley are each three days' gallop away. These are days 56 and 57.
+  expect session.play("wait 50; ride brackmoor; wait; offer ashfell visit for tax wine")
+    .starts_with("  Promise 1, year 1: Abney, Arkwright and Askew of Ashfell pledged")
+  expect session.play("wait; offer emberley visit for tax wine") == out_of_reach("Emberley")
+  expect session.play("offer emberley petition for tax wine")
+    .starts_with("  Promise 2, year 1: Eames, Egerton, Elwes and Everard of Emberley pledged")
+
+  // Any other refusal comes first.
+  expect session.play("offer ashfell visit for tax wine")
+    == "Ashfell has struck its bargain for this year.\n"
+  expect session.play("offer goldcombe visit for tax wine")
+    == "No member for Goldcombe is here to bargain with.\n"
+}
+
+test "paving can bring a visit within reach" {
+  var session = Session(1)
+  _ = session.play(
+    "move pave brackmoor-emberley; sit; ride brackmoor; wait 35; ride emberley; wait 13"
+  )
+  expect session.play("offer dunwold visit for tax wine") == out_of_reach("Dunwold")
+  expect session.play("offer brackmoor visit for tax wine")
+    .starts_with("  Promise 1, year 1: Bellwether, Birkett, Blount and Burr of Brackmoor")
+}
+
+test "each ride on the way to a visit takes whole days" {
+  var session = Session(1)
+  _ = session.play("wait 20; ride dunwold; ride goldcombe; wait 21")
+
+  // There are eight days for 75 leagues, but the three roads take three days each.
+  expect session.play("offer brackmoor visit for tax wine") == out_of_reach("Brackmoor")
+  expect session.play("promises") == "The book of promises is blank.\n"
+  expect session.play("offer dunwold visit for tax wine")
+    .starts_with("  Promise 1, year 1: Dapple and Dorling of Dunwold pledged")
+}
+
 test "the Speaker is warned before a province stops obeying" {
   var session = Session(1)
   expect not session.play("ride hartvale walk; wait").contains("will defy you")
