@@ -1,4 +1,5 @@
 import ./land { Road }
+import ./members { Member }
 
 test "parliament opens in the capital on the first day, with its neighbors present" (seed: Int) {
   game = Game(seed)
@@ -246,6 +247,71 @@ test "a defiant province's paving and fences stay on the books, but don't work" 
   game = after_dunwold_defies(inherited)
   expect game.journal.laws == inherited and game.laws_in_force() == Laws {}
   expect game.days_to(:dunwold, :trot) == 4
+}
+
+// The house on day 45, when every town is still within reach, with a member from each province.
+// Zealous merchants follow anywhere, once parliament has been bound for their town.
+fn late_house(host: Province) -> Assembly {
+  merchants = Province.all.map(home => Member(home.title, home, :cargo, :zealous, :pony))
+  var house = Assembly(Date { year: 1, day: 1 }, host, merchants)
+  for town in Province.all { house.pass_day(town, :walk, Laws {}, []) }
+  while house.date.day < 45 { house.pass_day(host, :walk, Laws {}, []) }
+  house
+}
+
+// Really makes every series of gallops that gains time, and notes the first day in each town.
+fn explore(game: Game, edit arrivals: Map<Province, Int>) {
+  if arrivals.get(game.host()) is some(day) and day <= game.house.date.day { return }
+  arrivals[game.host()] = game.house.date.day
+  for town in game.host().neighbors() {
+    var trial = copy game
+    trial.ride(town, :gallop) catch :winter_first(_) { continue }
+    explore(trial, edit arrivals)
+  }
+}
+
+// Offers each other province a visit, on each day up to the last for a vote.
+fn check_visits(start: Game) {
+  var arrivals = Map<Province, Int>(), house = copy start.house
+  explore(start, edit arrivals)
+  for delay in 0..=59 - start.house.date.day {
+    for town in Province.all.filter(other => other != start.host()) {
+      arrival = arrivals.get(town) else panic("every town is within reach at first")
+      var game = Game { ..start, house }
+      if arrival + delay <= 59 {
+        expect game.bargain(town, :visit, :tax(:wine)) succeeds
+      } else {
+        expect game.bargain(town, :visit, :tax(:wine)) fails _
+      }
+    }
+
+    house.pass_day(start.host(), :walk, Laws {}, [])
+  }
+}
+
+test "a visit can be promised just when some series of gallops would arrive by day 59" (
+  host: Province,
+  paved: [Bool; 13],
+  is_defied: Bool,
+) {
+  game = if is_defied { after_dunwold_defies(Laws {}) } else { Game(1) }
+  check_visits(Game {
+    ..game,
+    house: late_house(host),
+    journal: Journal(Laws { paved }),
+    book: Book(),
+  })
+}
+
+// With Wool Street paved, Ashfell to Hartvale is a day quicker by 78 leagues than by 75.
+test "a visit is judged by the quickest way from any town, even if that isn't the shortest" {
+  var inherited = Laws {}
+  inherited.enact(:pave(:wool_street))
+  check_visits(Game {
+    ..Game(1),
+    house: late_house(each(Province.all)),
+    journal: Journal(inherited),
+  })
 }
 
 test "members who have fallen behind aren't bound by their neighbors' bargain" {
