@@ -43,6 +43,8 @@ The game's `rules` command gives the main ones. A player may also notice these.
 - Promises pass only between members and the Speaker. Members make none among themselves.
 - A visit can't be promised to the host, or to a province that's been heard this year. It's paid by
   holding a vote there. The Speaker owes the price even if the pledged bill fails.
+- A visit is also refused if the quickest series of gallops, begun that day, wouldn't arrive by
+  day 59. Each ride takes whole days, on the paving then in force. A quorum is the Speaker's risk.
 - Nobody bargains on the last day, or for or with a road that the treasury can't pay for.
 - A pledge weighs 5, so a member whose interests weigh more against the bill still votes no.
 - Loyalty changes only at winter, before dues are paid. A defiant province doesn't resent the taxes

@@ -35,6 +35,7 @@ pub type Refusal =
   | nobody_from(Province)
   | already_bargained(Province)
   | already_visited(Province)
+  | out_of_reach(Province)
   | no_petition(Province)
 
 pub type Game {
@@ -236,14 +237,24 @@ pub fn Game.has_time_to_vote(self) -> Bool { days_per_vote <= @house.date.days_l
 
 pub fn Game.can_afford(self, bill: Bill) -> Bool { bill.cost() <= @realm.treasury }
 
-pub fn Game.days_to(self, town: Province, pace: Pace) -> Int {
-  var camp = @house.camp, days = 0
+fn Game.days_between(self, from: Place, town: Province, pace: Pace) -> Int {
+  var camp = from, days = 0
   while camp != Place.town(town) {
     camp = assembly.next_camp(camp, town, pace, @laws_in_force())
     days += 1
   }
 
   days
+}
+
+pub fn Game.days_to(self, town: Province, pace: Pace) -> Int {
+  @days_between(@house.camp, town, pace)
+}
+
+// The days that the quickest series of gallops would take. With paving, and whole days for each
+// ride, that needn't be the shortest way, which `days_to` follows.
+fn Game.fewest_days_to(self, town: Province) -> Int {
+  land.least_cost(@host(), town, road => @days_between(:town(road.start), road.end, :gallop))
 }
 
 pub fn Game.ride(edit self, town: Province, pace: Pace) {
@@ -316,6 +327,10 @@ fn Game.price_of(self, offer: Offer, province: Province) -> Price {
   match offer {
     :visit => {
       if province == @host() or @is_heard(province) { fail Refusal.already_visited(province) }
+      if @fewest_days_to(province) + days_per_vote > @house.date.days_left() {
+        fail Refusal.out_of_reach(province)
+      }
+
       :visit
     }
     :petition => {
@@ -338,10 +353,12 @@ spec fn Game.could_put(self, bill: Bill) -> Bool {
     and (bill is not :pave(_) or @realm.treasury >= 20)
 }
 
-// Reaching a town in time, and finding a quorum or a majority, are the Speaker's own risk.
+// Finding a quorum or a majority is the Speaker's own risk.
 spec fn Game.could_owe(self, province: Province, offer: Offer) -> Bool {
   match offer {
-    :visit => province != @host() and not @is_heard(province)
+    :visit => province != @host()
+      and not @is_heard(province)
+      and @house.date.day + @fewest_days_to(province) <= 59
     :petition => @realm.standing(province).petition is some(wish) and @could_put(wish)
   }
 }

@@ -281,7 +281,7 @@ fn check_visits(start: Game) {
       if arrival + delay <= 59 {
         expect game.bargain(town, :visit, :tax(:wine)) succeeds
       } else {
-        expect game.bargain(town, :visit, :tax(:wine)) fails _
+        expect game.bargain(town, :visit, :tax(:wine)) fails :out_of_reach(_)
       }
     }
 

@@ -84,16 +84,19 @@ pub fn Place.province(self) -> Province {
   }
 }
 
+// The least that any series of roads between the towns costs, such as in leagues or in days.
+pub fn least_cost(from: Province, to: Province, cost: fn(Road) -> Int) -> Int {
+  ends = Road.all.map(road => (Int(road.start), Int(road.end)))
+  costs = Road.all.map(road => u32(cost(road)))
+  network = graph.Network.undirected(Province.all.size, ends) else panic("roads join provinces")
+  path = network.shortest_path(Int(from), Int(to), costs) else panic("the map is connected")
+  path.cost
+}
+
 const town_distances: List<List<Int>> = measure_towns()
 
 fn measure_towns() -> List<List<Int>> {
-  ends = Road.all.map(road => (Int(road.start), Int(road.end)))
-  lengths = Road.all.map(road => u32(road.leagues))
-  network = graph.Network.undirected(Province.all.size, ends) else panic("roads join provinces")
-  Province.all.map(from => Province.all.map(to => {
-    path = network.shortest_path(Int(from), Int(to), lengths) else panic("the map is connected")
-    path.cost
-  }))
+  Province.all.map(from => Province.all.map(to => least_cost(from, to, road => road.leagues)))
 }
 
 // The towns that a rider can reach first from here, and the leagues to each.

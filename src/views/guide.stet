@@ -96,6 +96,8 @@ pub fn refusal(reason: Refusal, game: Game) -> Text {
     :nobody_from(province) => "No member for {province.title} is here to bargain with."
     :already_bargained(province) => "{province.title} has struck its bargain for this year."
     :already_visited(province) => "Parliament has already come to {province.title} this year."
+    :out_of_reach(province) =>
+      "Parliament can't reach {province.title} in time to sit there " + "before winter."
     :no_petition(province) => "{province.title} has nothing left to ask for."
     :no_quorum => "No vote can be held: {company.attendance(game.house)}."
   })
