@@ -74,6 +74,17 @@ test "each ride on the way to a visit takes whole days" {
     .starts_with("  Promise 1, year 1: Dapple and Dorling of Dunwold pledged")
 }
 
+test "a bill can't be bought with its own repeal, and the province may still bargain" {
+  var session = Session(1)
+  expect session.play("offer brackmoor petition for tax wool")
+    == "The house can't both tax wool and ease wool in one year.\n"
+  expect session.play("promises") == "The book of promises is blank.\n"
+  expect session.play("offer brackmoor petition for ease wool")
+    .contains("pledged to ease wool, in return for a law to ease wool before winter.")
+  expect session.play("offer hartvale petition for tax wool")
+    .ends_with("Today's count to tax wool: would pass 11-9.\n")
+}
+
 test "the Speaker is warned before a province stops obeying" {
   var session = Session(1)
   expect not session.play("ride hartvale walk; wait").contains("will defy you")
