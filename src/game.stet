@@ -390,6 +390,14 @@ pub fn Game.bargain(edit self, province: Province, offer: Offer, bill: Bill) {
       and @house.members.any(member => member.home == province and member.is_present(@house.camp))
       and @book.entries.all(promise => promise.province != province or promise.year != @year()))
 
+  // The Speaker never promises a law that would undo the very bill that it buys.
+  claim if succeeds and @book.entries.last() is some(promise) and promise.price is :law(wish) {
+    every amended: Laws {
+      not (laws.is_amended(@journal.laws, amended, bill)
+        and laws.is_amended(amended, @journal.laws, wish))
+    }
+  }
+
   @check_can_bargain_over(bill)
   if @book.made_to(province, @year()) is not none { fail Refusal.already_bargained(province) }
   pledged = @house.roll().filter(seat => @house.members[seat].home == province)
