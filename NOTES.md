@@ -1,5 +1,10 @@
 # Notes
 
+## Open questions
+- Should an offer be refused if it could be kept alone, but not along with something else? Here it's
+  accepted, since each price is judged by itself. So the Speaker may promise two visits with time
+  for only one, or buy one road with another when the treasury can pay for only one.
+
 ## Rules that must always hold
 1. Only members who are with the parliament vote, and each of them is counted once.
 2. No law changes without a quorum, and more ayes than noes.
@@ -46,6 +51,7 @@ The game's `rules` command gives the main ones. A player may also notice these.
 - A visit is also refused if the quickest series of gallops, begun that day, wouldn't arrive by
   day 59. Each ride takes whole days, on the paving then in force. A quorum is the Speaker's risk.
 - Nobody bargains on the last day, or for or with a road that the treasury can't pay for.
+- An offer is refused as out of reach, or as its own bill's repeal, only if nothing else bars it.
 - A pledge weighs 5, so a member whose interests weigh more against the bill still votes no.
 - Loyalty changes only at winter, before dues are paid. A defiant province doesn't resent the taxes
   and fences that it ignores, and obeys again once its loyalty is back to 30.

@@ -61,10 +61,12 @@ how an answer is printed.
 
 **Promises**
 - A bargain pledges just the province's members who are present. It's struck just when some are,
-  it's the province's first this year, and the law, the days and the money allow a vote on each bill
-  in it. A visit can't be promised to the host, to a town that's been heard this year, or to one
-  that the quickest gallops found wouldn't reach by day 59. Finding whether it has been heard, and
-  finding those gallops, are only tested.
+  it's the province's first this year, the law, the days and the money allow a vote on each bill in
+  it, and neither of the next two rules bars its price.
+- A visit can't be promised to the host, to a town that's been heard this year, or to one that the
+  quickest gallops found wouldn't reach by day 59. Finding whether it has been heard, and finding
+  those gallops, are only tested.
+- A law can't be promised if it would undo the bill that it buys.
 - A promise is kept just when a vote is held in the promised town, or carries the promised law.
   One that's still owed at winter is broken. None is lost or reworded, or changes again after that.
 

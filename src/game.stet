@@ -37,6 +37,7 @@ pub type Refusal =
   | already_visited(Province)
   | out_of_reach(Province)
   | no_petition(Province)
+  | own_repeal(bill: Bill, repeal: Bill)
 
 pub type Game {
   pub readonly house: Assembly,
@@ -323,7 +324,7 @@ fn Game.check_can_bargain_over(self, bill: Bill) {
   if not @can_afford(bill) { fail Refusal.too_dear(bill) }
 }
 
-fn Game.price_of(self, offer: Offer, province: Province) -> Price {
+fn Game.price_of(self, offer: Offer, province: Province, bill: Bill) -> Price {
   match offer {
     :visit => {
       if province == @host() or @is_heard(province) { fail Refusal.already_visited(province) }
@@ -336,6 +337,7 @@ fn Game.price_of(self, offer: Offer, province: Province) -> Price {
     :petition => {
       wish = @realm.standing(province).petition else fail Refusal.no_petition(province)
       @check_can_bargain_over(wish)
+      if bill.repeal() == wish { fail Refusal.own_repeal(bill, wish) }
       :law(wish)
     }
   }
@@ -354,12 +356,14 @@ spec fn Game.could_put(self, bill: Bill) -> Bool {
 }
 
 // Finding a quorum or a majority is the Speaker's own risk.
-spec fn Game.could_owe(self, province: Province, offer: Offer) -> Bool {
+spec fn Game.could_owe(self, province: Province, offer: Offer, bill: Bill) -> Bool {
   match offer {
     :visit => province != @host()
       and not @is_heard(province)
       and @house.date.day + @fewest_days_to(province) <= 59
-    :petition => @realm.standing(province).petition is some(wish) and @could_put(wish)
+    :petition => @realm.standing(province).petition is some(wish)
+      and @could_put(wish)
+      and bill.repeal() != wish
   }
 }
 
@@ -386,7 +390,7 @@ pub fn Game.bargain(edit self, province: Province, offer: Offer, bill: Bill) {
   // pay. A province bargains at most once a year, so no member holds two pledges.
   claim succeeds
     == old (@could_put(bill)
-      and @could_owe(province, offer)
+      and @could_owe(province, offer, bill)
       and @house.members.any(member => member.home == province and member.is_present(@house.camp))
       and @book.entries.all(promise => promise.province != province or promise.year != @year()))
 
@@ -402,7 +406,7 @@ pub fn Game.bargain(edit self, province: Province, offer: Offer, bill: Bill) {
   if @book.made_to(province, @year()) is not none { fail Refusal.already_bargained(province) }
   pledged = @house.roll().filter(seat => @house.members[seat].home == province)
   if pledged.is_empty() { fail Refusal.nobody_from(province) }
-  price = @price_of(offer, province)
+  price = @price_of(offer, province, bill)
   @book.record(Promise { year: @year(), province, pledged, bill, price })
 }
 

@@ -205,6 +205,26 @@ test "no bargain is struck once it's too late to vote" {
   expect last_day.bargain(:emberley, :petition, :tax(:wool)) fails :too_late_to_bargain
 }
 
+test "a petition buys any bill that could be moved, except the one that it would repeal" {
+  (province, wish, undone) = each(
+    (Province.brackmoor, Bill.ease(:wool), Bill.tax(:wool)),
+    (Province.fenmarch, Bill.open(:fenmarch), Bill.enclose(:fenmarch)),
+  )
+
+  start = Game(1)
+  for bill in laws.all_bills() {
+    var game = copy start
+    game.bargain(province, :petition, bill) catch refusal {
+      // Any other refusal comes first: Fenmarch asks to be opened because it's already enclosed.
+      expect refusal == (start.objection_to(bill) else Refusal.own_repeal(undone, wish))
+      expect game == start
+      continue
+    }
+
+    expect bill != undone
+  }
+}
+
 test "a visit can't be promised to a province that's been heard, until the next year" {
   var game = Game(1)
   game.move(:tax(:cargo))
