@@ -160,6 +160,19 @@ test "those who leave are listed under their reason" {
   expect session.play("wait 8").contains("Left hungry: Dapple,")
 }
 
+// What the last column of the roll says of a member.
+fn whereabouts(name: Str, roll: Str) -> Text {
+  row = roll.lines().first_where(line => line.starts_with("  {name} ")) else panic("no {name}")
+  row.words().list()[6..].join(" ")
+}
+
+test "the roll tells the hungry who are home from those still on the road" {
+  var session = Session(1)
+  roll = session.play("wait 16; roll")
+  for name in ["Finch", "Flail"] { expect whereabouts(name, roll) == "at home, hungry" }
+  for name in ["Dapple", "Frome"] { expect whereabouts(name, roll) == "leaving hungry" }
+}
+
 test "a long wait gives the reason that members left for, and not what they're doing by its end" {
   var session = Session(1)
   news = session.play("wait 33").replace("\n    ", " ").lines().map(line => "{line.trim()}")
