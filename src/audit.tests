@@ -8,7 +8,9 @@ import ./horses { Pace }
 import ./land { Province }
 import ./laws { Bill }
 import ./ledger { Year }
+import ./members { Member }
 import ./session { Session }
+import ./calendar
 import ./commands
 import ./prose
 
@@ -68,6 +70,26 @@ fn audit_reasons(line: Str, bill: Str, book: [Text]) {
   )
 }
 
+// Whether the roll's words for where a member is, and why, are true today.
+fn is_true_of(member: Member, words: [Str], game: Game) -> Bool {
+  is_home = member.place == :town(member.home)
+  match words {
+    ["PRESENT"] => member.errand == :attending and member.place == game.house.camp
+    [leagues, "league" | "leagues", "off"] => member.errand == :attending
+      and member.place != game.house.camp
+      and leagues.to_int() == land.distance(member.place, game.house.camp)
+    ["at", "home"] => member.errand == :too_far and is_home
+    ["riding", "home"] => member.errand == :too_far and not is_home
+    ["at", "home,", "hungry"] => member.errand == :hungry and is_home
+    ["leaving", "hungry"] => member.errand == :hungry and not is_home
+    ["harvest", "to", "day", last] => member.errand == :harvesting
+      and calendar.is_harvest(member.home, game.house.date.day)
+      and last.to_int() == calendar.harvest_end(member.home)
+    ["defies", "the", "summons"] => member.errand == :defying and not game.realm.obeys(member.home)
+    else => false
+  }
+}
+
 // Returns the names of those whom the roll calls present.
 fn audit_roll(edit play: Session) -> List<Text> {
   rows = ask(edit play, "roll")
@@ -75,6 +97,7 @@ fn audit_roll(edit play: Session) -> List<Text> {
     row = rows[seat + 1]
     expect row.starts_with(member.name)
     expect row.contains(" {member.horse.pace()}/{member.horse.breed.best} ")
+    expect is_true_of(member, row.words().list()[6..], play.game)
     expect row.ends_with("defies the summons") == (member.errand == :defying)
     if row.ends_with("PRESENT") {
       expect play.game.realm.obeys(member.home) or member.home == play.game.host()
@@ -250,6 +273,7 @@ fn audit_game(seed: Int) -> Int {
   var play = Session(seed), rng = random.new(seed), explained = List<List<Text>>()
   var spring = copy play.game
   while play.game.ending() is none {
+    _ = audit_roll(edit play)
     line = random_line(edit rng, play.game.host())
     _ = ask(edit play, line)
     if line == "map" { audit_map(edit play, spring) }
