@@ -35,6 +35,7 @@ The game's `rules` command gives the main ones. A player may also notice these.
 - Members never go hungry in their own town. Those who leave hungry ride all the way home, and stay
   there until the camp is fed again. A camp with bare barns isn't fed, even if nobody is in it. If
   parliament comes to their town, they attend that same day, or hurry in if they're still riding.
+  The roll has them "leaving hungry" on the road, and "at home, hungry" once they're there.
 - Members set out on their harvest's first day, however far from home they are, so the dates on the
   map are the days on which parliament loses them.
 - A member at the harvest is absent, even if parliament is in their own town. So is one who passes

@@ -23,7 +23,7 @@ fn whereabouts(member: Member, house: Assembly) -> Text {
     :attending => "{leagues.with_noun("league", "leagues")} off"
     :too_far => if is_home { "at home" } else { "riding home" }
     :harvesting => "harvest to day {calendar.harvest_end(member.home)}"
-    :hungry => "leaving hungry"
+    :hungry => if is_home { "at home, hungry" } else { "leaving hungry" }
     :defying => "defies the summons"
   }
 }
