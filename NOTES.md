@@ -45,7 +45,8 @@ The game's `rules` command gives the main ones. A player may also notice these.
 - Parliament winters where it stands, and eats no stores. Members ride in or home meanwhile, and
   the order of business carries over. A spent horse may still be tired in spring.
 - When a bill is carried, its repeal drops out of the order of business.
-- Each province draws a new petition each spring.
+- Each province draws a new petition each spring, from all that would change the law among paving
+  one of its roads, easing its staple and opening its pasture.
 - Promises pass only between members and the Speaker. Members make none among themselves.
 - A visit can't be promised to the host, or to a province that's been heard this year. It's paid by
   holding a vote there. The Speaker owes the price even if the pledged bill fails.

@@ -74,9 +74,11 @@ how an answer is printed.
 - Loyalty changes only at winter. The record then marks as defiant just the provinces whose loyalty
   is under 30. They pay nothing, and the treasury gains exactly the others' dues.
 - The treasury's only other change is 20 crowns for each paving bill that's carried.
-- Each spring's petitions ask for a law that the province lacks, and stand until winter. The record
-  credits one just when it was carried that year. That petitions are drawn at all, that neglect
-  costs loyalty, and the rest of how loyalty and dues are reckoned are only tested.
+- Each spring, a province petitions for a law that it lacks: to pave one of its roads, ease its
+  staple or open its pasture. It goes without only if none is left. That each of them can come up in
+  the draw is only tested.
+- A petition stands until winter, and the record credits it just when it was carried that year.
+- That neglect costs loyalty, and the rest of how loyalty and dues are reckoned, are only tested.
 - The realm dissolves just when five or more provinces are defiant. Otherwise the game ends with
   the fifth record, and the Hall is built just when there are 700 crowns or more. After the end,
   nothing that's typed changes the game.

@@ -68,9 +68,22 @@ spec fn would_serve(bill: Bill, province: Province, laws: Laws) -> Bool {
   }
 }
 
+fn wishes(province: Province, laws: Laws) -> List<Bill> {
+  claim every bill: Bill { result.has(bill) == would_serve(bill, province, laws) }
+
+  var bills = Road.all.filter(road => road.touches(province)).map(road => Bill.pave(road))
+  prove every road: Road { bills.has(:pave(road)) == road.touches(province) }
+  bills.extend([:ease(province.staple), :open(province)])
+  bills.filter(bill => laws.would_change(bill))
+}
+
+// A province goes without a petition only if no bill would serve it.
 pub spec fn Realm.has_fair_petitions(self, laws: Laws) -> Bool {
   every province: Province {
-    if @standing(province).petition is some(bill) { would_serve(bill, province, laws) }
+    match @standing(province).petition {
+      some(bill) => would_serve(bill, province, laws)
+      none => every bill: Bill { not would_serve(bill, province, laws) }
+    }
   }
 }
 
@@ -79,9 +92,7 @@ pub fn Realm.gather_petitions(edit self, laws: Laws, edit rng: random.Rng) {
   claim @has_fair_petitions(laws)
 
   for province in Province.all {
-    var wishes = Road.all.filter(road => road.touches(province)).map(road => Bill.pave(road))
-    wishes.extend([:ease(province.staple), :open(province)])
-    @standings[Int(province)].petition = rng.choice(wishes.filter(bill => laws.would_change(bill)))
+    @standings[Int(province)].petition = rng.choice(wishes(province, laws))
   }
 }
 

@@ -85,6 +85,18 @@ test "a bill can't be bought with its own repeal, and the province may still bar
     .ends_with("Today's count to tax wool: would pass 11-9.\n")
 }
 
+test "the map shows petitions for a road, an easier tax and an open pasture" {
+  (town, petition) = each(
+    ("Emberley", "pave Emberley-Fenmarch"),
+    ("Brackmoor", "ease wool"),
+    ("Fenmarch", "open Fenmarch"),
+  )
+
+  var session = Session(1)
+  rows = session.play("map").lines()
+  expect rows.any(row => row.starts_with("  {town} ") and row.ends_with(petition))
+}
+
 test "the Speaker is warned before a province stops obeying" {
   var session = Session(1)
   expect not session.play("ride hartvale walk; wait").contains("will defy you")
