@@ -57,6 +57,8 @@ The game's `rules` command gives the main ones. A player may also notice these.
 - A pledge weighs 5, so a member whose interests weigh more against the bill still votes no.
 - Loyalty changes only at winter, before dues are paid. A defiant province doesn't resent the taxes
   and fences that it ignores, and obeys again once its loyalty is back to 30.
+- Neglect costs 8 loyalty for each year since a province was heard. All were heard in the year
+  before the first.
 - A defiant province's members keep their interests, since they'll pay again once it obeys.
 - Taxes below the opening rates raise an obedient province's loyalty.
 - Paving is no faster while either end is defiant, but an obedient end still pays its toll.

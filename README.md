@@ -78,7 +78,8 @@ how an answer is printed.
   staple or open its pasture. It goes without only if none is left. That each of them can come up in
   the draw is only tested.
 - A petition stands until winter, and the record credits it just when it was carried that year.
-- That neglect costs loyalty, and the rest of how loyalty and dues are reckoned, are only tested.
+- The record charges a province 8 for each year since it was last heard. Finding that year, adding
+  the charge to its loyalty, and the rest of how loyalty and dues are reckoned are only tested.
 - The realm dissolves just when five or more provinces are defiant. Otherwise the game ends with
   the fifth record, and the Hall is built just when there are 700 crowns or more. After the end,
   nothing that's typed changes the game.

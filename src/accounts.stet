@@ -77,10 +77,15 @@ pub data Account {
 
 pub spec fn Account.cites(self, cause: Cause) -> Bool { @shifts.any(shift => shift.cause == cause) }
 
+pub spec fn Account.points_for(self, cause: Cause) -> Int {
+  @shifts.sum(shift => if shift.cause == cause { shift.points } else { 0 })
+}
+
 pub fn reckon(province: Province, before: Loyalty, year: Treatment, laws: Laws) -> Account {
   claim result.province == province and result.obeys == (result.loyalty >= 30)
   claim result.paid == if result.obeys { result.due } else { 0 }
   claim result.cites(:petition) == year.is_petition_granted
+  claim result.points_for(:neglected) == -8 * year.years_unheard
 
   found = shifts(province, is_obedient(before), year, laws)
   loyalty = (before + found.sum(shift => shift.points)).clamp(0, 100)

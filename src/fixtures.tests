@@ -9,12 +9,12 @@ import ./members { Member }
 
 // A vote at Emberley on taxing wool, which farmers are for and graziers against. Nine more farmers
 // are still on the road from Dunwold.
-pub fn wool_tax_vote(farmers: Size, graziers: Size) -> Division {
+pub fn wool_tax_vote(farmers: Size, graziers: Size, year: Int = 1) -> Division {
   trades = List.filled(farmers, Trade.grain) + List.filled(graziers, Trade.wool)
   present = trades.map(trade => Member("Here", :emberley, trade, :steady, :pony))
   late = List.filled(9, Member("Late", :dunwold, :grain, :steady, :pony))
-  var house = Assembly(Date { year: 1, day: 1 }, :emberley, late + present)
+  var house = Assembly(Date { year, day: 1 }, :emberley, late + present)
   house.pass_day(:emberley, :walk, Laws {}, [])
-  question = Question { bill: :tax(:wool), year: 1, laws: Laws {}, petitioners: [], promises: [] }
+  question = Question { bill: :tax(:wool), year, laws: Laws {}, petitioners: [], promises: [] }
   Division(house, question)
 }

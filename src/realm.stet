@@ -118,7 +118,7 @@ fn Realm.account(self, province: Province, year: Int, journal: Journal, book: Bo
 }
 
 // The record tells the truth about who obeys, and only they pay. It credits a petition just when
-// that very bill was carried in its year.
+// that very bill was carried in its year, and charges 8 for each year since a province was heard.
 pub spec fn is_true_record(record: Record, before: Realm, after: Realm, journal: Journal) -> Bool {
   record.laws == journal.laws
     and record.treasury == after.treasury
@@ -134,6 +134,7 @@ pub spec fn is_true_record(record: Record, before: Realm, after: Realm, journal:
         and account.paid == (if account.obeys { accounts.dues(province, journal.laws) } else { 0 })
         and account.cites(:petition)
           == (standing.petition is some(bill) and journal.has_carried(bill, record.year))
+        and account.points_for(:neglected) == -8 * (record.year - journal.year_last_heard(province))
     }
 }
 

@@ -211,6 +211,19 @@ test "a bill's yearly gain leaves out a defiant province, and its paving" {
   expect session.answer("bills").words().list().join(" ").contains("tax wine +10 ")
 }
 
+test "neglect still costs more in its fourth year" {
+  var session = Session(1)
+  _ = session.play("move tax grain; sit")
+  for town in ["hartvale", "inchport", "coldhaven", "brackmoor"] {
+    _ = session.play("ride {town}; move tax grain; sit")
+  }
+
+  record = session.play("adjourn; adjourn; adjourn; adjourn")
+  expect record.starts_with("==== THE RECORD OF YEAR 4 ====")
+  expect record.contains("Ashfell: DEFIANT, loyalty 0 (neglected -32)")
+  expect record.contains("Brackmoor: DEFIANT, loyalty 18 (neglected -24)")
+}
+
 test "once the game is over, no move can be made, but the books can be read" {
   var session = Session(1)
   _ = session.play(
