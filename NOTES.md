@@ -27,6 +27,8 @@ The game's `rules` command gives the main ones. A player may also notice these.
   isn't put: the sitting stops there, and no time is lost.
 - A ride goes to a neighboring town, and is refused if winter would come first.
 - Anyone who comes to a town spends the night there. The Speaker's own horse never tires.
+- The homely set out for a town up to 27 leagues from home, and the others up to 42. The homely then
+  follow to towns up to 34 leagues from home, the steady up to 57, and the zealous to any.
 - Members trot at most, unless they're riding to catch the Speaker.
 - On a road, the province at the nearer end feeds the camp. Stragglers feed themselves.
 - Barns hold 240 rations, and gain 150 each winter.

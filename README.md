@@ -89,7 +89,10 @@ how an answer is printed.
   tallies, reasons, promises and maps. Each yearly record is compared, word for word, with a plain
   model in src/ledger.tests. That model takes the loyalty lost for eaten stores on trust, and
   the audit checks it against what's gone from the barns.
-- Who else sets out, goes hungry or turns back, and that they take the shortest way.
+- That a visit can be promised just when it could be made in time. Offers on each late day are
+  compared with gallops that are really ridden, on random paving.
+- Who else sets out, goes hungry or turns back, and that they take the shortest way. Each temper's
+  distances are tried between every two towns.
 - The balance: a simple but careful automatic Speaker wins about two games in three, and a greedy
   one about one in four. Not every seed is known to be winnable.
 

@@ -83,6 +83,25 @@ test "a member joins at the very limit of their temper, and no farther" {
   expect member.errand == errand
 }
 
+// There are towns at exactly each of these limits, and the next farther off are at 30, 42, 45 and
+// 64 leagues. No two are more than 99 apart.
+test "each temper sets out, and follows, to just the towns within its distances" {
+  (temper, joins, follows) =
+    each((Temper.homely, 27, 34), (Temper.steady, 42, 57), (Temper.zealous, 42, 99))
+
+  errand = each(Errand.all)
+  limit = if errand == :attending { follows } else { joins }
+  for home in Province.all {
+    for town in Province.all {
+      // The distance is from home, wherever the member is today.
+      var member = Member { ..guest(temper), home, errand }
+      member.spend_day(News { ..sitting_at(town), camp: member.place })
+      is_near = distance(:town(home), :town(town)) <= limit
+      expect member.errand == if is_near { :attending } else { :too_far }
+    }
+  }
+}
+
 test "after the harvest, a member only rejoins near home" {
   var member = farmer(:zealous)
   member.spend_day(sitting_at(:brackmoor, 42))

@@ -185,6 +185,11 @@ test "the roll tells the hungry who are home from those still on the road" {
   for name in ["Dapple", "Frome"] { expect whereabouts(name, roll) == "leaving hungry" }
 }
 
+test "a steady member follows parliament to a town 57 leagues from home" {
+  var session = Session(1)
+  expect whereabouts("Arkwright", session.play("ride dunwold; ride goldcombe; roll")) == "PRESENT"
+}
+
 test "a long wait gives the reason that members left for, and not what they're doing by its end" {
   var session = Session(1)
   news = session.play("wait 33").replace("\n    ", " ").lines().map(line => "{line.trim()}")
