@@ -97,10 +97,10 @@ pub fn refusal(reason: Refusal, game: Game) -> Text {
     :already_bargained(province) => "{province.title} has struck its bargain for this year."
     :already_visited(province) => "Parliament has already come to {province.title} this year."
     :out_of_reach(province) =>
-      "Parliament can't reach {province.title} in time to sit there " + "before winter."
+      "Parliament can't reach {province.title} in time to sit there before winter."
     :no_petition(province) => "{province.title} has nothing left to ask for."
     :own_repeal(bill, repeal) =>
-      "The house can't both {bill.title()} and {repeal.title()} " + "in one year."
+      "The house can't both {bill.title()} and {repeal.title()} in one year."
     :no_quorum => "No vote can be held: {company.attendance(game.house)}."
   })
 }
