@@ -1,9 +1,8 @@
 # Notes
 
 ## Open questions
-- Should an offer be refused if it could be kept alone, but not along with something else? Here it's
-  accepted, since each price is judged by itself. So the Speaker may promise two visits with time
-  for only one, or buy one road with another when the treasury can pay for only one.
+- Should a visit be promisable to a host that hasn't been heard yet, now that hearing it has a
+  price? Here it's still refused, since parliament has already come to that town.
 
 ## Rules that must always hold
 1. Only members who are with the parliament vote, and each of them is counted once.
@@ -12,10 +11,15 @@
 4. Members move only along roads on the map, and no farther in a day than their horses can go.
 5. Each tally matches its roll exactly.
 6. The yearly record names just the provinces that have stopped obeying, and they pay no tax.
-7. I never promise a visit that I couldn't then make in time, nor the repeal of the bill that I'm
-   buying.
+7. I never promise a visit that I couldn't then make in time, nor the repeal of a bill that I'm
+   buying pledges for.
 8. A refused offer changes nothing.
 9. Where the roll says a member is, and why, is true that day.
+10. While a host has a motion, I can't withdraw it, and no vote on anything else makes that host
+    heard or keeps a visit promised to it.
+11. A motion passes only as any bill does, by a quorum and a majority of those present, each with
+    reasons that I can ask for.
+12. No province has its motion put more than once in a year.
 
 ## Other rules
 The game's `rules` command gives the main ones. A player may also notice these.
@@ -49,14 +53,30 @@ The game's `rules` command gives the main ones. A player may also notice these.
 - When a bill is carried, its repeal drops out of the order of business.
 - Each province draws a new petition each spring, from all that would change the law among paving
   one of its roads, easing its staple and opening its pasture.
+- The host has a motion just while it's unheard this year, one of its members is present, and its
+  petition could be moved and paid for. That's judged afresh after every move and vote, and holds
+  even if the host is defiant, or there's no quorum or no time to sit. The mover is the first of its
+  members on the roll who is present.
+- The motion stands last in the order of business, and doesn't ride on. If the Speaker has moved the
+  same bill, it's listed once, in that place, and is still the motion. `drop` undoes only the
+  Speaker's moving of it, and only the Speaker's own bills ride on, or are taken by plain `scout`.
+- A vote makes the host heard if it's on the motion, won or lost, or if there's no motion as it's
+  taken. So a bill that ends the motion, by settling its subject or spending the money, leaves the
+  host unheard until another vote.
+- Every forecast and `count` leaves out grudges just if the bill would be the motion there and then.
 - Promises pass only between members and the Speaker. Members make none among themselves.
-- A visit can't be promised to the host, or to a province that's been heard this year. It's paid by
-  holding a vote there. The Speaker owes the price even if the pledged bill fails.
+- A visit can't be promised to the host, or to a province that's been heard this year. It's paid just
+  when that town is heard. The Speaker owes the price however the pledged bill fares.
 - A visit is also refused if the quickest series of gallops, begun that day, wouldn't arrive by
   day 59. Each ride takes whole days, on the paving then in force. A quorum is the Speaker's risk.
 - Nobody bargains on the last day, or for or with a road that the treasury can't pay for.
-- An offer is refused as out of reach, or as its own bill's repeal, only if nothing else bars it.
-- A pledge weighs 5, so a member whose interests weigh more against the bill still votes no.
+- Each price is judged by itself, and overpromising is the Speaker's own risk.
+- An offer is for its bill unless it says "against". Either way it's the province's one bargain of
+  the year. Pledges against a bill may be bought with its repeal, but no province pledges against
+  its own petition.
+- An offer is refused as out of reach, or as its own bill's repeal, only if nothing else bars it,
+  except that the refusal to pledge against a petition comes last of all.
+- A pledge weighs 5 for its bill or 5 against, so interests that weigh more still outvote it.
 - Loyalty changes only at winter, before dues are paid. A defiant province doesn't resent the taxes
   and fences that it ignores, and obeys again once its loyalty is back to 30.
 - Neglect costs 8 loyalty for each year since a province was heard. All were heard in the year
