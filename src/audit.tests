@@ -14,8 +14,15 @@ import ./calendar
 import ./commands
 import ./prose
 
-fn random_line(edit rng: random.Rng, host: Province) -> Text {
-  bills = laws.all_bills()
+fn random_line(edit rng: random.Rng, game: Game) -> Text {
+  host = game.host()
+  var bills = laws.all_bills()
+
+  // The host's petition and its repeal have rules of their own, so they come up more often.
+  if game.realm.standing(host).petition is some(wish) {
+    for _ in 0..5 { bills.extend([wish, wish.repeal() else wish]) }
+  }
+
   bill = bills[rng.below(bills.size)].title()
   towns = host.neighbors() + [host]
   town = towns[rng.below(towns.size)].title
@@ -147,11 +154,58 @@ fn audit_wording(line: Str, ballot: Ballot, bill: Bill) {
   expect line.cut_text(": ").1 == recorded.join("; ")
 }
 
+// The host's motion and its mover's name, from the rules' own words and not by `Game.motion`.
+fn plain_motion(game: Game) -> (Bill, Text)? {
+  this_year = game.journal.divisions.filter(vote => vote.date.year == game.year())
+  if this_year.any(vote => vote.host == game.host()) { return none }
+
+  // A petition would change the law in spring, so only this year's laws can stand in its way.
+  wish = try game.realm.standing(game.host()).petition
+  for vote in this_year.filter(vote => vote.ayes > vote.noes) {
+    if vote.bill == wish or vote.bill.repeal() == wish { return none }
+  }
+
+  if wish is :pave(_) and game.realm.treasury < 20 { return none }
+  present = game.house.roll().map(seat => game.house.members[seat])
+  (wish, (try present.first_where(member => member.home == game.host())).name)
+}
+
+// Each bill in the order of business, with its mover's name if it's the motion.
+fn plain_business(game: Game) -> List<(Bill, Text?)> {
+  var listed: List<(Bill, Text?)> = game.agenda.map(bill => (bill, none))
+  (wish, mover) = plain_motion(game) else return listed
+  if game.agenda.find(wish) is some(at) { listed[at].1 = mover } else { listed.push((wish, mover)) }
+  listed
+}
+
+fn business_rows(edit play: Session) -> List<Text> {
+  listing = play.answer("look").cut_text("as the house stands today:\n").1 else ""
+  listing.lines().map(row => "{row.trim()}")
+}
+
+// Checks the printed order of business, and that no `drop` gets rid of the motion.
+fn audit_business(edit play: Session) {
+  rows = business_rows(edit play)
+  listed = plain_business(play.game)
+  expect rows.size == listed.size
+  for at, (bill, mover) in listed {
+    credit = mover.map(name => ", moved by {name}") else ""
+    expect rows[at].starts_with("{at + 1}. {bill.title()}{credit}: ")
+  }
+
+  (wish, _) = plain_motion(play.game) else return
+  var trial = copy play
+  _ = trial.answer("drop {wish.title()}")
+  expect trial.answer("drop {wish.title()}")
+    == "That's {play.game.host().title}'s motion, and you can't withdraw it.\n"
+  expect trial.game.business().last() == wish
+}
+
 // Returns the count of the first bill, whose forecast has to be the same wherever it's printed.
 fn audit_forecast(edit play: Session, bill: Str) -> List<Text> {
   count = ask(edit play, "count {bill}")
   fate = (count[0].cut_text(": ").1 else panic("no forecast")).trim_suffix(".")
-  expect ask(edit play, "look").any(row => row.contains(" 1. {bill}: {fate}"))
+  expect business_rows(edit play)[0].ends_with(": {fate}")
   expect ask(edit play, "bills").any(row => row.starts_with(bill) and row.contains(fate))
   count
 }
@@ -164,49 +218,73 @@ fn audit_refusal(refusal: Str, forecast: Str) {
   expect forecast.contains("no quorum") == refusal.starts_with("No vote can be held")
 }
 
-// Returns whether a vote was held.
-fn audit_vote(edit play: Session, bill: Str) -> Bool {
-  present = audit_roll(edit play)
-  laws_before = play.game.journal.laws
-  date = play.game.house.date
-  heading = "Vote {play.game.journal.divisions.size + 1}, at {play.game.host().title}, "
-    + "year {date.year}, day {date.day}: {bill}"
-  forecast = audit_forecast(edit play, bill)
-  sitting = ask(edit play, "sit")
-  if not sitting[0].starts_with("Vote") {
-    audit_refusal(sitting[0], forecast[0])
-    expect play.game.journal.laws == laws_before
-    if sitting[0].starts_with("No vote can be held") { expect present.size < 15 }
-    _ = ask(edit play, "drop {bill}")
-    return false
-  }
+// Checks the vote that these rows begin with against the game as it stood, and takes it there too.
+// Returns the lines that explain its ballots.
+fn audit_vote(edit play: Session, rows: [Text], edit game: Game) -> List<Text> {
+  present = game.house.roll().map(seat => game.house.members[seat].name)
+  (number, date) = (game.journal.divisions.size + 1, game.house.date)
+  (bill, mover) = plain_business(game)[0]
+  var heading: List<Text> = [
+    "Vote {number}, at {game.host().title}, year {date.year}, day {date.day}: {bill.title()}",
+  ]
+  if mover is some(name) { heading.push("Moved by {name}.") }
+  expect rows[..heading.size] == heading and rows[heading.size].starts_with("Ayes")
 
-  (ayes, noes) = (lobby(sitting, "Ayes"), lobby(sitting, "Noes"))
+  (ayes, noes) = (lobby(rows, "Ayes"), lobby(rows, "Noes"))
   expect present.size >= 15
-  expect (ayes + noes + lobby(sitting, "Abstaining")).sorted() == present.sorted()
+  expect (ayes + noes + lobby(rows, "Abstaining")).sorted() == present.sorted()
   verdict = if ayes.size > noes.size { "CARRIED" } else { "LOST" }
-  expect sitting.has("{verdict} {ayes.size}-{noes.size}, with {present.size} present.")
-  expect (play.game.journal.laws != laws_before) == (ayes.size > noes.size)
+  expect rows[heading.size + 3] == "{verdict} {ayes.size}-{noes.size}, with {present.size} present."
+  laws_before = game.journal.laws
+  game.hold_vote()
+  expect (game.journal.laws != laws_before) == (ayes.size > noes.size)
 
-  why = ask(edit play, "why")
-  ballots = why[1..why.size - 1]
+  why = ask(edit play, "why {number}")
+  ballots = why[heading.size..why.size - 1]
   expect ballots.map(row => first_word(row)) == present
   expect ballots.filter(row => row.contains(", AYE:")).map(row => first_word(row)) == ayes
   expect ballots.filter(row => row.contains(", NO:")).map(row => first_word(row)) == noes
-  expect sitting[0] == heading and why[0] == heading
+  expect why[..heading.size] == heading
   expect why.last() == "{verdict} {ayes.size}-{noes.size}."
-  fate = if ayes.size > noes.size { "pass" } else { "fail" }
-  expect forecast[0].ends_with("would {fate} {ayes.size}-{noes.size}.")
-  expect forecast[1..] == ballots
 
   book = audit_book(edit play)
-  vote = play.game.journal.divisions.last() else panic("a vote was held")
+  vote = play.game.journal.divisions[number - 1]
   for at, line in ballots {
-    audit_reasons(line, bill, book)
-    audit_wording(line, vote.ballots[at], vote.bill)
+    audit_reasons(line, bill.title(), book)
+    audit_wording(line, vote.ballots[at], bill)
   }
 
-  true
+  copy ballots
+}
+
+// Sits, with this bill first in the order of business.
+fn audit_sitting(edit play: Session, bill: Str) {
+  present = audit_roll(edit play)
+  forecast = audit_forecast(edit play, bill)
+  var game = copy play.game
+  sitting = ask(edit play, "sit")
+  if not sitting[0].starts_with("Vote") {
+    audit_refusal(sitting[0], forecast[0])
+    expect play.game == game
+    if sitting[0].starts_with("No vote can be held") { expect present.size < 15 }
+    _ = ask(edit play, "drop {bill}")
+    return
+  }
+
+  ballots = audit_vote(edit play, sitting, edit game)
+  (ayes, noes) = (lobby(sitting, "Ayes"), lobby(sitting, "Noes"))
+  fate = if ayes.size > noes.size { "pass" } else { "fail" }
+  expect forecast[0].ends_with("would {fate} {ayes.size}-{noes.size}.")
+  expect forecast[1..] == ballots and ballots.map(row => first_word(row)) == present
+
+  for at in 1..sitting.size {
+    if sitting[at].starts_with("Vote") { _ = audit_vote(edit play, sitting[at..], edit game) }
+  }
+
+  // The sitting printed every vote that it held, and stopped only when no more could be.
+  expect play.game.journal == game.journal
+  expect ask(edit play, "why") == ask(edit play, "why {game.journal.divisions.size}")
+  expect game.hold_vote() fails _
 }
 
 // Checks that adjourning now would charge parliament with just what's gone from the barns.
@@ -274,15 +352,24 @@ fn audit_game(seed: Int) -> Int {
   var spring = copy play.game
   while play.game.ending() is none {
     _ = audit_roll(edit play)
-    line = random_line(edit rng, play.game.host())
+    line = random_line(edit rng, play.game)
     _ = ask(edit play, line)
     if line == "map" { audit_map(edit play, spring) }
     audit_record(edit play, edit spring)
 
     // A bill that has just been bargained for is put at once, so that pledges are seen.
     if line.cut_text(" for ").1 is some(bill) { _ = ask(edit play, "move {bill}") }
-    if play.game.agenda.first() is some(bill) and audit_vote(edit play, bill.title()) {
-      explained.push(ask(edit play, "why"))
+    if play.game.ending() is not none { break }
+    audit_business(edit play)
+
+    // A motion with nothing before it is sometimes left waiting.
+    is_sitting = not play.game.agenda.is_empty() or rng.chance(0.3)
+    if is_sitting and play.game.business().first() is some(bill) {
+      audit_sitting(edit play, bill.title())
+    }
+
+    while explained.size < play.game.journal.divisions.size {
+      explained.push(ask(edit play, "why {explained.size + 1}"))
     }
 
     audit_record(edit play, edit spring)

@@ -90,10 +90,10 @@ fn Words.road(edit self) -> Road {
   land.road_between(a, b) else fail Misread { message: "No road joins {a.title} and {b.title}." }
 }
 
-type Motion = pave | tax | ease | enclose | open
+type Measure = pave | tax | ease | enclose | open
 
 fn Words.bill(edit self) -> Bill {
-  match @one_of("bill", Motion.all, motion => motion.name) {
+  match @one_of("bill", Measure.all, measure => measure.name) {
     :pave => :pave(@road())
     :tax => :tax(@trade())
     :ease => :ease(@trade())

@@ -1,7 +1,7 @@
 // One vote of the house: who voted, how and why, and what that adds up to.
 import ./assembly { Assembly, Seat }
 import ./calendar { Date }
-import ./interests { Question, Reason }
+import ./interests { Motion, Question, Reason }
 import ./land { Province }
 import ./laws { Bill }
 
@@ -15,6 +15,7 @@ pub type Division {
   pub readonly bill: Bill,
   pub readonly date: Date,
   pub readonly host: Province,
+  pub readonly motion: Motion?,  // the host's as the vote was taken, whether or not it's this bill
   pub readonly ballots: List<Ballot>,
   pub readonly ayes: Int,
   pub readonly noes: Int,
@@ -64,7 +65,7 @@ pub spec fn is_explained_by(vote: Division, house: Assembly, question: Question)
 pub fn Division.new(house: Assembly, question: Question) -> Division {
   claim is_roll_of(result, house)
   claim is_explained_by(result, house, question)
-  claim result.bill == question.bill
+  claim result.bill == question.bill and result.motion == question.motion
   claim result.date == house.date and result.host == house.camp.province()
 
   ballots = house.roll().map(seat => ballot_of(seat, house, question))
@@ -72,11 +73,17 @@ pub fn Division.new(house: Assembly, question: Question) -> Division {
     bill: question.bill,
     date: house.date,
     host: house.camp.province(),
+    motion: question.motion,
     ayes: ballots.count(ballot => ballot.vote == :aye),
     noes: ballots.count(ballot => ballot.vote == :no),
     abstentions: ballots.count(ballot => ballot.vote == :abstain),
     ballots,
   }
+}
+
+// Who moved the bill, if it's the host's motion.
+pub fn Division.mover(self) -> Seat? {
+  if @motion is some(motion) and motion.bill == @bill { motion.mover } else { none }
 }
 
 pub spec fn is_carried(vote: Division) -> Bool { vote.ballots.size >= 15 and vote.ayes > vote.noes }

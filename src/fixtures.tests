@@ -15,6 +15,14 @@ pub fn wool_tax_vote(farmers: Size, graziers: Size, year: Int = 1) -> Division {
   late = List.filled(9, Member("Late", :dunwold, :grain, :steady, :pony))
   var house = Assembly(Date { year, day: 1 }, :emberley, late + present)
   house.pass_day(:emberley, :walk, Laws {}, [])
-  question = Question { bill: :tax(:wool), year, laws: Laws {}, petitioners: [], promises: [] }
+  question = Question {
+    bill: :tax(:wool),
+    motion: none,
+    year,
+    laws: Laws {},
+    petitioners: [],
+    promises: [],
+  }
+
   Division(house, question)
 }

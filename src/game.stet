@@ -4,7 +4,7 @@ import ./assembly { Assembly }
 import ./calendar { Date }
 import ./division { Division }
 import ./horses { Pace }
-import ./interests { Question }
+import ./interests { Motion, Question }
 import ./journal { Journal }
 import ./land { Place, Province, Road }
 import ./laws { Bill, Laws }
@@ -28,6 +28,7 @@ pub type Refusal =
   | changes_nothing(Bill)
   | settled(Bill)
   | not_moved
+  | hosts_motion
   | no_business
   | no_quorum
   | too_dear(Bill)
@@ -43,7 +44,7 @@ pub type Game {
   pub readonly house: Assembly,
   pub readonly journal: Journal,
   pub readonly realm: Realm,
-  pub readonly agenda: List<Bill> = [],
+  pub readonly agenda: List<Bill> = [],  // the Speaker's own bills
   pub readonly book: Book,
   pub readonly records: List<Record> = [],
   pub readonly seed: Int,
@@ -57,8 +58,10 @@ pub type Game {
         and division.is_roll_of(vote, old @house)
         and vote.date == old @house.date
         and vote.host == old @host()
+        and vote.motion == old @motion()
         and division.is_explained_by(vote, old @house, Question {
           bill: vote.bill,
+          motion: vote.motion,
           year: vote.date.year,
           laws: old @journal.laws,
           petitioners: (old @realm).petitioners(vote.bill),
@@ -113,7 +116,7 @@ pub type Game {
     if old @house.camp is :town(_) { @house.camp == old @house.camp }
   }
 
-  // The order of business waits through rides and winters.
+  // The Speaker's own bills wait through rides and winters.
   claim every method except [move, withdraw, hold_vote] { @agenda == old @agenda }
 
   // A move that's refused changes nothing.
@@ -294,7 +297,46 @@ pub fn Game.objection_to(self, bill: Bill) -> Refusal? {
   if @journal.laws.would_change(bill) { none } else { Refusal.changes_nothing(bill) }
 }
 
-// Puts the bill first or last in the order of business, even if it's there already.
+// The host's motion is never stored, so it can't go stale, be withdrawn or ride on.
+pub fn Game.motion(self) -> Motion? {
+  claim (result is not none)
+    == (not @is_heard(@host())
+      and @house.members.any(member => member.home == @host() and member.is_present(@house.camp))
+      and @realm.standing(@host()).petition is some(wish)
+      and @objection_to(wish) is none
+      and (wish is not :pave(_) or @realm.treasury >= 20))
+
+  // It's the host's petition, moved by the first of its members who is present.
+  claim if result is some(motion) {
+    @realm.standing(@host()).petition == motion.bill
+      and motion.mover < @house.members.size
+      and every seat in 0..=motion.mover {
+        member = @house.members[seat]
+        (member.home == @host() and member.is_present(@house.camp)) == (seat == motion.mover)
+      }
+  }
+
+  host = @host()
+  if @is_heard(host) { return none }
+  bill = try @realm.standing(host).petition
+  mover =
+    try @house.members.find_where(member => member.home == host and member.is_present(@house.camp))
+  if @objection_to(bill) is none and @can_afford(bill) { Motion { bill, mover } } else { none }
+}
+
+// The order of business. The host's motion comes last, unless the Speaker has moved it too.
+pub fn Game.business(self) -> List<Bill> {
+  claim result == match @motion() {
+    some(motion) if not @agenda.has(motion.bill) => @agenda + [motion.bill]
+    else => @agenda
+  }
+
+  var bills = copy @agenda
+  if @motion() is some(motion) { bills.push_unique(motion.bill) }
+  bills
+}
+
+// Puts the bill first or last among the Speaker's own, even if it's there already.
 pub fn Game.move(edit self, bill: Bill, is_first: Bool = false) {
   spec others = (old @agenda).filter(other => other != bill)
   claim succeeds == old (@objection_to(bill) is none)
@@ -311,7 +353,8 @@ pub fn Game.withdraw(edit self, bill: Bill) {
   claim succeeds == old @agenda.has(bill)
   claim if succeeds { @agenda == (old @agenda).filter(other => other != bill) }
 
-  if not @agenda.has(bill) { fail Refusal.not_moved }
+  if not @business().has(bill) { fail Refusal.not_moved }
+  if not @agenda.has(bill) { fail Refusal.hosts_motion }
   @agenda.retain(other => other != bill)
 }
 
@@ -414,6 +457,7 @@ pub fn Game.bargain(edit self, province: Province, offer: Offer, bill: Bill) {
 pub fn Game.count(self, bill: Bill) -> Division {
   Division(@house, Question {
     bill,
+    motion: @motion(),
     year: @year(),
     laws: @journal.laws,
     petitioners: @realm.petitioners(bill),
@@ -425,16 +469,16 @@ pub fn Game.count(self, bill: Bill) -> Division {
 pub fn Game.hold_vote(edit self) {
   // The vote is held just when there's a bill, and the days, the money and a quorum for it.
   claim succeeds
-    == old (@agenda.first() is some(first)
+    == old (@business().first() is some(first)
       and @house.date.day <= 59
       and (first is not :pave(_) or @realm.treasury >= 20)
       and @house.headcount() >= 15)
   claim if succeeds { @house.date.days_since(old @house.date) == 2 }
   claim if succeeds {
-    new_vote(old self, self) is some(held) and held.bill == old @agenda.first()
+    new_vote(old self, self) is some(held) and held.bill == old @business().first()
   }
 
-  bill = @agenda.first() else fail Refusal.no_business
+  bill = @business().first() else fail Refusal.no_business
   @check_time_for(days_per_vote)
   if not @can_afford(bill) { fail Refusal.too_dear(bill) }
   vote = @count(bill)
@@ -444,7 +488,7 @@ pub fn Game.hold_vote(edit self) {
   @journal.enter(vote)
   @book.note_vote(@host(), if outcome == :carried { bill } else { none })
   if outcome == :carried { @realm.spend(bill.cost()) }
-  @agenda = @agenda[1..].filter(other => @objection_to(other) is none)
+  @agenda = @agenda.filter(other => other != bill and @objection_to(other) is none)
   @pass_days(days_per_vote, @host())
 }
 

@@ -400,3 +400,10 @@ test "winter is long enough for everyone to ride in or home" (seed: Int) {
     expect member.is_present(:town(:inchport)) or member.place == :town(member.home)
   }
 }
+
+test "a defiant host has its motion like any other" {
+  var game = after_dunwold_defies(Laws {})
+  game.ride(:dunwold, :trot)
+  wish = game.realm.standing(:dunwold).petition else panic("Dunwold has roads to pave")
+  expect game.motion() == Motion { bill: wish, mover: 12 } and game.business() == [wish]
+}

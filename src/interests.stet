@@ -147,9 +147,13 @@ pub fn interests_in(bill: Bill, member: Member, law: Laws) -> List<Interest> {
   }
 }
 
+// The host's petition, as one of its own members puts it to the house.
+pub data Motion { bill: Bill, mover: Seat }
+
 // A bill, and all that members may consider as they vote on it.
 pub data Question {
   bill: Bill,
+  motion: Motion?,  // the host's, whether or not it's this bill
   year: Int,
   laws: Laws,
   petitioners: List<Province>,

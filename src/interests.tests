@@ -1,7 +1,7 @@
 fn member_of(home: Province, trade: Trade) -> Member { Member("Test", home, trade, :steady, :pony) }
 
 fn asking(bill: Bill) -> Question {
-  Question { bill, year: 2, laws: Laws {}, petitioners: [], promises: [] }
+  Question { bill, motion: none, year: 2, laws: Laws {}, petitioners: [], promises: [] }
 }
 
 fn leaning(home: Province, trade: Trade, bill: Bill) -> Int {

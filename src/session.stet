@@ -106,7 +106,7 @@ fn Session.hold_vote(edit self) -> Text {
 // Takes the bills in order, until one can't be put. That one and the rest stay for another day.
 fn Session.sit(edit self) -> Text {
   var text = @hold_vote()
-  while not @game.agenda.is_empty() and not @game.house.date.is_winter() {
+  while not @game.business().is_empty() and not @game.house.date.is_winter() {
     next = @hold_vote() catch reason { return "{text}\n{guide.refusal(reason, @game)}" }
     text += "\n{next}"
   }

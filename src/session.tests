@@ -252,3 +252,72 @@ test "once the game is over, no move can be made, but the books can be read" {
   expect session.answer("promises").contains("BROKEN.")
   expect session.answer("record 1").contains("YEAR 1")
 }
+
+// The lines of an answer that list the order of business.
+fn business(answer: Str) -> List<Text> {
+  (answer.cut_text("as the house stands today:\n").1 else "").lines().map(line => "{line.trim()}")
+}
+
+const emberleys_motion = "pave Emberley-Fenmarch, moved by Eames: would pass 8-7"
+
+test "the host's motion can't be withdrawn, and a sitting takes it like any bill" {
+  var session = Session(1)
+  expect business(session.opening()) == ["1. {emberleys_motion}"]
+  expect session.play("drop pave emberley-fenmarch")
+    == "That's Emberley's motion, and you can't withdraw it.\n"
+  expect session.play("drop tax wool") == "That bill isn't in the order of business.\n"
+
+  heading = "Vote 1, at Emberley, year 1, day 1: pave Emberley-Fenmarch\n  Moved by Eames.\n"
+  sitting = session.play("sit")
+  expect sitting.starts_with("{heading}  Ayes 8: Eames,")
+  expect sitting.contains("CARRIED 8-7, with 20 present.\n\n== Emberley, year 1, day 3 ")
+  expect sitting.contains("Loyalty 54, heard this year. Petition: granted.")
+  expect session.game.realm.treasury == 20 and session.play("why").starts_with(heading)
+  expect session.play("sit") == "There's nothing to vote on. Move a bill first.\n"
+}
+
+test "a motion that the Speaker has moved too is listed once, and rides on only as their bill" {
+  var session = Session(1)
+  last: List<Text> = ["1. tax wool: would pass 11-9", "2. {emberleys_motion}"]
+  expect business(session.play("move tax wool")) == last
+  expect business(session.play("first pave emberley-fenmarch"))
+    == ["1. {emberleys_motion}", "2. tax wool: would pass 11-9"]
+  expect business(session.play("drop pave emberley-fenmarch")) == last
+  expect business(session.play("first pave emberley-fenmarch; ride hartvale")) == [
+    "1. pave Emberley-Fenmarch: would fail 6-9",
+    "2. tax wool: would pass 12-8",
+    "3. ease wine, moved by Heriot: would pass 8-5",
+  ]
+  expect votes_in(session.play("first ease wine; sit")) == [
+    "Vote 1, at Hartvale, year 1, day 5: ease wine",
+    "  Moved by Heriot.",
+    "  CARRIED 8-5, with 20 present.",
+    "Vote 2, at Hartvale, year 1, day 7: pave Emberley-Fenmarch",
+    "  LOST 7-9, with 21 present.",
+    "Vote 3, at Hartvale, year 1, day 9: tax wool",
+    "  CARRIED 12-9, with 21 present.",
+  ]
+}
+
+// Each vote's heading, mover and verdict.
+fn votes_in(sitting: Str) -> List<Text> {
+  starts = ["Vote ", "  Moved by ", "  CARRIED ", "  LOST "]
+  sitting.lines().filter(line => starts.any(start => line.starts_with(start))).map(line => "{line}")
+}
+
+test "a motion waits for one of the host's members, and isn't put again once it's lost" {
+  var session = Session(1)
+  expect session.play("ride dunwold gallop").ends_with("No business is waiting. Try bills.\n")
+  expect session.play("sit") == "There's nothing to vote on. Move a bill first.\n"
+  expect business(session.play("wait 2"))
+    == ["1. pave Ashfell-Dunwold, moved by Dapple: would fail 8-12"]
+  sitting = session.play("sit")
+  expect votes_in(sitting) == [
+    "Vote 1, at Dunwold, year 1, day 6: pave Ashfell-Dunwold",
+    "  Moved by Dapple.",
+    "  LOST 8-12, with 25 present.",
+  ]
+  expect sitting.contains("Loyalty 58, heard this year.") and business(sitting) == []
+  expect business(session.play("move pave ashfell-dunwold"))
+    == ["1. pave Ashfell-Dunwold: would fail 8-12"]
+}

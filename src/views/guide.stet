@@ -88,6 +88,7 @@ pub fn refusal(reason: Refusal, game: Game) -> Text {
     :changes_nothing(bill) => "A bill to {bill.title()} would change nothing. Try bills."
     :settled(law) => "The house voted this year to {law.title()}, and that stands until spring."
     :not_moved => "That bill isn't in the order of business."
+    :hosts_motion => "That's {host.title}'s motion, and you can't withdraw it."
     :no_business => "There's nothing to vote on. Move a bill first."
     :too_dear(bill) => "To {bill.title()} costs {prose.crowns(bill.cost())}, and the treasury has "
       + "{game.realm.treasury}."

@@ -29,13 +29,14 @@ fn lobby(label: Str, side: Vote, total: Int, vote: Division, game: Game) -> Text
   prose.item("{label} {total}{if names.is_empty() { "" } else { ": " }}{names}")
 }
 
-fn heading(number: Int, vote: Division) -> Text {
+fn heading(number: Int, vote: Division, game: Game) -> Text {
   "Vote {number}, at {vote.host.title}, {vote.date.title()}: {vote.bill.title()}\n"
+    + if vote.mover() is some(seat) { "  Moved by {game.house.members[seat].name}.\n" } else { "" }
 }
 
 pub fn roll_call(number: Int, game: Game) -> Text {
   vote = game.journal.divisions[number - 1]
-  heading(number, vote)
+  heading(number, vote, game)
     + lobby("Ayes", :aye, vote.ayes, vote, game)
     + lobby("Noes", :no, vote.noes, vote, game)
     + lobby("Abstaining", :abstain, vote.abstentions, vote, game)
@@ -68,7 +69,7 @@ pub fn why(asked: Int?, game: Game) -> Text {
   if held == 0 { return "There has been no vote yet.\n" }
   number = asked else held
   vote = game.journal.divisions.get(number - 1) else return "The latest vote is number {held}.\n"
-  heading(number, vote) + explain_ballots(vote, game) + "  {verdict(vote)}.\n"
+  heading(number, vote, game) + explain_ballots(vote, game) + "  {verdict(vote)}.\n"
 }
 
 pub fn count(bill: Bill, game: Game) -> Text {
@@ -77,10 +78,16 @@ pub fn count(bill: Bill, game: Game) -> Text {
 }
 
 pub fn agenda(game: Game) -> Text {
-  if game.agenda.is_empty() { return "  No business is waiting. Try bills.\n" }
+  (business, motion) = (game.business(), game.motion())
+  if business.is_empty() { return "  No business is waiting. Try bills.\n" }
   var text = "  Order of business, as the house stands today:\n"
-  for at, bill in game.agenda {
-    text += "    {at + 1}. {bill.title()}: {forecast(bill, game)}\n"
+  for at, bill in business {
+    text += "    {at + 1}. {bill.title()}"
+    if motion is some(moved) and moved.bill == bill {
+      text += ", moved by {game.house.members[moved.mover].name}"
+    }
+
+    text += ": {forecast(bill, game)}\n"
   }
 
   text
