@@ -250,6 +250,7 @@ fn audit_vote(edit play: Session, rows: [Text], edit game: Game) -> List<Text> {
   book = audit_book(edit play)
   vote = play.game.journal.divisions[number - 1]
   for at, line in ballots {
+    expect mover is none or not line.contains("you broke")
     audit_reasons(line, bill.title(), book)
     audit_wording(line, vote.ballots[at], bill)
   }

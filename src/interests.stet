@@ -160,6 +160,8 @@ pub data Question {
   promises: List<Promise>,
 }
 
+fn Question.is_on_motion(self) -> Bool { @motion?.bill == @bill }
+
 // Whether the reason is true of this member.
 spec fn applies(reason: Reason, seat: Seat, member: Member, question: Question) -> Bool {
   match reason {
@@ -173,6 +175,7 @@ spec fn applies(reason: Reason, seat: Seat, member: Member, question: Question) 
       and promise.pledged.has(seat)
       and promise.year + 1 == question.year
       and promise.status == :broken
+      and not (question.motion is some(motion) and motion.bill == question.bill)
   }
 }
 
@@ -203,6 +206,9 @@ pub fn reasons(seat: Seat, member: Member, question: Question) -> List<Reason> {
 
     if not promise.pledged.has(seat) { continue }
     if promise.year == question.year and promise.bill == question.bill { found.push(:pledge(at)) }
+
+    // A grudge is against the Speaker, and a motion isn't the Speaker's bill.
+    if question.is_on_motion() { continue }
     if promise.year == question.year - 1 and promise.status == :broken { found.push(:grudge(at)) }
   }
 

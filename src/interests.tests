@@ -84,3 +84,17 @@ test "a pledge binds its members to its bill for its year, and a grudge lasts th
   expect reasons(16, member, question) == [:interest(:pays_tax), :petition, :grudge(2), :pledge(4)]
   expect reasons(17, member, question) == [:interest(:pays_tax), :petition]
 }
+
+test "a grudge counts on any bill but the motion, and a pledge on that too" {
+  bill = Bill.ease(:wool)
+  pledge = Promise { year: 2, province: :emberley, pledged: [16], bill, price: :visit }
+  (moved, has_grudge) = each((bill, false), (Bill.ease(:wine), true))
+  question = Question {
+    ..asking(bill),
+    motion: Motion { bill: moved, mover: 0 },
+    promises: [Promise { ..pledge, year: 1, status: :broken }, pledge],
+  }
+
+  found = reasons(16, member_of(:emberley, :wool), question)
+  expect found.has(:grudge(0)) == has_grudge and found.has(:pledge(1))
+}

@@ -321,3 +321,32 @@ test "a motion waits for one of the host's members, and isn't put again once it'
   expect business(session.play("move pave ashfell-dunwold"))
     == ["1. pave Ashfell-Dunwold: would fail 8-12"]
 }
+
+// Emberley in the second spring, when Brackmoor's and Dunwold's members each bear a grudge.
+fn after_two_broken_promises() -> Session {
+  var session = Session(1)
+  _ = session.play(
+    "offer brackmoor visit for tax wine; offer dunwold visit for tax wine; sit; adjourn"
+  )
+  session
+}
+
+test "a grudge isn't held against a motion, even if the Speaker has moved it too" {
+  var session = after_two_broken_promises()
+  motion = "pave Brackmoor-Emberley, moved by Eames: would pass 10-6"
+  expect business(session.play("move tax wool")) == ["1. tax wool: would fail 8-12", "2. {motion}"]
+  expect session.play("count tax wool").contains("you broke promise 1 (-3)")
+  expect business(session.play("first pave brackmoor-emberley"))[0] == "1. {motion}"
+  expect not session.play("count pave brackmoor-emberley").contains("broke")
+  expect session.play("sit").contains("CARRIED 10-6")
+  expect not session.play("why 2").contains("broke") and session.play("why 3").contains("broke")
+}
+
+test "a grudge counts against the same bill where it isn't the motion" {
+  var session = after_two_broken_promises()
+  bill = "pave brackmoor-emberley"
+  scouted = session.play("scout {bill}").lines().filter(row => row.starts_with("  Dunwold    walk"))
+  count = session.play("ride dunwold walk; count {bill}")
+  expect count.contains("you broke promise 2 (-3)")
+  expect count.lines()[0].ends_with(" {scouted[0].words().list()[6..].join(" ")}.")
+}
