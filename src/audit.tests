@@ -30,7 +30,10 @@ fn random_line(edit rng: random.Rng, game: Game) -> Text {
   match rng.below(20) {
     0..=4 => "ride {town} {Pace.all[rng.below(3)].name}"
     5..=7 => "wait {rng.between(1, 4)}"
-    8..=10 => "offer {town} {if rng.chance(0.5) { "visit" } else { "petition" }} for {bill}"
+    8..=10 => {
+      price = if rng.chance(0.5) { "visit" } else { "petition" }
+      "offer {town} {price} {if rng.chance(0.5) { "for" } else { "against" }} {bill}"
+    }
     11..=17 => "move {bill}"
     else => glances[rng.below(glances.size)]
   }
@@ -68,7 +71,7 @@ fn audit_reasons(line: Str, bill: Str, book: [Text]) {
     expect if text.contains("broke") {
       entry.ends_with("BROKEN.")
     } else {
-      entry.contains("pledged to {bill},")
+      entry.contains(if weight == "-5)" { "pledged not to {bill}," } else { "pledged to {bill}," })
     }
   }
 
@@ -131,9 +134,10 @@ fn audit_book(edit play: Session) -> List<Text> {
       "a sitting in its town"
     }
 
+    stance = if promise.side == :in_favor { "to" } else { "not to" }
     expect book[at]
       == "Promise {at + 1}, year {promise.year}: {names} of {promise.province.title} "
-        + "pledged to {promise.bill.title()}, in return for {price} before winter. "
+        + "pledged {stance} {promise.bill.title()}, in return for {price} before winter. "
         + "{promise.status.name.upper_ascii()}."
     if promise.status == :owed { owed.push("You owe {promise.province.title} {price}.") }
   }
@@ -147,7 +151,8 @@ fn audit_wording(line: Str, ballot: Ballot, bill: Bill) {
   recorded = ballot.reasons.map(reason => match reason {
     :interest(interest) => "{interest.text} ({prose.signed(reason.weight(bill))})"
     :petition => "home has petitioned for it (+3)"
-    :pledge(at) => "pledged in promise {at + 1} (+5)"
+    :pledge(at, :in_favor) => "pledged in promise {at + 1} (+5)"
+    :pledge(at, :against) => "pledged in promise {at + 1} (-5)"
     :grudge(at) => "you broke promise {at + 1} (-3)"
   })
 
@@ -359,7 +364,10 @@ fn audit_game(seed: Int) -> Int {
     audit_record(edit play, edit spring)
 
     // A bill that has just been bargained for is put at once, so that pledges are seen.
-    if line.cut_text(" for ").1 is some(bill) { _ = ask(edit play, "move {bill}") }
+    if line.replace(" against ", " for ").cut_text(" for ").1 is some(bill) {
+      _ = ask(edit play, "move {bill}")
+    }
+
     if play.game.ending() is not none { break }
     audit_business(edit play)
 

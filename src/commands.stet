@@ -3,6 +3,7 @@ import ./game { Offer }
 import ./horses { Pace }
 import ./land { Province, Road, Trade }
 import ./laws { Bill }
+import ./promises { Side }
 import ./prose
 
 pub type Command =
@@ -10,7 +11,7 @@ pub type Command =
   | wait(days: Int)
   | move(Bill, is_first: Bool)
   | drop(Bill)
-  | offer(Province, Offer, Bill)
+  | offer(Province, Offer, Side, Bill)
   | scout(Bill?)
   | sit
   | bills
@@ -102,10 +103,19 @@ fn Words.bill(edit self) -> Bill {
   }
 }
 
-fn Words.offer(edit self) -> Offer {
-  offer = @one_of("price", Offer.all, choice => choice.name)
-  if @left.first() is some(word) and "for".starts_with(word) { _ = @left.pop_front() }
-  offer
+fn Words.offer(edit self) -> Offer { @one_of("price", Offer.all, choice => choice.name) }
+
+// Takes the next word if it begins this one, and returns whether it did.
+fn Words.skip(edit self, expected: Str) -> Bool {
+  is_next = @left.first() is some(word) and expected.starts_with(word)
+  if is_next { _ = @left.pop_front() }
+  is_next
+}
+
+fn Words.side(edit self) -> Side {
+  if @skip("against") { return :against }
+  _ = @skip("for")
+  :in_favor
 }
 
 // Returns none at the end of the line.
@@ -121,7 +131,7 @@ fn Words.command(edit self, verb: Verb) -> Command {
     :wait => :wait(@number() else 1)
     :move | :first => :move(@bill(), verb == :first)
     :drop => :drop(@bill())
-    :offer => :offer(@province(), @offer(), @bill())
+    :offer => :offer(@province(), @offer(), @side(), @bill())
     :promises => :promises
     :scout => :scout(if @is_done() { none } else { @bill() })
     :rules => :rules

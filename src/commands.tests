@@ -20,9 +20,16 @@ test "every bill can be typed just as it's printed" {
   for bill in laws.all_bills() { expect parse("count {bill.title()}") == :count(bill) }
 }
 
-expect parse("offer dunwold visit for tax wine") == :offer(:dunwold, :visit, :tax(:wine))
-expect parse("o d p t wi") == :offer(:dunwold, :petition, :tax(:wine))
-expect parse("o d p f t wi") == :offer(:dunwold, :petition, :tax(:wine))
+expect parse("offer dunwold visit for tax wine") == :offer(:dunwold, :visit, :in_favor, :tax(:wine))
+expect parse("o d p t wi") == :offer(:dunwold, :petition, :in_favor, :tax(:wine))
+expect parse("o d p f t wi") == :offer(:dunwold, :petition, :in_favor, :tax(:wine))
+expect parse("o d p for against t wi") fails Misread { .. }
+expect parse("o d p against for t wi") fails Misread { .. }
+
+test "against can be cut short" {
+  word = "against"[..each(1..=7)]
+  expect parse("o d v {word} t wi") == :offer(:dunwold, :visit, :against, :tax(:wine))
+}
 
 fn sample_of(placeholder: Str) -> Text {
   match placeholder.trim_prefix("[").trim_suffix("]") {

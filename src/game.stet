@@ -9,7 +9,7 @@ import ./journal { Journal }
 import ./land { Place, Province, Road }
 import ./laws { Bill, Laws }
 import ./members
-import ./promises { Book, Price, Promise }
+import ./promises { Book, Price, Promise, Side }
 import ./realm { Realm, Record }
 
 const capital = Province.emberley
@@ -39,6 +39,7 @@ pub type Refusal =
   | out_of_reach(Province)
   | no_petition(Province)
   | own_repeal(bill: Bill, repeal: Bill)
+  | own_petition(Province)
 
 pub type Game {
   pub readonly house: Assembly,
@@ -367,7 +368,7 @@ fn Game.check_can_bargain_over(self, bill: Bill) {
   if not @can_afford(bill) { fail Refusal.too_dear(bill) }
 }
 
-fn Game.price_of(self, offer: Offer, province: Province, bill: Bill) -> Price {
+fn Game.price_of(self, offer: Offer, province: Province, bill: Bill, side: Side) -> Price {
   match offer {
     :visit => {
       if province == @host() or @is_heard(province) { fail Refusal.already_visited(province) }
@@ -380,7 +381,7 @@ fn Game.price_of(self, offer: Offer, province: Province, bill: Bill) -> Price {
     :petition => {
       wish = @realm.standing(province).petition else fail Refusal.no_petition(province)
       @check_can_bargain_over(wish)
-      if bill.repeal() == wish { fail Refusal.own_repeal(bill, wish) }
+      if side == :in_favor and bill.repeal() == wish { fail Refusal.own_repeal(bill, wish) }
       :law(wish)
     }
   }
@@ -399,24 +400,30 @@ spec fn Game.could_put(self, bill: Bill) -> Bool {
 }
 
 // Finding a quorum or a majority is the Speaker's own risk.
-spec fn Game.could_owe(self, province: Province, offer: Offer, bill: Bill) -> Bool {
+spec fn Game.could_owe(self, province: Province, offer: Offer, bill: Bill, side: Side) -> Bool {
   match offer {
     :visit => province != @host()
       and not @is_heard(province)
       and @house.date.day + @fewest_days_to(province) <= 59
     :petition => @realm.standing(province).petition is some(wish)
       and @could_put(wish)
-      and bill.repeal() != wish
+      and (side == :against or bill.repeal() != wish)
   }
 }
 
-// Buys pledges for the bill from those of the province's members who are here to shake hands.
-pub fn Game.bargain(edit self, province: Province, offer: Offer, bill: Bill) {
+// Buys pledges on the bill from those of the province's members who are here to shake hands.
+pub fn Game.bargain(
+  edit self,
+  province: Province,
+  offer: Offer,
+  bill: Bill,
+  side: Side = :in_favor,
+) {
   claim if succeeds {
     @book.entries.last() is some(promise)
       and @book.entries == old @book.entries + [promise]
       and (promise.year, promise.province, promise.bill) == (@year(), province, bill)
-      and promise.status == :owed
+      and (promise.side, promise.status) == (side, :owed)
       and match promise.price {
         :visit => offer == :visit
         :law(wish) => offer == :petition and @realm.standing(province).petition == wish
@@ -433,12 +440,16 @@ pub fn Game.bargain(edit self, province: Province, offer: Offer, bill: Bill) {
   // pay. A province bargains at most once a year, so no member holds two pledges.
   claim succeeds
     == old (@could_put(bill)
-      and @could_owe(province, offer, bill)
+      and @could_owe(province, offer, bill, side)
+      and (side == :in_favor or @realm.standing(province).petition != bill)
       and @house.members.any(member => member.home == province and member.is_present(@house.camp))
       and @book.entries.all(promise => promise.province != province or promise.year != @year()))
 
-  // The Speaker never promises a law that would undo the very bill that it buys.
-  claim if succeeds and @book.entries.last() is some(promise) and promise.price is :law(wish) {
+  // The Speaker never promises a law that would undo the very bill that it buys votes for.
+  claim if succeeds
+      and side == :in_favor
+      and @book.entries.last() is some(promise)
+      and promise.price is :law(wish) {
     every amended: Laws {
       not (laws.is_amended(@journal.laws, amended, bill)
         and laws.is_amended(amended, @journal.laws, wish))
@@ -449,8 +460,12 @@ pub fn Game.bargain(edit self, province: Province, offer: Offer, bill: Bill) {
   if @book.made_to(province, @year()) is not none { fail Refusal.already_bargained(province) }
   pledged = @house.roll().filter(seat => @house.members[seat].home == province)
   if pledged.is_empty() { fail Refusal.nobody_from(province) }
-  price = @price_of(offer, province, bill)
-  @book.record(Promise { year: @year(), province, pledged, bill, price })
+  price = @price_of(offer, province, bill, side)
+  if side == :against and @realm.standing(province).petition == bill {
+    fail Refusal.own_petition(province)
+  }
+
+  @book.record(Promise { year: @year(), province, pledged, bill, side, price })
 }
 
 // How the house would vote at this moment.

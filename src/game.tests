@@ -407,3 +407,25 @@ test "a defiant host has its motion like any other" {
   wish = game.realm.standing(:dunwold).petition else panic("Dunwold has roads to pave")
   expect game.motion() == Motion { bill: wish, mover: 12 } and game.business() == [wish]
 }
+
+test "an offer against is refused as an offer for is, but for a repeal or its own petition" {
+  (province, offer) = (each(Province.all), each(Offer.all))
+  var start = Game(1)
+  start.rest(each(0, 57, 59))
+  for bill in laws.all_bills() {
+    var game = copy start, usual: Refusal? = none
+    game.bargain(province, offer, bill) catch refusal { usual = refusal }
+    if usual is some(:own_repeal(_, _)) { usual = none }
+    if start.realm.standing(province).petition == bill {
+      usual = usual else Refusal.own_petition(province)
+    }
+
+    game = copy start
+    game.bargain(province, offer, bill, :against) catch refusal {
+      expect usual == refusal and game == start
+      continue
+    }
+
+    expect usual is none
+  }
+}

@@ -3,7 +3,7 @@ import ./assembly { Seat }
 import ./land { Province, Road, Trade }
 import ./laws { Bill, Laws }
 import ./members { Member }
-import ./promises { Promise }
+import ./promises { Promise, Side }
 
 // A weight is toward taxing, enclosing or paving. It counts the other way for easing or opening.
 pub table Interest | weight: Int | text: Str {
@@ -30,7 +30,7 @@ pub table Interest | weight: Int | text: Str {
 }
 
 // A pledge or a grudge holds the position of its promise in the book.
-pub type Reason = interest(Interest) | petition | pledge(Size) | grudge(Size)
+pub type Reason = interest(Interest) | petition | pledge(Size, Side) | grudge(Size)
 
 pub fn Reason.weight(self, bill: Bill) -> Int {
   match self {
@@ -40,7 +40,8 @@ pub fn Reason.weight(self, bill: Bill) -> Int {
       interest.weight
     }
     :petition => 3
-    :pledge(_) => 5
+    :pledge(_, :in_favor) => 5
+    :pledge(_, :against) => -5
     :grudge(_) => -3
   }
 }
@@ -167,10 +168,11 @@ spec fn applies(reason: Reason, seat: Seat, member: Member, question: Question) 
   match reason {
     :interest(interest) => has_interest(member, interest, question.bill, question.laws)
     :petition => question.petitioners.has(member.home)
-    :pledge(at) => question.promises.get(at) is some(promise)
+    :pledge(at, side) => question.promises.get(at) is some(promise)
       and promise.pledged.has(seat)
       and promise.year == question.year
       and promise.bill == question.bill
+      and promise.side == side
     :grudge(at) => question.promises.get(at) is some(promise)
       and promise.pledged.has(seat)
       and promise.year + 1 == question.year
@@ -199,13 +201,15 @@ pub fn reasons(seat: Seat, member: Member, question: Question) -> List<Reason> {
   if question.petitioners.has(member.home) { found.push(:petition) }
   for at, promise in question.promises {
     invariant every reason: Reason {
-      is_to_come = reason is :pledge(later) | :grudge(later) and later >= at
+      is_to_come = reason is :pledge(later, _) | :grudge(later) and later >= at
       is_found = applies(reason, seat, member, question) and not is_to_come
       found.count_of(reason) == if is_found { 1 } else { 0 }
     }
 
     if not promise.pledged.has(seat) { continue }
-    if promise.year == question.year and promise.bill == question.bill { found.push(:pledge(at)) }
+    if promise.year == question.year and promise.bill == question.bill {
+      found.push(:pledge(at, promise.side))
+    }
 
     // A grudge is against the Speaker, and a motion isn't the Speaker's bill.
     if question.is_on_motion() { continue }

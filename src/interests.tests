@@ -49,7 +49,8 @@ test "a member wants the commons open once their horse has begun to slow" {
 }
 
 test "a petition, a pledge and a grudge weigh the same whatever the bill" (bill: Bill) {
-  expect [Reason.petition, :pledge(0), :grudge(0)].map(reason => reason.weight(bill)) == [3, 5, -3]
+  given = [Reason.petition, :pledge(0, :in_favor), :pledge(0, :against), :grudge(0)]
+  expect given.map(reason => reason.weight(bill)) == [3, 5, -5, -3]
 }
 
 test "nobody wants both a law and its repeal" (home: Province, trade: Trade, before: Laws) {
@@ -67,7 +68,8 @@ test "nobody wants both a law and its repeal" (home: Province, trade: Trade, bef
 
 test "a pledge binds its members to its bill for its year, and a grudge lasts the next" {
   bill = Bill.tax(:wool)
-  pledge = Promise { year: 2, province: :emberley, pledged: [16], bill, price: :visit }
+  side = each(Side.all)
+  pledge = Promise { year: 2, province: :emberley, pledged: [16], bill, side, price: :visit }
   question = Question {
     ..asking(bill),
     petitioners: [:emberley],
@@ -81,7 +83,8 @@ test "a pledge binds its members to its bill for its year, and a grudge lasts th
   }
 
   member = member_of(:emberley, :wool)
-  expect reasons(16, member, question) == [:interest(:pays_tax), :petition, :grudge(2), :pledge(4)]
+  expect reasons(16, member, question)
+    == [:interest(:pays_tax), :petition, :grudge(2), :pledge(4, side)]
   expect reasons(17, member, question) == [:interest(:pays_tax), :petition]
 }
 
@@ -96,5 +99,5 @@ test "a grudge counts on any bill but the motion, and a pledge on that too" {
   }
 
   found = reasons(16, member_of(:emberley, :wool), question)
-  expect found.has(:grudge(0)) == has_grudge and found.has(:pledge(1))
+  expect found.has(:grudge(0)) == has_grudge and found.has(:pledge(1, :in_favor))
 }

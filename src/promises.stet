@@ -8,12 +8,15 @@ pub type Price = visit | law(Bill)
 
 pub type Status = owed | kept | broken
 
-// Some of a province's members pledge their votes for a bill, until it passes or the year ends.
+pub type Side = in_favor | against
+
+// Some of a province's members pledge their votes on a bill, until it passes or the year ends.
 pub data Promise {
   year: Int,
   province: Province,
   pledged: List<Seat>,
   bill: Bill,
+  side: Side = :in_favor,
   price: Price,
   status: Status = :owed,
 }

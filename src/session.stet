@@ -59,8 +59,8 @@ fn Session.obey(edit self, command: Command) -> Text {
       @game.withdraw(bill)
       votes.agenda(@game)
     }
-    :offer(province, offer, bill) => {
-      @game.bargain(province, offer, bill)
+    :offer(province, offer, side, bill) => {
+      @game.bargain(province, offer, bill, side)
       bargains.entry(@game.book.entries.size, @game)
         + "Today's count to {bill.title()}: {votes.forecast(bill, @game)}.\n"
     }

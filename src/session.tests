@@ -350,3 +350,28 @@ test "a grudge counts against the same bill where it isn't the motion" {
   expect count.contains("you broke promise 2 (-3)")
   expect count.lines()[0].ends_with(" {scouted[0].words().list()[6..].join(" ")}.")
 }
+
+test "pledges against a motion defeat it, and may be bought with a bill's repeal" {
+  var session = Session(1)
+  expect business(session.play("ride fenmarch"))
+    == ["1. open Fenmarch, moved by Fallow: would pass 8-7"]
+  expect session.play("offer fenmarch petition against open fenmarch")
+    == "Fenmarch won't pledge against its own petition.\n"
+  expect session.play("offer brackmoor visit against open fenmarch").lines() == [
+    "  Promise 1, year 1: Bellwether, Birkett, Blount and Burr of Brackmoor",
+    "    pledged not to open Fenmarch, in return for a sitting in its town before",
+    "    winter. OWED.",
+    "Today's count to open Fenmarch: would fail 6-10.",
+  ]
+  expect session.play("offer brackmoor visit for tax wine")
+    == "Brackmoor has struck its bargain for this year.\n"
+  expect session.play("offer hartvale petition against tax wine").lines() == [
+    "  Promise 2, year 1: Heriot, Hilder, Hogshead and Hurdle of Hartvale pledged",
+    "    not to tax wine, in return for a law to ease wine before winter. OWED.",
+    "Today's count to tax wine: would fail 6-12.",
+  ]
+  expect session.play("sit").contains("LOST 6-10, with 18 present.")
+  expect session.play("why").replace("\n    ", " ").count("pledged in promise 1 (-5)") == 4
+  expect session.play("promises").count("OWED.") == 2
+  expect session.play("adjourn").replace("\n    ", " ").count("promise broken -15") == 2
+}

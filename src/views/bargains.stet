@@ -13,8 +13,9 @@ fn debt(promise: Promise) -> Text {
 pub fn entry(number: Int, game: Game) -> Text {
   promise = game.book.entries[number - 1]
   names = prose.series(promise.pledged.map(seat => game.house.members[seat].name))
+  pledged = if promise.side == :against { "pledged not" } else { "pledged" }
   prose.item(
-    "Promise {number}, year {promise.year}: {names} of {promise.province.title} pledged to "
+    "Promise {number}, year {promise.year}: {names} of {promise.province.title} {pledged} to "
       + "{promise.bill.title()}, in return for {debt(promise)} before winter. "
       + "{promise.status.name.upper_ascii()}."
   )

@@ -51,8 +51,9 @@ pub fn rules() -> Text {
       """,
     """
       PROMISES. Once a year you may offer each province a visit, or the law that it has petitioned
-      for. Its members who are present then pledge to your bill, which is a strong reason, though not
-      always enough. If you haven't paid by winter, they hold it against every bill next year.
+      for. Its members who are present then pledge for or against a bill, which is a strong reason,
+      though not always enough. They won't pledge against their own petition. If you haven't paid by
+      winter, they hold it against every bill next year, except a host's motion.
       """,
     """
       LOYALTY. A province is heard if you hold a vote there, won or lost. Each winter, loyalty rises
@@ -72,6 +73,7 @@ pub fn help() -> Text {
     A PACE is walk, trot or gallop. A TRADE is grain, wool, wine or cargo.
     A BILL is tax TRADE, ease TRADE, enclose TOWN, open TOWN or pave TOWN-TOWN.
     A PRICE is visit or petition: you promise to sit there, or to pass it.
+    Say against in place of for, to buy pledges that oppose the bill.
     Any word can be cut short: "ri d g" rides to Dunwold at a gallop.
 
     """
@@ -102,6 +104,7 @@ pub fn refusal(reason: Refusal, game: Game) -> Text {
     :no_petition(province) => "{province.title} has nothing left to ask for."
     :own_repeal(bill, repeal) =>
       "The house can't both {bill.title()} and {repeal.title()} in one year."
+    :own_petition(province) => "{province.title} won't pledge against its own petition."
     :no_quorum => "No vote can be held: {company.attendance(game.house)}."
   })
 }

@@ -47,7 +47,7 @@ fn reason_text(reason: Reason) -> Text {
   match reason {
     :interest(interest) => interest.text
     :petition => "home has petitioned for it"
-    :pledge(at) => "pledged in promise {at + 1}"
+    :pledge(at, _) => "pledged in promise {at + 1}"
     :grudge(at) => "you broke promise {at + 1}"
   }
 }
