@@ -206,6 +206,27 @@ fn audit_business(edit play: Session) {
   expect trial.game.business().last() == wish
 }
 
+// Checks each row of `scout motions` against the order of business after that ride is really made.
+fn audit_scouts(edit play: Session) {
+  for row in ask(edit play, "scout motions") {
+    [town, pace, days, ..] = row.words().list() else continue
+    count = days.to_int() else continue
+    told = row.words().list()[3..].join(" ")
+    if count == play.game.house.date.days_left() {
+      expect told == "none" or told.ends_with("too late to sit")
+      continue
+    }
+
+    var trial = copy play
+    _ = trial.answer("ride {town} {pace}")
+    listed = business_rows(edit trial).first_where(line => line.contains(", moved by "))
+    expect told == match plain_motion(trial.game) {
+      some((wish, _)) => "{wish.title()} {(listed else "").cut_text(": ").1 else ""}"
+      none => "none"
+    }
+  }
+}
+
 // Returns the count of the first bill, whose forecast has to be the same wherever it's printed.
 fn audit_forecast(edit play: Session, bill: Str) -> List<Text> {
   count = ask(edit play, "count {bill}")
@@ -360,6 +381,7 @@ fn audit_game(seed: Int) -> Int {
     _ = audit_roll(edit play)
     line = random_line(edit rng, play.game)
     _ = ask(edit play, line)
+    if line == "scout" { audit_scouts(edit play) }
     if line == "map" { audit_map(edit play, spring) }
     audit_record(edit play, edit spring)
 

@@ -13,6 +13,7 @@ pub type Command =
   | drop(Bill)
   | offer(Province, Offer, Side, Bill)
   | scout(Bill?)
+  | scout_motions
   | sit
   | bills
   | count(Bill)
@@ -133,6 +134,7 @@ fn Words.command(edit self, verb: Verb) -> Command {
     :drop => :drop(@bill())
     :offer => :offer(@province(), @offer(), @side(), @bill())
     :promises => :promises
+    :scout if @skip("motions") => :scout_motions
     :scout => :scout(if @is_done() { none } else { @bill() })
     :rules => :rules
     :sit => :sit

@@ -31,6 +31,12 @@ test "against can be cut short" {
   expect parse("o d v {word} t wi") == :offer(:dunwold, :visit, :against, :tax(:wine))
 }
 
+test "motions can be cut short" {
+  expect parse("scout {"motions"[..each(1..=7)]}") == :scout_motions
+}
+
+expect parse("scout motions tax wool") fails Misread { .. }
+
 fn sample_of(placeholder: Str) -> Text {
   match placeholder.trim_prefix("[").trim_suffix("]") {
     "TOWN" => "dunwold"

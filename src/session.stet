@@ -75,6 +75,7 @@ fn Session.obey(edit self, command: Command) -> Text {
       if bill is some(asked) and @game.objection_to(asked) is some(objection) { fail objection }
       scouts.report(bill else @game.agenda.first(), @game)
     }
+    :scout_motions => scouts.motions(@game)
     :why(number) => votes.why(number, @game)
     :adjourn => @end_year()
     :record(year) => annals.past_record(year, @game)

@@ -375,3 +375,27 @@ test "pledges against a motion defeat it, and may be bought with a bill's repeal
   expect session.play("promises").count("OWED.") == 2
   expect session.play("adjourn").replace("\n    ", " ").count("promise broken -15") == 2
 }
+
+test "the scouts report each ride's motion, and otherwise only the Speaker's own first bill" {
+  var session = Session(1)
+  expect session.play("scout motions").lines() == [
+    "The scouts report how the house would stand on arrival.",
+    "  To         Pace    Days  Motion                On arrival",
+    "  Brackmoor  walk    6     ease wool             would fail 8-9",
+    "  Brackmoor  trot    4     ease wool             would fail 7-9",
+    "  Brackmoor  gallop  3     ease wool             no quorum, 3-5",
+    "  Dunwold    walk    6     pave Ashfell-Dunwold  would fail 8-12",
+    "  Dunwold    trot    4     pave Ashfell-Dunwold  would fail 6-12",
+    "  Dunwold    gallop  3     none",
+    "  Fenmarch   walk    5     open Fenmarch         would pass 13-11",
+    "  Fenmarch   trot    3     open Fenmarch         would pass 8-7",
+    "  Fenmarch   gallop  2     open Fenmarch         no quorum, 7-2",
+    "  Hartvale   walk    6     ease wine             would pass 8-6",
+    "  Hartvale   trot    4     ease wine             would pass 8-5",
+    "  Hartvale   gallop  3     ease wine             no quorum, 2-4",
+  ]
+  expect session.play("scout").lines()[1].ends_with("Food")
+  expect session.play("move pave e f; scout").lines()[1].ends_with("pave Emberley-Fenmarch")
+  expect session.play("wait 59; scout motions")
+    == "No town can be reached before winter. Wait, sit or adjourn.\n"
+}

@@ -74,6 +74,7 @@ pub fn help() -> Text {
     A BILL is tax TRADE, ease TRADE, enclose TOWN, open TOWN or pave TOWN-TOWN.
     A PRICE is visit or petition: you promise to sit there, or to pass it.
     Say against in place of for, to buy pledges that oppose the bill.
+    Say scout motions, to see the motion that waits at the end of each ride.
     Any word can be cut short: "ri d g" rides to Dunwold at a gallop.
 
     """

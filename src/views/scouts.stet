@@ -6,23 +6,37 @@ import ../prose
 import ./votes
 
 pub fn report(bill: Bill?, game: Game) -> Text {
-  var rows: List<List<Text>> = [["To", "Pace", "Days", "Present", "Coming", "Food"]]
-  if bill is some(asked) { rows[0].push(asked.title()) }
+  var headings: List<Text> = ["Present", "Coming", "Food"]
+  if bill is some(asked) { headings.push(asked.title()) }
+  each_ride(headings, game, future => {
+    var cells: List<Text> = [
+      "{future.house.roll().size}",
+      "{future.house.stragglers()}",
+      "{future.realm.standing(future.host()).stores.rations}",
+    ]
+    if bill is some(asked) { cells.push(votes.forecast(asked, future)) }
+    cells
+  })
+}
+
+pub fn motions(game: Game) -> Text {
+  each_ride(["Motion", "On arrival"], game, future => {
+    motion = future.motion() else return ["none"]
+    [motion.bill.title(), votes.forecast(motion.bill, future)]
+  })
+}
+
+// A table with a row for each ride, which ends with what `describe` says of the game on arrival.
+fn each_ride(headings: [Text], game: Game, describe: fn(Game) -> List<Text>) -> Text {
+  var rows: List<List<Text>> = [["To", "Pace", "Days"]]
+  rows[0].extend(headings)
   for town in game.host().neighbors() {
     for pace in Pace.all {
       var future = copy game
       future.ride(town, pace) catch _ { continue }  // Winter would come first.
 
-      var row: List<Text> = [
-        town.title,
-        pace.name,
-        "{game.days_to(town, pace)}",
-        "{future.house.roll().size}",
-        "{future.house.stragglers()}",
-        "{future.realm.standing(town).stores.rations}",
-      ]
-      if bill is some(asked) { row.push(votes.forecast(asked, future)) }
-      rows.push(row)
+      ride: List<Text> = [town.title, pace.name, "{game.days_to(town, pace)}"]
+      rows.push(ride + describe(future))
     }
   }
 
