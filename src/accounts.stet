@@ -28,7 +28,7 @@ pub fn dues(province: Province, laws: Laws) -> Size {
 
 // How parliament has treated a province this year.
 pub data Treatment {
-  years_unheard: Int,  // 0 if a vote was held there this year
+  years_unheard: Int,  // 0 if it was heard this year
   is_petition_granted: Bool,
   is_promise_broken: Bool,
   stores: Stores,

@@ -162,7 +162,7 @@ fn audit_wording(line: Str, ballot: Ballot, bill: Bill) {
 // The host's motion and its mover's name, from the rules' own words and not by `Game.motion`.
 fn plain_motion(game: Game) -> (Bill, Text)? {
   this_year = game.journal.divisions.filter(vote => vote.date.year == game.year())
-  if this_year.any(vote => vote.host == game.host()) { return none }
+  if this_year.any(vote => ledger.is_hearing_of(game.host(), vote)) { return none }
 
   // A petition would change the law in spring, so only this year's laws can stand in its way.
   wish = try game.realm.standing(game.host()).petition
@@ -261,9 +261,15 @@ fn audit_vote(edit play: Session, rows: [Text], edit game: Game) -> List<Text> {
   expect (ayes + noes + lobby(rows, "Abstaining")).sorted() == present.sorted()
   verdict = if ayes.size > noes.size { "CARRIED" } else { "LOST" }
   expect rows[heading.size + 3] == "{verdict} {ayes.size}-{noes.size}, with {present.size} present."
-  laws_before = game.journal.laws
+  before = game
   game.hold_vote()
-  expect (game.journal.laws != laws_before) == (ayes.size > noes.size)
+  expect (game.journal.laws != before.journal.laws) == (ayes.size > noes.size)
+
+  is_hearing = mover is not none or plain_motion(before) is none
+  expect game.is_heard(game.host()) == is_hearing
+  if game.book.made_to(game.host(), date.year) is some(promise) and promise.price == :visit {
+    expect (promise.status == :kept) == is_hearing
+  }
 
   why = ask(edit play, "why {number}")
   ballots = why[heading.size..why.size - 1]
@@ -343,6 +349,10 @@ fn audit_map(edit play: Session, spring: Game) {
     expect look.any(line => line.starts_with("As things stand") and line.contains(town.title))
       == (loyalty < 30)
     expect row.ends_with("granted") == year.passed().any(bill => standing.petition == bill)
+    expect row.starts_with("{town.title}*")
+      == now.journal.divisions[spring.journal.divisions.size..].any(
+        vote => ledger.is_hearing_of(town, vote)
+      )
     expect food == "{standing.stores.rations}"
     expect (grass == "fenced") == (obeys and now.journal.laws.is_enclosed(town))
     expect map.any(line => line.lower_ascii().contains("{town.name}!")) == not obeys

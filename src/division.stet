@@ -86,6 +86,13 @@ pub fn Division.mover(self) -> Seat? {
   if @motion is some(motion) and motion.bill == @bill { motion.mover } else { none }
 }
 
+// While the host has a motion, no vote on anything else makes it heard.
+pub fn Division.hears_host(self) -> Bool {
+  claim result == not (@motion is some(motion) and motion.bill != @bill)
+
+  @motion is none or @mover() is not none
+}
+
 pub spec fn is_carried(vote: Division) -> Bool { vote.ballots.size >= 15 and vote.ayes > vote.noes }
 
 // The Speaker has no vote, so a tie is lost.

@@ -86,7 +86,7 @@ pub type Game {
   claim every method except [bargain, adjourn] {
     match new_vote(old self, self) {
       some(vote) => @book.entries == (old @book.entries).map(
-        promise => promise.after_vote(vote.host, new_law(old self, self))
+        promise => promise.after_vote(newly_heard(old self, self), new_law(old self, self))
       )
       none => @book.entries == old @book.entries
     }
@@ -133,6 +133,12 @@ spec fn new_vote(before: Game, after: Game) -> Division? {
 // The bill that a move carried, if it carried one.
 spec fn new_law(before: Game, after: Game) -> Bill? {
   if new_vote(before, after) is some(vote) and division.is_carried(vote) { vote.bill } else { none }
+}
+
+// The host, if a move held a vote on its motion, or held any vote while it had none.
+spec fn newly_heard(before: Game, after: Game) -> Province? {
+  vote = new_vote(before, after) else return none
+  if vote.motion is some(motion) and motion.bill != vote.bill { none } else { vote.host }
 }
 
 pub fn Game.new(seed: Int) -> Game {
@@ -500,8 +506,9 @@ pub fn Game.hold_vote(edit self) {
   outcome = vote.outcome()
   if outcome == :no_quorum { fail Refusal.no_quorum }
 
+  heard = if vote.hears_host() { @host() } else { none }
   @journal.enter(vote)
-  @book.note_vote(@host(), if outcome == :carried { bill } else { none })
+  @book.note_vote(heard, if outcome == :carried { bill } else { none })
   if outcome == :carried { @realm.spend(bill.cost()) }
   @agenda = @agenda.filter(other => other != bill and @objection_to(other) is none)
   @pass_days(days_per_vote, @host())

@@ -97,6 +97,8 @@ test "a vote is taken on the day that it's called, and the house moves on" {
   // Brackmoor's shearing begins between the two votes.
   expect game.journal.divisions.map(vote => (vote.bill, vote.date.day, vote.ballots.size))
     == [(:pave(:high_drove), 10, 20), (:pave(:coast_road), 12, 16)]
+  expect game.business() == [:pave(:causeway)]
+  game.hold_vote()
   expect game.hold_vote() fails :no_business
 }
 
@@ -142,14 +144,17 @@ test "a road is paid for when it passes, and can't be put without the money" {
   expect game.hold_vote() fails :too_dear(:pave(:kings_ride))
 }
 
+// Holds a vote on the host's motion, or else on a road that few want.
+fn Game.hear_host(edit self) {
+  if @motion() is none { @move(:pave(:coast_road)) }
+  @hold_vote()
+  expect @is_heard(@host())
+}
+
 test "a parliament that never leaves the capital loses the realm" (seed: Int) {
   var game = Game(seed)
   while game.ending() is none {
-    if game.house.roll().size >= division.quorum {
-      game.move(:pave(:coast_road))
-      game.hold_vote()
-    }
-
+    if game.house.roll().size >= division.quorum { game.hear_host() }
     game.adjourn()
   }
 
@@ -166,11 +171,14 @@ test "pledges turn a vote, and a promise that isn't kept comes back as a grudge"
   game.hold_vote()
   expect game.journal.laws.rate(:wine) == 2
 
+  // Emberley is heard, so that it still attends next year, but its promised road is voted down.
+  game.bargain(:hartvale, :visit, :pave(:causeway), :against)
+  game.hear_host()
+
   game.ride(:dunwold, :walk)
-  game.move(:pave(:coast_road))
-  game.hold_vote()
+  game.hear_host()
   game.adjourn()
-  expect game.book.entries.map(promise => promise.status) == [:kept, :broken]
+  expect game.book.entries.map(promise => promise.status) == [:kept, :broken, :broken]
   aggrieved = game.count(bill).ballots.filter(ballot => ballot.reasons.has(:grudge(1)))
   expect aggrieved.map(ballot => ballot.seat) == [16, 17, 18, 19]
 }
@@ -229,6 +237,14 @@ test "a visit can't be promised to a province that's been heard, until the next 
   var game = Game(1)
   game.move(:tax(:cargo))
   game.hold_vote()
+
+  // A vote on the Speaker's own bill was no hearing, so a visit can still be promised.
+  var unheard = copy game
+  expect unheard.bargain(:emberley, :visit, :tax(:wine)) fails :already_visited(:emberley)
+  unheard.ride(:fenmarch, :walk)
+  expect unheard.bargain(:emberley, :visit, :tax(:wine)) succeeds
+
+  game.hear_host()
   game.ride(:fenmarch, :walk)
   expect game.bargain(:emberley, :visit, :tax(:wine)) fails :already_visited(:emberley)
   game.adjourn()
@@ -240,8 +256,7 @@ fn after_dunwold_defies(inherited: Laws) -> Game {
   var game = Game { ..Game(1), journal: Journal(inherited) }
   for _ in 0..2 {
     game.bargain(:dunwold, :visit, :tax(:wine))
-    game.move(:pave(:coast_road))
-    game.hold_vote()
+    game.hear_host()
     game.adjourn()
   }
 
@@ -265,7 +280,15 @@ test "a defiant province's paving and fences stay on the books, but don't work" 
   inherited.enact(:pave(:mill_lane))
   inherited.enact(:enclose(:dunwold))
   game = after_dunwold_defies(inherited)
-  expect game.journal.laws == inherited and game.laws_in_force() == Laws {}
+
+  // Emberley's two motions have paved two more roads meanwhile, and those do work.
+  var working = Laws {}
+  for road in [Road.causeway, :wool_street] {
+    inherited.enact(:pave(road))
+    working.enact(:pave(road))
+  }
+
+  expect game.journal.laws == inherited and game.laws_in_force() == working
   expect game.days_to(:dunwold, :trot) == 4
 }
 

@@ -38,8 +38,7 @@ pub fn Journal.passed_in(self, year: Int) -> List<Bill> {
   })
 }
 
-// The last year in which a vote was held in this province. All were heard in year 0, in the old
-// Hall.
+// All provinces were heard in year 0, in the old Hall.
 pub fn Journal.year_last_heard(self, province: Province) -> Int {
-  @divisions.last_where(vote => vote.host == province)?.date.year else 0
+  @divisions.last_where(vote => vote.host == province and vote.hears_host())?.date.year else 0
 }

@@ -1,5 +1,6 @@
 // A plain model of the yearly record. It works from the votes and the promises, and mustn't call
 // the game's own sums, since a slip in one would then be in both.
+import ./division { Division }
 import ./game { Game }
 import ./land { Province, Road }
 import ./laws { Bill }
@@ -12,6 +13,11 @@ pub fn Year.passed(self) -> List<Bill> {
   @winter.journal.divisions[@spring.journal.divisions.size..]
     .filter(vote => vote.ayes > vote.noes)
     .map(vote => vote.bill)
+}
+
+// A host is heard only by a vote on its motion, or by one that's taken while it has none.
+pub fn is_hearing_of(town: Province, vote: Division) -> Bool {
+  vote.host == town and (vote.motion?.bill else vote.bill) == vote.bill
 }
 
 fn Year.taxes(self, town: Province) -> Int {
@@ -31,7 +37,7 @@ pub fn Year.dues(self, town: Province) -> Int {
 fn Year.shifts(self, town: Province) -> List<(Text, Int)> {
   year = @spring.year()
   standing = @spring.realm.standing(town)
-  sittings = @winter.journal.divisions.filter(vote => vote.host == town)
+  sittings = @winter.journal.divisions.filter(vote => is_hearing_of(town, vote))
   unheard = year - (sittings.map(vote => vote.date.year).max() else 0)
 
   var found = List<(Text, Int)>()

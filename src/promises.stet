@@ -21,10 +21,10 @@ pub data Promise {
   status: Status = :owed,
 }
 
-// The promise, once a vote has been held at this host and has passed this bill, if any.
-pub spec fn Promise.after_vote(self, host: Province, passed: Bill?) -> Promise {
+// The promise, once a vote has heard this province, if any, and has passed this bill, if any.
+pub spec fn Promise.after_vote(self, heard: Province?, passed: Bill?) -> Promise {
   is_paid =
-    (@price == :visit and host == @province) or (passed is some(bill) and @price == :law(bill))
+    (@price == :visit and heard == @province) or (passed is some(bill) and @price == :law(bill))
   if @status == :owed and is_paid { Promise { ..self, status: :kept } } else { self }
 }
 
@@ -50,13 +50,13 @@ pub fn Book.made_to(self, province: Province, year: Int) -> read Promise? {
   @entries.first_where(promise => promise.province == province and promise.year == year)
 }
 
-// Marks the promises that a vote has fulfilled, by where it was held or by what it passed.
-pub fn Book.note_vote(edit self, host: Province, passed: Bill?) {
-  claim @entries == (old @entries).map(promise => promise.after_vote(host, passed))
+// Marks the promises that a vote has fulfilled, by whom it heard or by what it passed.
+pub fn Book.note_vote(edit self, heard: Province?, passed: Bill?) {
+  claim @entries == (old @entries).map(promise => promise.after_vote(heard, passed))
 
   for edit promise in @entries {
     is_paid = match promise.price {
-      :visit => promise.province == host
+      :visit => heard == promise.province
       :law(bill) => passed == bill
     }
 

@@ -8,9 +8,10 @@ fn two_promises() -> Book {
 
 fn Book.statuses(self) -> List<Status> { @entries.map(promise => promise.status) }
 
-test "a visit is paid by any vote in that province, and a law by passing it anywhere" {
+test "a visit is paid by hearing that province, and a law by passing it anywhere" {
   var book = two_promises()
   book.note_vote(:dunwold, Bill.tax(:wine))
+  book.note_vote(none, Bill.tax(:wine))
   expect book.statuses() == [:owed, :owed]
   book.note_vote(:ashfell, none)
   expect book.statuses() == [:kept, :owed]

@@ -56,11 +56,11 @@ test "a visit that's too far off is refused, and the province may still bargain"
 test "paving can bring a visit within reach" {
   var session = Session(1)
   _ = session.play(
-    "move pave brackmoor-emberley; sit; ride brackmoor; wait 35; ride emberley; wait 13"
+    "move pave brackmoor-emberley; sit; ride brackmoor; wait 33; ride emberley; wait 13"
   )
   expect session.play("offer dunwold visit for tax wine") == out_of_reach("Dunwold")
   expect session.play("offer brackmoor visit for tax wine")
-    .starts_with("  Promise 1, year 1: Bellwether, Birkett, Blount and Burr of Brackmoor")
+    .starts_with("  Promise 1, year 1: Bellwether and Birkett of Brackmoor")
 }
 
 test "each ride on the way to a visit takes whole days" {
@@ -226,7 +226,7 @@ test "neglect still costs more in its fourth year" {
   record = session.play("adjourn; adjourn; adjourn; adjourn")
   expect record.starts_with("==== THE RECORD OF YEAR 4 ====")
   expect record.contains("Ashfell: DEFIANT, loyalty 0 (neglected -32)")
-  expect record.contains("Brackmoor: DEFIANT, loyalty 18 (neglected -24)")
+  expect record.contains("Inchport: DEFIANT, loyalty 25 (neglected -24, taxes +5)")
 }
 
 test "once the game is over, no move can be made, but the books can be read" {
@@ -248,7 +248,7 @@ test "once the game is over, no move can be made, but the books can be read" {
     expect session.answer(line) == guide.after_the_end and session.game == ended
   }
 
-  expect session.answer("why").starts_with("Vote 1,")
+  expect session.answer("why").starts_with("Vote 2,")
   expect session.answer("promises").contains("BROKEN.")
   expect session.answer("record 1").contains("YEAR 1")
 }
@@ -398,4 +398,69 @@ test "the scouts report each ride's motion, and otherwise only the Speaker's own
   expect session.play("move pave e f; scout").lines()[1].ends_with("pave Emberley-Fenmarch")
   expect session.play("wait 59; scout motions")
     == "No town can be reached before winter. Wait, sit or adjourn.\n"
+}
+
+test "a bill that settles the motion's subject leaves the host unheard until another vote" {
+  var session = Session(1)
+  expect business(session.play("offer brackmoor visit for tax wool; move tax wool; ride brackmoor"))
+    == ["1. tax wool: would pass 11-7", "2. ease wool, moved by Bellwether: would fail 7-9"]
+  sitting = session.play("sit")
+  expect votes_in(sitting)
+    == ["Vote 1, at Brackmoor, year 1, day 5: tax wool", "  CARRIED 11-7, with 18 present."]
+  expect sitting.contains("not yet heard this year") and business(sitting) == []
+  expect sitting.contains("You owe Brackmoor a sitting in its town.")
+  expect not session.play("map").contains("Brackmoor*")
+
+  expect session.play("move tax grain; sit").contains("Loyalty 58, heard this year.")
+  expect session.play("promises").ends_with("KEPT.\n")
+    and session.play("map").contains("Brackmoor*")
+}
+
+test "so does a bill that spends the motion's money" {
+  var session = Session(1)
+  sitting = session.play("move pave brackmoor-emberley; move pave dunwold-emberley; sit")
+  expect sitting.count("CARRIED 10-6") == 2 and not sitting.contains("Moved by")
+  expect sitting.contains("Loyalty 54, not yet heard this year.") and business(sitting) == []
+  expect session.play("move tax wool; sit").contains("Loyalty 54, heard this year.")
+}
+
+test "a bill that uses up the last days leaves the host unheard, and its visit broken" {
+  var session = Session(1)
+  _ = session.play("wait 5; ride dunwold; wait 6; ride goldcombe; wait 6; ride hartvale; wait 8")
+
+  // Fallow is first on the roll, but is still at the harvest on day 47.
+  expect business(session.play("ride emberley; ride fenmarch"))
+    == ["1. open Fenmarch, moved by Finch: no quorum, 7-2"]
+  expect business(session.play("wait 2")) == ["1. open Fenmarch, moved by Fallow: would pass 13-4"]
+  _ = session.play("offer emberley visit for tax wool; wait 7; ride emberley; move tax wool")
+
+  var brought_forward = copy session
+  expect brought_forward.play("first pave emberley-fenmarch; sit; promises").ends_with("KEPT.\n")
+
+  sitting = session.play("sit")
+  expect votes_in(sitting)
+    == ["Vote 1, at Emberley, year 1, day 59: tax wool", "  LOST 10-10, with 20 present."]
+  expect sitting.contains("Emberley: DEFIANT, loyalty 17 (neglected -8, promise broken -15,")
+  expect business(sitting) == ["1. pave Brackmoor-Emberley, moved by Eames: would pass 12-7"]
+  expect session.play("promises").ends_with("BROKEN.\n")
+}
+
+test "a bill that uses up the quorum leaves the host unheard, and its motion standing" {
+  var session = Session(1)
+  _ = session.play("wait 5; ride dunwold; wait 6; ride goldcombe; wait 4")
+  sitting = session.play("move tax cargo; sit")
+  expect votes_in(sitting).size == 2 and sitting.contains("No vote can be held: 13 of 36 present")
+  expect sitting.contains("not yet heard this year")
+  expect business(sitting) == ["1. pave Dunwold-Goldcombe, moved by Gascon: no quorum, 8-2"]
+}
+
+test "a sitting goes on to the motion, and grudges count only in the vote before it" {
+  var session = after_two_broken_promises()
+  expect votes_in(session.play("move tax wool; sit")) == [
+    "Vote 2, at Emberley, year 2, day 1: tax wool",
+    "  LOST 8-12, with 20 present.",
+    "Vote 3, at Emberley, year 2, day 3: pave Brackmoor-Emberley",
+    "  Moved by Eames.",
+    "  CARRIED 10-6, with 20 present.",
+  ]
 }

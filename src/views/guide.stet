@@ -45,6 +45,11 @@ pub fn rules() -> Text {
       fails can be moved again, but one that passes settles its subject until spring.
       """,
     """
+      MOTIONS. A host that's unheard this year moves its own petition, if one of its members is present
+      and the bill could be moved and paid for. The motion stands last, unless you move it yourself. You
+      can't withdraw it, and it doesn't ride on with you. Outvote it, bargain against it or pay.
+      """,
+    """
       LAWS. A tax rate runs from 0 to {laws.top_rate}. Each winter a province pays the rate on every
       trade, and three times the rate on its own. Enclosing its pasture adds {accounts.rent} crowns of
       rent. Paving costs {laws.paving_cost}, and earns {accounts.toll} a year in tolls at each end.
@@ -56,7 +61,8 @@ pub fn rules() -> Text {
       winter, they hold it against every bill next year, except a host's motion.
       """,
     """
-      LOYALTY. A province is heard if you hold a vote there, won or lost. Each winter, loyalty rises
+      LOYALTY. A host is heard by a vote on its motion, won or lost, or by any vote while it has no
+      motion. Only that keeps a promised visit. Each winter, a province's loyalty rises
       if it was heard or its petition passed. It falls for neglect, faster every year, and for high
       taxes, fences, eaten stores and broken promises. Under {accounts.least_to_obey}, a province pays
       nothing, ignores fences and paving, and sends members only to its own town. If
