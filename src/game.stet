@@ -50,6 +50,45 @@ pub type Game {
   pub readonly records: List<Record> = [],
   pub readonly seed: Int,
 }
+  // No province has its motion put more than once in a year.
+  claim every later, second in @journal.divisions {
+    every earlier, first in @journal.divisions {
+      if earlier < later and first.mover() is not none and second.mover() is not none {
+        first.host != second.host or first.date.year != second.date.year
+      }
+    }
+  }
+
+  // That's because no vote is dated ahead, and a hearing is remembered for the rest of its year.
+  claim every vote in @journal.divisions {
+    vote.date.year <= @year()
+      and (not vote.hears_host() or vote.date.year <= @journal.year_last_heard(vote.host))
+  }
+
+  // While the host has a motion, nothing but a vote on it hears anyone, or keeps any visit.
+  claim every method {
+    if old @motion() is some(motion) and new_vote(old self, self)?.bill != motion.bill {
+      (every town: Province {
+        @journal.year_last_heard(town) == (old @journal).year_last_heard(town)
+      })
+        and every at, promise in old @book.entries {
+          promise.price != :visit or promise.status == :kept or @book.entries[at].status != :kept
+        }
+    }
+  }
+
+  // A vote that's on the motion, or taken while there's none, hears the host. Nothing else does.
+  claim every method {
+    every town: Province {
+      @journal.year_last_heard(town)
+        == if newly_heard(old self, self) == town {
+          old @year()
+        } else {
+          (old @journal).year_last_heard(town)
+        }
+    }
+  }
+
   // Whatever the move, a vote that it records was cast by just those who were present as it began,
   // for the reasons that the laws, the petitions and the book then gave them.
   claim every method {
@@ -359,6 +398,7 @@ pub fn Game.move(edit self, bill: Bill, is_first: Bool = false) {
 pub fn Game.withdraw(edit self, bill: Bill) {
   claim succeeds == old @agenda.has(bill)
   claim if succeeds { @agenda == (old @agenda).filter(other => other != bill) }
+  claim if old @motion() is some(motion) { @motion() == motion and @business().has(motion.bill) }
 
   if not @business().has(bill) { fail Refusal.not_moved }
   if not @agenda.has(bill) { fail Refusal.hosts_motion }

@@ -19,6 +19,14 @@ pub fn Journal.enter(edit self, take vote: Division) {
   claim @divisions == old @divisions + [old vote]
   claim (@laws != old @laws) == old division.is_carried(vote)
   claim @laws == old @laws or laws.is_amended(old @laws, @laws, old vote.bill)
+  claim every town: Province {
+    @year_last_heard(town)
+      == if old (vote.host == town and vote.hears_host()) {
+        old vote.date.year
+      } else {
+        (old self).year_last_heard(town)
+      }
+  }
 
   if vote.outcome() == :carried { @laws.enact(vote.bill) }
   @divisions.push(vote)
