@@ -1,6 +1,10 @@
 # Notes
 
 ## Open questions
+- Is one win in three few enough for a Speaker who taxes greedily but hears every motion? The motions
+  ease the taxes and please the hosts, so that Speaker keeps the whole realm more often than the
+  greedy one did before motions (33% against 28%), but builds the Hall half as often (35% against
+  74%). No figure was changed to prevent it.
 - Should a visit be promisable to a host that hasn't been heard yet, now that hearing it has a
   price? Here it's still refused, since parliament has already come to that town.
 

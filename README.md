@@ -24,6 +24,15 @@ Type a command on each line, such as these:
     Fenmarch   trot    3     18       6       204   would pass 10-8
     Fenmarch   gallop  2     11       13      218   no quorum, 6-5
 
+Each host moves its own petition, which stands last in the order of business. You can't withdraw
+that motion, and while it stands no other vote makes the town heard. So outvote it, pay, or buy
+pledges against it, as in `offer brackmoor visit against open fenmarch`. `scout motions` shows what
+waits down each road:
+
+    To         Pace    Days  Motion                On arrival
+    Dunwold    gallop  3     none
+    Fenmarch   trot    3     open Fenmarch         would pass 8-7
+
 `help` lists the commands, `rules` explains the game, and `map` shows who is about to defy you.
 
 ## What's proved
@@ -35,14 +44,25 @@ how an answer is printed.
   abstentions match its roll.
 - Each member votes the way that their recorded reasons add up. Those are just the interests,
   petition, pledge and broken promise that are true of that member on the day, and each counts
-  once. What a reason weighs, and which trade buys from which, are only tested.
+  once. A broken promise doesn't count on a motion. What a reason weighs, such as a pledge for or
+  against, and which trade buys from which, are only tested.
 - The first bill is put to a vote just when there are 15 present, two days left and the money for it.
 - A bill with at least 15 present and more ayes than noes changes just the law that it names.
   Nothing else changes a law.
 - A bill can be moved just when it would change the law, and neither it nor its repeal has passed
-  this year. The order of business waits through rides and winters. What's left of it after a vote,
-  and which bill repeals which, are only tested.
+  this year. The Speaker's own bills wait through rides and winters. What's left of them after a
+  vote, and which bill repeals which, are only tested.
 - A move that's refused changes nothing. Each bill of a sitting is a move of its own.
+
+**Motions**
+- The host has a motion just while it's unheard this year, one of its members is present, and its
+  petition could be moved and paid for. The motion is that petition, and the first such member on
+  the roll moves it. That every province starts each year unheard is only tested.
+- The motion stands last in the order of business, unless the Speaker has moved that bill too, and
+  it's still there after any `drop`. The rules above for votes and laws hold for it as for any bill.
+- A host is heard just by a vote on its motion, or by a vote that's taken while it has none. While
+  it has one, nothing else makes any town heard, or keeps any promised visit.
+- No province has its motion put more than once in a year.
 
 **Travel**
 - In any move, each member makes one day's ride for each day that passes. It follows one road of the
@@ -62,12 +82,13 @@ how an answer is printed.
 **Promises**
 - A bargain pledges just the province's members who are present. It's struck just when some are,
   it's the province's first this year, the law, the days and the money allow a vote on each bill in
-  it, and neither of the next two rules bars its price.
+  it, it isn't against the province's own petition, and neither of the next two rules bars its
+  price.
 - A visit can't be promised to the host, to a town that's been heard this year, or to one that the
   quickest gallops found wouldn't reach by day 59. Finding whether it has been heard, and finding
   those gallops, are only tested.
-- A law can't be promised if it would undo the bill that it buys.
-- A promise is kept just when a vote is held in the promised town, or carries the promised law.
+- A law can't be promised if it would undo the bill that it buys pledges for.
+- A promise is kept just when a vote makes the promised town heard, or carries the promised law.
   One that's still owed at winter is broken. None is lost or reworded, or changes again after that.
 
 **The year**
@@ -86,15 +107,17 @@ how an answer is printed.
 
 ## What else is only tested
 - That the screen agrees with those records. Random games are audited from their printed rolls,
-  tallies, reasons, promises and maps. Each yearly record is compared, word for word, with a plain
-  model in src/ledger.tests. That model takes the loyalty lost for eaten stores on trust, and
-  the audit checks it against what's gone from the barns.
+  tallies, reasons, promises, maps, orders of business and scouted motions. Each yearly record is
+  compared, word for word, with a plain model in src/ledger.tests. That model takes the loyalty
+  lost for eaten stores on trust, and the audit checks it against what's gone from the barns.
 - That a visit can be promised just when it could be made in time. Offers on each late day are
   compared with gallops that are really ridden, on random paving.
 - Who else sets out, goes hungry or turns back, and that they take the shortest way. Each temper's
   distances are tried between every two towns.
-- The balance: a simple but careful automatic Speaker wins about two games in three, and a greedy
-  one about one in four. Not every seed is known to be winnable.
+- The balance. Over seeds 0 to 999, a careful automatic Speaker who plans each year's route wins 757
+  games. A greedy one, who passes whatever brings in money and hears no motion that would lose some,
+  wins none. One who taxes as greedily but hears every motion wins 332. The tests play the first 100
+  seeds. Not every seed is known to be winnable.
 
 The proofs are about moves that finish. Indexes, arithmetic and `require` lines that the compiler
 can't prove safe are checked at run time.

@@ -33,9 +33,9 @@ pub data Misread { message: Text }
 pub table Verb | operands: Str         | summary: Str {
   ride         | "TOWN [PACE]"         | "go to a neighboring town, by default at a trot"
   wait         | "[DAYS]"              | "rest the horses, and let stragglers come in"
-  move         | "BILL"                | "put a bill last in the order of business"
+  move         | "BILL"                | "put a bill last, but before the host's motion"
   first        | "BILL"                | "put a bill first"
-  drop         | "BILL"                | "withdraw a bill"
+  drop         | "BILL"                | "withdraw a bill that you moved"
   offer        | "TOWN PRICE for BILL" | "buy pledges from that town's members here"
   sit          | ""                    | "vote on the bills in order, at two days each"
   adjourn      | ""                    | "end the year now"

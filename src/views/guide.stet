@@ -62,9 +62,9 @@ pub fn rules() -> Text {
       """,
     """
       LOYALTY. A host is heard by a vote on its motion, won or lost, or by any vote while it has no
-      motion. Only that keeps a promised visit. Each winter, a province's loyalty rises
-      if it was heard or its petition passed. It falls for neglect, faster every year, and for high
-      taxes, fences, eaten stores and broken promises. Under {accounts.least_to_obey}, a province pays
+      motion. Only that keeps a promised visit. Each winter, a province's loyalty rises if it was
+      heard or its petition passed. It falls for neglect, faster every year, and for high taxes,
+      fences, eaten stores and broken promises. Under {accounts.least_to_obey}, a province pays
       nothing, ignores fences and paving, and sends members only to its own town. If
       {defiant_to_dissolve} are defiant, the realm dissolves.
       """,
@@ -78,7 +78,7 @@ pub fn help() -> Text {
   prose.columns(rows) + """
     A PACE is walk, trot or gallop. A TRADE is grain, wool, wine or cargo.
     A BILL is tax TRADE, ease TRADE, enclose TOWN, open TOWN or pave TOWN-TOWN.
-    A PRICE is visit or petition: you promise to sit there, or to pass it.
+    A PRICE is visit or petition: you promise to hear that town, or to pass it.
     Say against in place of for, to buy pledges that oppose the bill.
     Say scout motions, to see the motion that waits at the end of each ride.
     Any word can be cut short: "ri d g" rides to Dunwold at a gallop.
