@@ -1,12 +1,9 @@
 # Notes
 
 ## Open questions
-- Is one win in three few enough for a Speaker who taxes greedily but hears every motion? The motions
-  ease the taxes and please the hosts, so that Speaker keeps the whole realm more often than the
-  greedy one did before motions (33% against 28%), but builds the Hall half as often (35% against
-  74%). No figure was changed to prevent it.
-- Should a visit be promisable to a host that hasn't been heard yet, now that hearing it has a
-  price? Here it's still refused, since parliament has already come to that town.
+- Should a promise be voidable once its pledges have been counted in a vote? The ticket makes no
+  exception, but that vote would then rest on a promise that isn't recorded, against rule 3. The
+  Speaker could also buy any vote and never pay. So here that `void` is refused.
 
 ## Rules that must always hold
 1. Only members who are with the parliament vote, and each of them is counted once.
@@ -24,6 +21,9 @@
 11. A motion passes only as any bill does, by a quorum and a majority of those present, each with
     reasons that I can ask for.
 12. No province has its motion put more than once in a year.
+13. A voided promise sways no later vote, and costs me nothing at winter.
+14. Voiding one promise changes the terms of no other, nor whether it's owed, kept or broken.
+15. A `void` that's refused changes nothing.
 
 ## Other rules
 The game's `rules` command gives the main ones. A player may also notice these.
@@ -76,11 +76,15 @@ The game's `rules` command gives the main ones. A player may also notice these.
 - Nobody bargains on the last day, or for or with a road that the treasury can't pay for.
 - Each price is judged by itself, and overpromising is the Speaker's own risk.
 - An offer is for its bill unless it says "against". Either way it's the province's one bargain of
-  the year. Pledges against a bill may be bought with its repeal, but no province pledges against
-  its own petition.
+  the year, unless it's voided. Pledges against a bill may be bought with its repeal, but no
+  province pledges against its own petition.
 - An offer is refused as out of reach, or as its own bill's repeal, only if nothing else bars it,
   except that the refusal to pledge against a petition comes last of all.
 - A pledge weighs 5 for its bill or 5 against, so interests that weigh more still outvote it.
+- A promise can't be voided once any of its members has voted under its pledge, whichever way they
+  voted and however the bill fared. The refusal names the first such vote. A forecast doesn't bar
+  it, nor does a vote on another bill, before the bargain, or with none of those members present.
+- `why` gives each promise the number that it has in the book now, even for an earlier vote.
 - Loyalty changes only at winter, before dues are paid. A defiant province doesn't resent the taxes
   and fences that it ignores, and obeys again once its loyalty is back to 30.
 - Neglect costs 8 loyalty for each year since a province was heard. All were heard in the year
