@@ -9,6 +9,7 @@ import ./land { Province }
 import ./laws { Bill }
 import ./ledger { Year }
 import ./members { Member }
+import ./promises { Citation }
 import ./session { Session }
 import ./calendar
 import ./commands
@@ -146,14 +147,19 @@ fn audit_book(edit play: Session) -> List<Text> {
   book
 }
 
+fn plain_number(cited: Citation, game: Game) -> Int {
+  made = game.book.entries.map(promise => (promise.province, promise.year))
+  1 + (made.find((cited.province, cited.year)) else panic("not in the book"))
+}
+
 // Checks that a ballot's line gives the very reasons that were recorded.
-fn audit_wording(line: Str, ballot: Ballot, bill: Bill) {
+fn audit_wording(line: Str, ballot: Ballot, bill: Bill, game: Game) {
   recorded = ballot.reasons.map(reason => match reason {
     :interest(interest) => "{interest.text} ({prose.signed(reason.weight(bill))})"
     :petition => "home has petitioned for it (+3)"
-    :pledge(at, :in_favor) => "pledged in promise {at + 1} (+5)"
-    :pledge(at, :against) => "pledged in promise {at + 1} (-5)"
-    :grudge(at) => "you broke promise {at + 1} (-3)"
+    :pledge(cited, :in_favor) => "pledged in promise {plain_number(cited, game)} (+5)"
+    :pledge(cited, :against) => "pledged in promise {plain_number(cited, game)} (-5)"
+    :grudge(cited) => "you broke promise {plain_number(cited, game)} (-3)"
   })
 
   expect line.cut_text(": ").1 == recorded.join("; ")
@@ -284,7 +290,7 @@ fn audit_vote(edit play: Session, rows: [Text], edit game: Game) -> List<Text> {
   for at, line in ballots {
     expect mover is none or not line.contains("you broke")
     audit_reasons(line, bill.title(), book)
-    audit_wording(line, vote.ballots[at], bill)
+    audit_wording(line, vote.ballots[at], bill, play.game)
   }
 
   copy ballots

@@ -1,3 +1,4 @@
+import ./interests { Reason }
 import ./land { Road }
 import ./members { Member }
 
@@ -179,7 +180,8 @@ test "pledges turn a vote, and a promise that isn't kept comes back as a grudge"
   game.hear_host()
   game.adjourn()
   expect game.book.entries.map(promise => promise.status) == [:kept, :broken, :broken]
-  aggrieved = game.count(bill).ballots.filter(ballot => ballot.reasons.has(:grudge(1)))
+  grudge = Reason.grudge(game.book.entries[1].citation())
+  aggrieved = game.count(bill).ballots.filter(ballot => ballot.reasons.has(grudge))
   expect aggrieved.map(ballot => ballot.seat) == [16, 17, 18, 19]
 }
 

@@ -3,7 +3,7 @@ import ./assembly { Seat }
 import ./land { Province, Road, Trade }
 import ./laws { Bill, Laws }
 import ./members { Member }
-import ./promises { Promise, Side }
+import ./promises { Citation, Promise, Side }
 
 // A weight is toward taxing, enclosing or paving. It counts the other way for easing or opening.
 pub table Interest | weight: Int | text: Str {
@@ -29,8 +29,7 @@ pub table Interest | weight: Int | text: Str {
   road_cost        | -2          | "grudges the cost"
 }
 
-// A pledge or a grudge holds the position of its promise in the book.
-pub type Reason = interest(Interest) | petition | pledge(Size, Side) | grudge(Size)
+pub type Reason = interest(Interest) | petition | pledge(Citation, Side) | grudge(Citation)
 
 pub fn Reason.weight(self, bill: Bill) -> Int {
   match self {
@@ -168,16 +167,24 @@ spec fn applies(reason: Reason, seat: Seat, member: Member, question: Question) 
   match reason {
     :interest(interest) => has_interest(member, interest, question.bill, question.laws)
     :petition => question.petitioners.has(member.home)
-    :pledge(at, side) => question.promises.get(at) is some(promise)
-      and promise.pledged.has(seat)
+    :pledge(_, _) | :grudge(_) => any promise in question.promises {
+      arises_from(promise, reason, seat, question)
+    }
+  }
+}
+
+// Whether the reason is a pledge or a grudge that this promise gives the member.
+spec fn arises_from(promise: Promise, reason: Reason, seat: Seat, question: Question) -> Bool {
+  promise.pledged.has(seat) and match reason {
+    :pledge(cited, side) => promise.citation() == cited
       and promise.year == question.year
       and promise.bill == question.bill
       and promise.side == side
-    :grudge(at) => question.promises.get(at) is some(promise)
-      and promise.pledged.has(seat)
+    :grudge(cited) => promise.citation() == cited
       and promise.year + 1 == question.year
       and promise.status == :broken
       and not (question.motion is some(motion) and motion.bill == question.bill)
+    else => false
   }
 }
 
@@ -201,19 +208,21 @@ pub fn reasons(seat: Seat, member: Member, question: Question) -> List<Reason> {
   if question.petitioners.has(member.home) { found.push(:petition) }
   for at, promise in question.promises {
     invariant every reason: Reason {
-      is_to_come = reason is :pledge(later, _) | :grudge(later) and later >= at
-      is_found = applies(reason, seat, member, question) and not is_to_come
+      is_found =
+        applies(reason, seat, member, Question { ..question, promises: question.promises[..at] })
       found.count_of(reason) == if is_found { 1 } else { 0 }
     }
 
     if not promise.pledged.has(seat) { continue }
     if promise.year == question.year and promise.bill == question.bill {
-      found.push(:pledge(at, promise.side))
+      found.push_unique(:pledge(promise.citation(), promise.side))
     }
 
     // A grudge is against the Speaker, and a motion isn't the Speaker's bill.
     if question.is_on_motion() { continue }
-    if promise.year == question.year - 1 and promise.status == :broken { found.push(:grudge(at)) }
+    if promise.year == question.year - 1 and promise.status == :broken {
+      found.push_unique(:grudge(promise.citation()))
+    }
   }
 
   found

@@ -48,8 +48,11 @@ test "a member wants the commons open once their horse has begun to slow" {
   expect seen == [(9, 2), (8, 1)]
 }
 
+fn emberleys(year: Int) -> Citation { Citation { province: :emberley, year } }
+
 test "a petition, a pledge and a grudge weigh the same whatever the bill" (bill: Bill) {
-  given = [Reason.petition, :pledge(0, :in_favor), :pledge(0, :against), :grudge(0)]
+  cited = emberleys(1)
+  given = [Reason.petition, :pledge(cited, :in_favor), :pledge(cited, :against), :grudge(cited)]
   expect given.map(reason => reason.weight(bill)) == [3, 5, -5, -3]
 }
 
@@ -75,16 +78,16 @@ test "a pledge binds its members to its bill for its year, and a grudge lasts th
     petitioners: [:emberley],
     promises: [
       Promise { ..pledge, year: 0, status: :broken },
-      Promise { ..pledge, year: 1, status: :kept },
+      Promise { ..pledge, province: :ashfell, year: 1, status: :kept },
       Promise { ..pledge, year: 1, status: :broken },
-      Promise { ..pledge, bill: :tax(:wine) },
+      Promise { ..pledge, province: :ashfell, bill: :tax(:wine) },
       pledge,
     ],
   }
 
   member = member_of(:emberley, :wool)
   expect reasons(16, member, question)
-    == [:interest(:pays_tax), :petition, :grudge(2), :pledge(4, side)]
+    == [:interest(:pays_tax), :petition, :grudge(emberleys(1)), :pledge(emberleys(2), side)]
   expect reasons(17, member, question) == [:interest(:pays_tax), :petition]
 }
 
@@ -99,5 +102,6 @@ test "a grudge counts on any bill but the motion, and a pledge on that too" {
   }
 
   found = reasons(16, member_of(:emberley, :wool), question)
-  expect found.has(:grudge(0)) == has_grudge and found.has(:pledge(1, :in_favor))
+  expect found.has(:grudge(emberleys(1))) == has_grudge
+  expect found.has(:pledge(emberleys(2), :in_favor))
 }

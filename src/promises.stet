@@ -21,6 +21,11 @@ pub data Promise {
   status: Status = :owed,
 }
 
+// How a vote refers to a promise. Unlike the promise's number, this never changes.
+pub data Citation { province: Province, year: Int }
+
+pub fn Promise.citation(self) -> Citation { Citation { province: @province, year: @year } }
+
 // The promise, once a vote has heard this province, if any, and has passed this bill, if any.
 pub spec fn Promise.after_vote(self, heard: Province?, passed: Bill?) -> Promise {
   is_paid =
@@ -34,6 +39,11 @@ pub spec fn Promise.at_winter(self) -> Promise {
 
 // A promise's number is its position in the book, counting from 1.
 pub type Book { pub readonly entries: List<Promise> = [] }
+  // A province has at most one promise for each year, so a citation can only mean one.
+  claim every later, second in @entries {
+    every earlier, first in @entries { earlier == later or first.citation() != second.citation() }
+  }
+
   // No promise is ever lost or reworded, and one that's kept or broken stays so.
   claim every method {
     @entries.size >= old @entries.size and every at, before in old @entries {
@@ -44,10 +54,20 @@ pub type Book { pub readonly entries: List<Promise> = [] }
 
 pub fn Book.new() -> Book { Book {} }
 
-pub fn Book.record(edit self, take promise: Promise) { @entries.push(promise) }
+pub fn Book.record(edit self, take promise: Promise) {
+  require @made_to(promise.province, promise.year) is none
+
+  @entries.push(promise)
+}
 
 pub fn Book.made_to(self, province: Province, year: Int) -> read Promise? {
   @entries.first_where(promise => promise.province == province and promise.year == year)
+}
+
+pub fn Book.number_of(self, cited: Citation) -> Int {
+  at = @entries.find_where(promise => promise.citation() == cited)
+    else panic("a promise that a vote cites stays in the book")
+  at + 1
 }
 
 // Marks the promises that a vote has fulfilled, by whom it heard or by what it passed.

@@ -3,6 +3,7 @@ import ../division { Ballot, Division, Vote }
 import ../game { Game }
 import ../interests { Reason }
 import ../laws { Bill }
+import ../promises { Book }
 import ../prose
 
 fn tally(vote: Division) -> Text { "{vote.ayes}-{vote.noes}" }
@@ -43,18 +44,19 @@ pub fn roll_call(number: Int, game: Game) -> Text {
     + "  {verdict(vote)}, with {vote.ballots.size} present.\n"
 }
 
-fn reason_text(reason: Reason) -> Text {
+fn reason_text(reason: Reason, book: Book) -> Text {
   match reason {
     :interest(interest) => interest.text
     :petition => "home has petitioned for it"
-    :pledge(at, _) => "pledged in promise {at + 1}"
-    :grudge(at) => "you broke promise {at + 1}"
+    :pledge(cited, _) => "pledged in promise {book.number_of(cited)}"
+    :grudge(cited) => "you broke promise {book.number_of(cited)}"
   }
 }
 
 fn explain_ballot(ballot: Ballot, bill: Bill, game: Game) -> Text {
-  reasons =
-    ballot.reasons.map(reason => "{reason_text(reason)} ({prose.signed(reason.weight(bill))})")
+  reasons = ballot.reasons.map(
+    reason => "{reason_text(reason, game.book)} ({prose.signed(reason.weight(bill))})"
+  )
   name = game.house.members[ballot.seat].name
   prose.item("{name}, {ballot.vote.name.upper_ascii()}: {reasons.join("; ")}")
 }
