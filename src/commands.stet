@@ -12,6 +12,7 @@ pub type Command =
   | move(Bill, is_first: Bool)
   | drop(Bill)
   | offer(Province, Offer, Side, Bill)
+  | void(Province)
   | scout(Bill?)
   | scout_motions
   | sit
@@ -37,6 +38,7 @@ pub table Verb | operands: Str         | summary: Str {
   first        | "BILL"                | "put a bill first"
   drop         | "BILL"                | "withdraw a bill that you moved"
   offer        | "TOWN PRICE for BILL" | "buy pledges from that town's members here"
+  void         | "TOWN"                | "take back the promise that you owe that town"
   sit          | ""                    | "vote on the bills in order, at two days each"
   adjourn      | ""                    | "end the year now"
   bills        | ""                    | "every bill, and how it would fare today"
@@ -133,6 +135,7 @@ fn Words.command(edit self, verb: Verb) -> Command {
     :move | :first => :move(@bill(), verb == :first)
     :drop => :drop(@bill())
     :offer => :offer(@province(), @offer(), @side(), @bill())
+    :void => :void(@province())
     :promises => :promises
     :scout if @skip("motions") => :scout_motions
     :scout => :scout(if @is_done() { none } else { @bill() })

@@ -37,6 +37,9 @@ test "motions can be cut short" {
 
 expect parse("scout motions tax wool") fails Misread { .. }
 
+expect parse("V d") == :void(:dunwold)
+expect parse("void dunwold now") fails Misread { message: "Too many words. Say: void TOWN" }
+
 fn sample_of(placeholder: Str) -> Text {
   match placeholder.trim_prefix("[").trim_suffix("]") {
     "TOWN" => "dunwold"

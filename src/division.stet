@@ -4,6 +4,7 @@ import ./calendar { Date }
 import ./interests { Motion, Question, Reason }
 import ./land { Province }
 import ./laws { Bill }
+import ./promises { Citation }
 
 pub const quorum = 15
 
@@ -91,6 +92,11 @@ pub fn Division.hears_host(self) -> Bool {
   claim result == not (@motion is some(motion) and motion.bill != @bill)
 
   @motion is none or @mover() is not none
+}
+
+// Whether the promise is among any member's reasons, even if their interests outweighed it.
+pub fn Division.cites(self, cited: Citation) -> Bool {
+  @ballots.any(ballot => ballot.reasons.any(reason => reason.citation() == cited))
 }
 
 pub spec fn is_carried(vote: Division) -> Bool { vote.ballots.size >= 15 and vote.ayes > vote.noes }

@@ -9,7 +9,7 @@ import ./journal { Journal }
 import ./land { Place, Province, Road }
 import ./laws { Bill, Laws }
 import ./members
-import ./promises { Book, Price, Promise, Side }
+import ./promises { Book, Citation, Price, Promise, Side }
 import ./realm { Realm, Record }
 
 const capital = Province.emberley
@@ -40,6 +40,8 @@ pub type Refusal =
   | no_petition(Province)
   | own_repeal(bill: Bill, repeal: Bill)
   | own_petition(Province)
+  | nothing_owed(Province)
+  | already_counted(Province, vote: Int)
 
 pub type Game {
   pub readonly house: Assembly,
@@ -121,8 +123,8 @@ pub type Game {
   // along roads of the map, on the paving that's in force.
   claim every method { assembly.could_ride(old @house, @house, @laws_in_force()) }
 
-  // Apart from a bargain or a winter, the book only changes when a vote pays what was promised.
-  claim every method except [bargain, adjourn] {
+  // Apart from a bargain, a void or a winter, the book only changes when a vote pays a promise.
+  claim every method except [bargain, void, adjourn] {
     match new_vote(old self, self) {
       some(vote) => @book.entries == (old @book.entries).map(
         promise => promise.after_vote(newly_heard(old self, self), new_law(old self, self))
@@ -512,6 +514,19 @@ pub fn Game.bargain(
   }
 
   @book.record(Promise { year: @year(), province, pledged, bill, side, price })
+}
+
+// Takes back this year's bargain with the province. Winter has settled any earlier one.
+pub fn Game.void(edit self, province: Province) {
+  if @book.made_to(province, @year())?.status != :owed { fail Refusal.nothing_owed(province) }
+  cited = Citation { province, year: @year() }
+
+  // Every vote has to stay explained by recorded promises.
+  if @journal.divisions.find_where(vote => vote.cites(cited)) is some(at) {
+    fail Refusal.already_counted(province, at + 1)
+  }
+
+  @book.strike_out(cited)
 }
 
 // How the house would vote at this moment.

@@ -45,6 +45,10 @@ pub fn Reason.weight(self, bill: Bill) -> Int {
   }
 }
 
+pub fn Reason.citation(self) -> Citation? {
+  if self is :pledge(cited, _) | :grudge(cited) { cited } else { none }
+}
+
 table supplier(trade: Trade) -> Trade {
   :grain => :wine
   :wool  => :grain

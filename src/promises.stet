@@ -44,8 +44,8 @@ pub type Book { pub readonly entries: List<Promise> = [] }
     every earlier, first in @entries { earlier == later or first.citation() != second.citation() }
   }
 
-  // No promise is ever lost or reworded, and one that's kept or broken stays so.
-  claim every method {
+  // Unless it's struck out, no promise is lost or reworded, and one that's kept or broken stays so.
+  claim every method except [strike_out] {
     @entries.size >= old @entries.size and every at, before in old @entries {
       @entries[at] == Promise { ..before, status: @entries[at].status }
         and (before.status == :owed or @entries[at].status == before.status)
@@ -60,13 +60,15 @@ pub fn Book.record(edit self, take promise: Promise) {
   @entries.push(promise)
 }
 
+pub fn Book.strike_out(edit self, cited: Citation) { _ = @entries.remove(@number_of(cited) - 1) }
+
 pub fn Book.made_to(self, province: Province, year: Int) -> read Promise? {
   @entries.first_where(promise => promise.province == province and promise.year == year)
 }
 
 pub fn Book.number_of(self, cited: Citation) -> Int {
   at = @entries.find_where(promise => promise.citation() == cited)
-    else panic("a promise that a vote cites stays in the book")
+    else panic("only a promise in the book is cited")
   at + 1
 }
 

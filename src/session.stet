@@ -64,6 +64,10 @@ fn Session.obey(edit self, command: Command) -> Text {
       bargains.entry(@game.book.entries.size, @game)
         + "Today's count to {bill.title()}: {votes.forecast(bill, @game)}.\n"
     }
+    :void(province) => {
+      @game.void(province)
+      "Your promise to {province.title} is struck from the book.\n" + votes.agenda(@game)
+    }
     :promises => bargains.book(@game)
     :sit => @sit() + @end_turn()
     :bills => votes.bills(@game)

@@ -58,7 +58,9 @@ pub fn rules() -> Text {
       PROMISES. Once a year you may offer each province a visit, or the law that it has petitioned
       for. Its members who are present then pledge for or against a bill, which is a strong reason,
       though not always enough. They won't pledge against their own petition. If you haven't paid by
-      winter, they hold it against every bill next year, except a host's motion.
+      winter, they hold it against every bill next year, except a host's motion. You may void a
+      promise that you still owe, at no cost, until its pledges have been counted in a vote. That
+      frees its members, and the province may bargain again.
       """,
     """
       LOYALTY. A host is heard by a vote on its motion, won or lost, or by any vote while it has no
@@ -112,6 +114,9 @@ pub fn refusal(reason: Refusal, game: Game) -> Text {
     :own_repeal(bill, repeal) =>
       "The house can't both {bill.title()} and {repeal.title()} in one year."
     :own_petition(province) => "{province.title} won't pledge against its own petition."
+    :nothing_owed(province) => "You owe {province.title} nothing."
+    :already_counted(province, vote) =>
+      "{province.title}'s pledges were counted in vote {vote}, so your promise stands."
     :no_quorum => "No vote can be held: {company.attendance(game.house)}."
   })
 }
