@@ -389,9 +389,52 @@ fn audit_record(edit play: Session, edit spring: Game) {
   spring = copy play.game
 }
 
+// A row of the printed book, from its year on.
+fn unnumbered(entry: Str) -> Text { entry.cut(',').1 else panic("not a promise") }
+
+fn printed_promises(edit play: Session) -> List<Text> {
+  ask(edit play, "promises").filter(row => row.starts_with("Promise ")).map(row => unnumbered(row))
+}
+
+// What `why` says of a vote, with each promise's terms in place of its number, which may change.
+fn explanation(edit play: Session, vote: Int) -> Text {
+  var text = ask(edit play, "why {vote}").join("\n")
+  for at, entry in printed_promises(edit play) {
+    text = text.replace("promise {at + 1} (", "promise of{entry.cut_last(' ').0} (")
+  }
+
+  text
+}
+
+// Voids a promise if it can, and checks the answer against the printed book and votes.
+fn audit_void(edit play: Session, town: Str) {
+  before = play.game
+  var book = printed_promises(edit play)
+  at = book.find_where(row => row.contains(" of {town} pledged") and row.ends_with("OWED.")) else {
+    expect ask(edit play, "void {town}") == ["You owe {town} nothing."] and play.game == before
+    return
+  }
+
+  for vote in 1..=before.journal.divisions.size {
+    if ask(edit play, "why {vote}").any(row => row.contains("promise {at + 1} (")) {
+      expect ask(edit play, "void {town}")
+        == ["{town}'s pledges were counted in vote {vote}, so your promise stands."]
+      expect play.game == before
+      return
+    }
+  }
+
+  (news, some(agenda)) = play.answer("void {town}").cut('\n') else panic("one line")
+  expect news == "Your promise to {town} is struck from the book."
+  expect agenda.contains("business") and play.answer("look").ends_with(agenda)
+  _ = book.remove(at)
+  expect printed_promises(edit play) == book
+  _ = audit_book(edit play)
+}
+
 // Returns how many votes were held. A random Speaker may never find a quorum.
 fn audit_game(seed: Int) -> Int {
-  var play = Session(seed), rng = random.new(seed), explained = List<List<Text>>()
+  var play = Session(seed), rng = random.new(seed), explained = List<Text>()
   var spring = copy play.game
   while play.game.ending() is none {
     _ = audit_roll(edit play)
@@ -407,6 +450,10 @@ fn audit_game(seed: Int) -> Int {
     }
 
     if play.game.ending() is not none { break }
+    if rng.chance(0.1) and rng.choice(play.game.book.entries.last_items(3)) is some(promise) {
+      audit_void(edit play, promise.province.title)
+    }
+
     audit_business(edit play)
 
     // A motion with nothing before it is sometimes left waiting.
@@ -416,14 +463,14 @@ fn audit_game(seed: Int) -> Int {
     }
 
     while explained.size < play.game.journal.divisions.size {
-      explained.push(ask(edit play, "why {explained.size + 1}"))
+      explained.push(explanation(edit play, explained.size + 1))
     }
 
     audit_record(edit play, edit spring)
   }
 
   // Years later, each vote is still explained as it was on the day.
-  for at, why in explained { expect ask(edit play, "why {at + 1}") == why }
+  for at, why in explained { expect explanation(edit play, at + 1) == why }
   explained.size
 }
 
