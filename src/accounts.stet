@@ -86,6 +86,7 @@ pub fn reckon(province: Province, before: Loyalty, year: Treatment, laws: Laws) 
   claim result.paid == if result.obeys { result.due } else { 0 }
   claim result.cites(:petition) == year.is_petition_granted
   claim result.points_for(:neglected) == -8 * year.years_unheard
+  claim result.cites(:broken) == year.is_promise_broken
 
   found = shifts(province, is_obedient(before), year, laws)
   loyalty = (before + found.sum(shift => shift.points)).clamp(0, 100)

@@ -96,6 +96,12 @@ pub fn Division.hears_host(self) -> Bool {
 
 // Whether the promise is among any member's reasons, even if their interests outweighed it.
 pub fn Division.cites(self, cited: Citation) -> Bool {
+  claim result == any ballot in @ballots {
+    any reason in ballot.reasons {
+      reason is :pledge(named, _) | :grudge(named) and named == cited
+    }
+  }
+
   @ballots.any(ballot => ballot.reasons.any(reason => reason.citation() == cited))
 }
 

@@ -67,14 +67,17 @@ pub type Game {
       and (not vote.hears_host() or vote.date.year <= @journal.year_last_heard(vote.host))
   }
 
+  // Every promise that a vote has counted is still in the book.
+  claim every vote in @journal.divisions { rests_on(vote, @book) }
+
   // While the host has a motion, nothing but a vote on it hears anyone, or keeps any visit.
   claim every method {
     if old @motion() is some(motion) and new_vote(old self, self)?.bill != motion.bill {
       (every town: Province {
         @journal.year_last_heard(town) == (old @journal).year_last_heard(town)
       })
-        and every at, promise in old @book.entries {
-          promise.price != :visit or promise.status == :kept or @book.entries[at].status != :kept
+        and every promise in @book.entries {
+          promise.price != :visit or promise.status != :kept or (old @book.entries).has(promise)
         }
     }
   }
@@ -165,6 +168,12 @@ pub type Game {
   claim every pub method except [adjourn] {
     if fails { identical(self, old self) }
   }
+
+spec fn rests_on(vote: Division, book: Book) -> Bool {
+  every cited: Citation {
+    if vote.cites(cited) { book.has(cited) }
+  }
+}
 
 // The vote that a move recorded, if it held one.
 spec fn new_vote(before: Game, after: Game) -> Division? {
@@ -518,6 +527,23 @@ pub fn Game.bargain(
 
 // Takes back this year's bargain with the province. Winter has settled any earlier one.
 pub fn Game.void(edit self, province: Province) {
+  spec this_years = Citation { province, year: old @year() }
+  claim succeeds
+    == old (@book.entries.any(
+      promise => promise.citation() == this_years and promise.status == :owed
+    ) and @journal.divisions.all(vote => not vote.cites(this_years)))
+
+  // Just that promise goes. The others keep their order, and nothing else in the game changes.
+  claim if succeeds {
+    (old @book.entries).find_where(promise => promise.citation() == this_years) is some(at)
+      and @book.entries == (old @book.entries)[..at] + (old @book.entries)[at + 1..]
+  }
+
+  claim identical(self, Game { ..old self, book: @book })
+
+  // Nothing is left to sway a vote, to be broken at winter or to bar another bargain.
+  claim if succeeds { not @book.has(this_years) }
+
   if @book.made_to(province, @year())?.status != :owed { fail Refusal.nothing_owed(province) }
   cited = Citation { province, year: @year() }
 
@@ -531,6 +557,8 @@ pub fn Game.void(edit self, province: Province) {
 
 // How the house would vote at this moment.
 pub fn Game.count(self, bill: Bill) -> Division {
+  claim rests_on(result, @book)
+
   Division(@house, Question {
     bill,
     motion: @motion(),
@@ -582,7 +610,7 @@ pub fn Game.adjourn(edit self) {
   claim @records.last() is some(record)
     and @records == old @records + [record]
     and record.year == old @year()
-    and realm.is_true_record(record, old @realm, @realm, @journal)
+    and realm.is_true_record(record, old @realm, @realm, @journal, @book)
   claim @ending() is not none or (@year() == old @year() + 1 and @house.date.day == 1)
 
   @book.close_year()

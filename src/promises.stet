@@ -54,13 +54,22 @@ pub type Book { pub readonly entries: List<Promise> = [] }
 
 pub fn Book.new() -> Book { Book {} }
 
+pub spec fn Book.has(self, cited: Citation) -> Bool {
+  any promise in @entries { promise.citation() == cited }
+}
+
 pub fn Book.record(edit self, take promise: Promise) {
   require @made_to(promise.province, promise.year) is none
 
   @entries.push(promise)
 }
 
-pub fn Book.strike_out(edit self, cited: Citation) { _ = @entries.remove(@number_of(cited) - 1) }
+pub fn Book.strike_out(edit self, cited: Citation) {
+  spec at = (old self).number_of(cited) - 1
+  claim @entries == (old @entries)[..at] + (old @entries)[at + 1..]
+
+  _ = @entries.remove(@number_of(cited) - 1)
+}
 
 pub fn Book.made_to(self, province: Province, year: Int) -> read Promise? {
   @entries.first_where(promise => promise.province == province and promise.year == year)
@@ -75,6 +84,7 @@ pub fn Book.number_of(self, cited: Citation) -> Int {
 // Marks the promises that a vote has fulfilled, by whom it heard or by what it passed.
 pub fn Book.note_vote(edit self, heard: Province?, passed: Bill?) {
   claim @entries == (old @entries).map(promise => promise.after_vote(heard, passed))
+  claim every cited: Citation { @has(cited) == (old self).has(cited) }
 
   for edit promise in @entries {
     is_paid = match promise.price {

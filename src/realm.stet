@@ -119,7 +119,14 @@ fn Realm.account(self, province: Province, year: Int, journal: Journal, book: Bo
 
 // The record tells the truth about who obeys, and only they pay. It credits a petition just when
 // that very bill was carried in its year, and charges 8 for each year since a province was heard.
-pub spec fn is_true_record(record: Record, before: Realm, after: Realm, journal: Journal) -> Bool {
+// It charges for a broken promise just when the book has one, made to that province in that year.
+pub spec fn is_true_record(
+  record: Record,
+  before: Realm,
+  after: Realm,
+  journal: Journal,
+  book: Book,
+) -> Bool {
   record.laws == journal.laws
     and record.treasury == after.treasury
     and after.treasury == before.treasury + record.accounts.sum(account => account.paid)
@@ -135,11 +142,14 @@ pub spec fn is_true_record(record: Record, before: Realm, after: Realm, journal:
         and account.cites(:petition)
           == (standing.petition is some(bill) and journal.has_carried(bill, record.year))
         and account.points_for(:neglected) == -8 * (record.year - journal.year_last_heard(province))
+        and account.cites(:broken) == any promise in book.entries {
+          (promise.province, promise.year, promise.status) == (province, record.year, :broken)
+        }
     }
 }
 
 pub fn Realm.close_year(edit self, year: Int, journal: Journal, book: Book) -> Record {
-  claim result.year == year and is_true_record(result, old self, self, journal)
+  claim result.year == year and is_true_record(result, old self, self, journal, book)
 
   reckoned = Province.all.map(province => @account(province, year, journal, book))
   for at, edit standing in @standings {
