@@ -33,6 +33,10 @@ waits down each road:
     Dunwold    gallop  3     none
     Fenmarch   trot    3     open Fenmarch         would pass 8-7
 
+`void dunwold` takes back the promise that you owe Dunwold, from any town and at no cost. Its members
+are free of their pledges, and it may bargain again that year. But once a vote has counted those
+pledges, the promise stands, since the book has to explain that vote.
+
 `help` lists the commands, `rules` explains the game, and `map` shows who is about to defy you.
 
 ## What's proved
@@ -81,15 +85,22 @@ how an answer is printed.
 
 **Promises**
 - A bargain pledges just the province's members who are present. It's struck just when some are,
-  it's the province's first this year, the law, the days and the money allow a vote on each bill in
-  it, it isn't against the province's own petition, and neither of the next two rules bars its
-  price.
+  the book has no promise to that province this year, the law, the days and the money allow a vote
+  on each bill in it, it isn't against the province's own petition, and neither of the next two
+  rules bars its price.
 - A visit can't be promised to the host, to a town that's been heard this year, or to one that the
   quickest gallops found wouldn't reach by day 59. Finding whether it has been heard, and finding
   those gallops, are only tested.
 - A law can't be promised if it would undo the bill that it buys pledges for.
 - A promise is kept just when a vote makes the promised town heard, or carries the promised law.
-  One that's still owed at winter is broken. None is lost or reworded, or changes again after that.
+  One that's still owed at winter is broken. None changes again after that, or is ever reworded, and
+  none is lost unless it's voided.
+- A province's promise of this year can be voided just when it's still owed, and no vote has counted
+  it among a member's reasons. Every promise that a vote has counted stays in the book. That `why`
+  gives it the right number is only tested.
+- A `void` removes just that promise. The others keep their terms, their status and their order, and
+  nothing else in the game changes. Only promises in the book sway a vote or are charged at winter,
+  so a voided one does neither.
 
 **The year**
 - Loyalty changes only at winter. The record then marks as defiant just the provinces whose loyalty
@@ -99,6 +110,7 @@ how an answer is printed.
   staple or open its pasture. It goes without only if none is left. That each of them can come up in
   the draw is only tested.
 - A petition stands until winter, and the record credits it just when it was carried that year.
+- The record cites a broken promise just when the book has one, made to that province that year.
 - The record charges a province 8 for each year since it was last heard. Finding that year, adding
   the charge to its loyalty, and the rest of how loyalty and dues are reckoned are only tested.
 - The realm dissolves just when five or more provinces are defiant. Otherwise the game ends with
