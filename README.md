@@ -40,12 +40,14 @@ pledges, the promise stands, since the book has to explain that vote.
 `help` lists the commands, `rules` explains the game, and `map` shows who is about to defy you.
 
 ## What's proved
-These hold for the game's own records, in every game. No proof covers what a command is read as, or
-how an answer is printed.
+These hold for the game's own records, in every game. They rest on a few jobs that are only tested:
+- Reading a command, making the move that it names, and printing the answer.
+- Setting up a new game, and bringing on winter after day 60.
+- Starting every province unheard each spring.
 
 **Votes and laws**
-- A vote is cast by just the members who are with the Speaker, once each, and its ayes, noes and
-  abstentions match its roll.
+- A vote is cast by just the members who are present, once each, and its ayes, noes and abstentions
+  match its roll. A member who's only in town for the harvest, or on the way home, isn't present.
 - Each member votes the way that their recorded reasons add up. Those are just the interests,
   petition, pledge and broken promise that are true of that member on the day, and each counts
   once. A broken promise doesn't count on a motion. What a reason weighs, such as a pledge for or
@@ -61,12 +63,13 @@ how an answer is printed.
 **Motions**
 - The host has a motion just while it's unheard this year, one of its members is present, and its
   petition could be moved and paid for. The motion is that petition, and the first such member on
-  the roll moves it. That every province starts each year unheard is only tested.
+  the roll moves it.
 - The motion stands last in the order of business, unless the Speaker has moved that bill too, and
   it's still there after any `drop`. The rules above for votes and laws hold for it as for any bill.
 - A host is heard just by a vote on its motion, or by a vote that's taken while it has none. While
   it has one, nothing else makes any town heard, or keeps any promised visit.
-- No province has its motion put more than once in a year.
+- No province has its motion put more than once in a year. If it's lost, the Speaker can still move
+  the same bill.
 
 **Travel**
 - In any move, each member makes one day's ride for each day that passes. It follows one road of the
@@ -76,22 +79,26 @@ how an answer is printed.
   tired horse slows, and how many days the Speaker's own ride takes, are only tested.
 - Parliament waits, sits and winters in the town where it stands. That a ride ends in the town that
   was named is only tested.
-- Paving works just while both of its ends obey, and fences while their province does.
+- Paving speeds members just while both of its ends obey. Fences slow a horse's mending just while
+  their province obeys.
 - Each day, all but merchants are away if it's their harvest, and a defiant province's members
   attend only if parliament is bound for their town. From the day that it arrives there, only the
-  harvest keeps that town's members from attending or riding to it.
+  harvest keeps that town's members from attending or riding to it. That each harvest falls on the
+  days that the map shows is only tested.
 - Each night outside a recess, the host gives up a ration for each member present, while it has
-  any. No other province does. That a recess runs just from adjourning to spring is only tested.
+  any. No other province does. Which province is the host on a road, and that a recess runs just
+  from adjourning to spring, are only tested.
 
 **Promises**
-- A bargain pledges just the province's members who are present. It's struck just when some are,
-  the book has no promise to that province this year, the law, the days and the money allow a vote
-  on each bill in it, it isn't against the province's own petition, and neither of the next two
-  rules bars its price.
-- A visit can't be promised to the host, to a town that's been heard this year, or to one that the
-  quickest gallops found wouldn't reach by day 59. Finding whether it has been heard, and finding
-  those gallops, are only tested.
-- A law can't be promised if it would undo the bill that it buys pledges for.
+- A bargain pledges just the province's members who are present. It's struck just when all of these
+  hold:
+  - One of them is present, and the book has no promise to that province this year.
+  - The law, the days and the money allow a vote on the bill, and on any law that's promised. Each
+    is judged by itself, so there may not be the days or the money for both.
+  - The pledges aren't against the province's own petition.
+  - A promised law is the province's petition, and wouldn't undo a bill that it buys pledges for.
+  - A promised visit is to a town that isn't the host, hasn't been heard this year, and could be
+    reached by day 59. Finding the quickest gallops there is only tested.
 - A promise is kept just when a vote makes the promised town heard, or carries the promised law.
   One that's still owed at winter is broken. None changes again after that, or is ever reworded, and
   none is lost unless it's voided.
@@ -111,8 +118,8 @@ how an answer is printed.
   the draw is only tested.
 - A petition stands until winter, and the record credits it just when it was carried that year.
 - The record cites a broken promise just when the book has one, made to that province that year.
-- The record charges a province 8 for each year since it was last heard. Finding that year, adding
-  the charge to its loyalty, and the rest of how loyalty and dues are reckoned are only tested.
+- The record charges a province 8 for each year since it was last heard. Adding that charge to its
+  loyalty, and the rest of how loyalty and dues are reckoned, are only tested.
 - The realm dissolves just when five or more provinces are defiant. Otherwise the game ends with
   the fifth record, and the Hall is built just when there are 700 crowns or more. After the end,
   nothing that's typed changes the game.
