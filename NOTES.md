@@ -1,9 +1,7 @@
 # Notes
 
 ## Open questions
-- Should a promise be voidable once its pledges have been counted in a vote? The ticket makes no
-  exception, but that vote would then rest on a promise that isn't recorded, against rule 3. The
-  Speaker could also buy any vote and never pay. So here that `void` is refused.
+None.
 
 ## Rules that must always hold
 1. Only members who are with the parliament vote, and each of them is counted once.
@@ -12,8 +10,8 @@
 4. Members move only along roads on the map, and no farther in a day than their horses can go.
 5. Each tally matches its roll exactly.
 6. The yearly record names just the provinces that have stopped obeying, and they pay no tax.
-7. I never promise a visit that I couldn't then make in time, nor the repeal of a bill that I'm
-   buying pledges for.
+7. I never promise a visit that I couldn't then make in time, nor the repeal of a bill that the
+   same bargain buys pledges for.
 8. A refused offer changes nothing.
 9. Where the roll says a member is, and why, is true that day.
 10. While a host has a motion, I can't withdraw it, and no vote on anything else makes that host
@@ -74,7 +72,7 @@ The game's `rules` command gives the main ones. A player may also notice these.
 - A visit is also refused if the quickest series of gallops, begun that day, wouldn't arrive by
   day 59. Each ride takes whole days, on the paving then in force. A quorum is the Speaker's risk.
 - Nobody bargains on the last day, or for or with a road that the treasury can't pay for.
-- Each price is judged by itself, and overpromising is the Speaker's own risk.
+- Each bargain is judged by itself. Separate ones that can't all be kept are the Speaker's own risk.
 - An offer is for its bill unless it says "against". Either way it's the province's one bargain of
   the year, unless it's voided. Pledges against a bill may be bought with its repeal, but no
   province pledges against its own petition.
