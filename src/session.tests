@@ -583,3 +583,35 @@ test "a past vote names the same promise after that has moved up a number" {
       .replace("\n    ", " ")
     == why.replace("promise 2", "promise 1")
 }
+
+const pause = "The order of business has changed, so the sitting pauses. Say sit to go on.\n"
+
+test "a sitting pauses before a bill that would now pass, in time to bargain against it" {
+  var session = Session(1)
+  motion = "pave Dunwold-Goldcombe, moved by Gascon"
+  expect business(session.play("ride dunwold; ride goldcombe; move tax cargo"))[1]
+    == "2. {motion}: would fail 6-7"
+  sitting = session.play("sit")
+  expect sitting.ends_with("\n\n{pause}\n{session.play("look")}")
+  expect session.game.house.date.day == 12 and session.game.realm.treasury == 40
+  expect business(sitting) == ["1. {motion}: would pass 8-7"]
+  expect votes_in(session.play("offer dunwold visit against pave dunwold-goldcombe; sit")) == [
+    "Vote 2, at Goldcombe, year 1, day 12: pave Dunwold-Goldcombe",
+    "  Moved by Gascon.",
+    "  LOST 4-11, with 19 present.",
+  ]
+}
+
+test "a sitting pauses before a bill that would now fail, and the next sit takes it" {
+  var session = Session(1)
+  motion = "pave Emberley-Fenmarch, moved by Eames"
+  expect business(session.play("ride brackmoor gallop; ride emberley; move tax wool"))[1]
+    == "2. {motion}: would pass 9-8"
+  sitting = session.play("sit")
+  expect sitting.contains(pause) and business(sitting) == ["1. {motion}: would fail 9-10"]
+  expect votes_in(session.play("sit")) == [
+    "Vote 2, at Emberley, year 1, day 10: pave Emberley-Fenmarch",
+    "  Moved by Eames.",
+    "  LOST 9-10, with 24 present.",
+  ]
+}
