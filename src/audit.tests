@@ -300,6 +300,7 @@ fn audit_vote(edit play: Session, rows: [Text], edit game: Game) -> List<Text> {
 fn audit_sitting(edit play: Session, bill: Str) {
   present = audit_roll(edit play)
   forecast = audit_forecast(edit play, bill)
+  (listed, held) = (business_rows(edit play), play.game.journal.divisions.size)
   var game = copy play.game
   sitting = ask(edit play, "sit")
   if not sitting[0].starts_with("Vote") {
@@ -318,6 +319,11 @@ fn audit_sitting(edit play: Session, bill: Str) {
 
   for at in 1..sitting.size {
     if sitting[at].starts_with("Vote") { _ = audit_vote(edit play, sitting[at..], edit game) }
+  }
+
+  for vote in game.journal.divisions[held..] {
+    row = listed.first_where(line => line.contains(". {vote.bill.title()}")) else continue
+    expect row.contains(if vote.ayes > vote.noes { ": would pass " } else { ": would fail " })
   }
 
   // The sitting printed every vote that it held, and stopped only when no more could be.
@@ -476,6 +482,23 @@ fn audit_game(seed: Int) -> Int {
 
 test "every printed tally, reason and record stands up" {
   expect List.filled_by(50, seed => audit_game(seed)).sum() >= 300
+}
+
+// Moves several bills at each stop, so that the house has time to change under them.
+test "long sittings go as the order of business said" {
+  seed = each(0..12)
+  var play = Session(seed), rng = random.new(seed)
+  bills = laws.all_bills()
+  while play.game.year() <= 2 and play.game.ending() is none {
+    for _ in 0..3 {
+      _ = ask(edit play, "move {bills[rng.below(bills.size)].title()}")
+    }
+
+    if play.game.business().first() is some(bill) { audit_sitting(edit play, bill.title()) }
+    towns = play.game.host().neighbors()
+    _ = ask(edit play, "ride {towns[rng.below(towns.size)].title} {Pace.all[rng.below(3)].name}")
+    if play.game.house.date.days_left() < 3 { _ = ask(edit play, "adjourn") }
+  }
 }
 
 test "no line of nonsense upsets the game" (verb: commands.Verb, rest: Text) {

@@ -12,6 +12,14 @@ import ./views/scouts
 import ./views/votes
 
 pub type Session { pub readonly game: Game, pub readonly has_quit: Bool = false }
+  // No bill is carried or lost against its forecast, as that stood when the line was typed.
+  claim every pub method { goes_as_forecast(old @game, @game) }
+
+spec fn goes_as_forecast(before: Game, after: Game) -> Bool {
+  every at, vote in after.journal.divisions {
+    at < before.journal.divisions.size or vote.outcome() == before.count(vote.bill).outcome()
+  }
+}
 
 pub fn Session.new(seed: Int) -> Session { Session { game: Game(seed) } }
 
