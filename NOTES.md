@@ -22,6 +22,8 @@ None.
 13. A voided promise sways no later vote, and costs me nothing at winter.
 14. Voiding one promise changes the terms of no other, nor whether it's owed, kept or broken.
 15. A `void` that's refused changes nothing.
+16. No bill is carried or lost against what the order of business said of it when I last said `sit`.
+17. A pause changes no vote if I say `sit` again at once.
 
 ## Other rules
 The game's `rules` command gives the main ones. A player may also notice these.
@@ -30,7 +32,7 @@ The game's `rules` command gives the main ones. A player may also notice these.
 - There are no saved games, and the program touches no file.
 - The required attendance is a fixed quorum, and members who abstain count toward it.
 - A vote is taken on the first of its two days. A bill that lacks a quorum, the money or the days
-  isn't put: the sitting stops there, and no time is lost.
+  isn't put: the sitting stops there, with no word of a pause, and no time is lost.
 - A ride goes to a neighboring town, and is refused if winter would come first.
 - Anyone who comes to a town spends the night there. The Speaker's own horse never tires.
 - The homely set out for a town up to 27 leagues from home, and the others up to 42. The homely then

@@ -33,6 +33,9 @@ waits down each road:
     Dunwold    gallop  3     none
     Fenmarch   trot    3     open Fenmarch         would pass 8-7
 
+Members come and go between votes. So a sitting pauses before a bill that would now pass, but would
+have failed when you said `sit`, or the reverse. No time is lost: bargain if you like, and `sit` again.
+
 `void dunwold` takes back the promise that you owe Dunwold, from any town and at no cost. Its members
 are free of their pledges, and it may bargain again that year. But once a vote has counted those
 pledges, the promise stands, since the book has to explain that vote.
@@ -53,6 +56,8 @@ These hold for the game's own records, in every game. They rest on a few jobs th
   once. A broken promise doesn't count on a motion. What a reason weighs, such as a pledge for or
   against, and which trade buys from which, are only tested.
 - The first bill is put to a vote just when there are 15 present, two days left and the money for it.
+- No bill is carried or lost against its forecast, as that stood when you last said `sit`. That a
+  sitting pauses for nothing else, and that a pause changes no vote, are only tested.
 - A bill with at least 15 present and more ayes than noes changes just the law that it names.
   Nothing else changes a law.
 - A bill can be moved just when it would change the law, and neither it nor its repeal has passed

@@ -2,7 +2,7 @@
 // would. The proofs stop at the game's records, and this covers the way from there to the screen.
 import random
 import ./accounts { Cause }
-import ./division { Ballot }
+import ./division { Ballot, Division }
 import ./game { Game }
 import ./horses { Pace }
 import ./land { Province }
@@ -296,6 +296,12 @@ fn audit_vote(edit play: Session, rows: [Text], edit game: Game) -> List<Text> {
   copy ballots
 }
 
+// Whether the vote has the fate that this printed order of business gave its bill.
+fn goes_as_listed(vote: Division, listed: [Text]) -> Bool {
+  row = listed.first_where(line => line.contains(". {vote.bill.title()}")) else panic("not listed")
+  row.contains(if vote.ayes > vote.noes { ": would pass " } else { ": would fail " })
+}
+
 // Sits, with this bill first in the order of business.
 fn audit_sitting(edit play: Session, bill: Str) {
   present = audit_roll(edit play)
@@ -321,15 +327,28 @@ fn audit_sitting(edit play: Session, bill: Str) {
     if sitting[at].starts_with("Vote") { _ = audit_vote(edit play, sitting[at..], edit game) }
   }
 
-  for vote in game.journal.divisions[held..] {
-    row = listed.first_where(line => line.contains(". {vote.bill.title()}")) else continue
-    expect row.contains(if vote.ayes > vote.noes { ": would pass " } else { ": would fail " })
-  }
+  for vote in game.journal.divisions[held..] { expect goes_as_listed(vote, listed) }
 
-  // The sitting printed every vote that it held, and stopped only when no more could be.
+  // The sitting printed every vote that it held.
   expect play.game.journal == game.journal
   expect ask(edit play, "why") == ask(edit play, "why {game.journal.divisions.size}")
-  expect game.hold_vote() fails _
+
+  // It stopped only when no more could be, or else paused before a bill whose fate had turned.
+  is_paused = sitting.any(row => row.contains("the sitting pauses"))
+  var unpaused = copy game
+  unpaused.hold_vote() catch _ {
+    expect not is_paused
+    return
+  }
+
+  at = game.journal.divisions.size
+  expect is_paused and not goes_as_listed(unpaused.journal.divisions[at], listed)
+
+  // The pause changed nothing, and sitting again holds the very vote that it put off.
+  expect play.game == game
+  var resumed = copy play
+  _ = resumed.answer("sit")
+  expect resumed.game.journal.divisions[at] == unpaused.journal.divisions[at]
 }
 
 // Checks that adjourning now would charge parliament with just what's gone from the barns.

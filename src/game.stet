@@ -31,6 +31,7 @@ pub type Refusal =
   | hosts_motion
   | no_business
   | no_quorum
+  | fate_has_turned
   | too_dear(Bill)
   | too_late_to_bargain
   | nobody_from(Province)
@@ -569,6 +570,16 @@ pub fn Game.count(self, bill: Bill) -> Division {
   })
 }
 
+// How the first bill would fare at this moment, if it can be put.
+pub fn Game.next_vote(self) -> Division {
+  bill = @business().first() else fail Refusal.no_business
+  @check_time_for(days_per_vote)
+  if not @can_afford(bill) { fail Refusal.too_dear(bill) }
+  vote = @count(bill)
+  if vote.outcome() == :no_quorum { fail Refusal.no_quorum }
+  vote
+}
+
 // Puts the first bill to those who are here now, and then lets the days of the sitting pass.
 pub fn Game.hold_vote(edit self) {
   // The vote is held just when there's a bill, and the days, the money and a quorum for it.
@@ -582,13 +593,12 @@ pub fn Game.hold_vote(edit self) {
     new_vote(old self, self) is some(held) and held.bill == old @business().first()
   }
 
-  bill = @business().first() else fail Refusal.no_business
-  @check_time_for(days_per_vote)
-  if not @can_afford(bill) { fail Refusal.too_dear(bill) }
-  vote = @count(bill)
-  outcome = vote.outcome()
-  if outcome == :no_quorum { fail Refusal.no_quorum }
+  claim if succeeds {
+    @journal.divisions == old (@journal.divisions + [@next_vote()])
+  }
 
+  vote = @next_vote()
+  (bill, outcome) = (vote.bill, vote.outcome())
   heard = if vote.hears_host() { @host() } else { none }
   @journal.enter(vote)
   @book.note_vote(heard, if outcome == :carried { bill } else { none })

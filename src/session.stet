@@ -110,17 +110,28 @@ fn Session.pass_time(edit self, move: fn(edit Game) fails Refusal) -> Text {
   company.comings_and_goings(before, @game.house)
 }
 
-fn Session.hold_vote(edit self) -> Text {
+// Holds the next vote, unless it would have gone the other way as the sitting opened.
+fn Session.hold_vote(edit self, opening: Game) -> Text {
+  claim if goes_as_forecast(opening, old @game) { goes_as_forecast(opening, @game) }
+
+  vote = @game.next_vote()
+  if vote.outcome() != opening.count(vote.bill).outcome() { fail Refusal.fate_has_turned }
   news = @pass_time((edit game) => game.hold_vote())
   votes.roll_call(@game.journal.divisions.size, @game)
     + if news.is_empty() { news } else { "While the clerks write it up:\n{news}" }
 }
 
-// Takes the bills in order, until one can't be put. That one and the rest stay for another day.
+// Takes the bills in order, until one can't be put or its fate has turned. That one and the rest
+// wait for the next sitting.
 fn Session.sit(edit self) -> Text {
-  var text = @hold_vote()
+  claim goes_as_forecast(old @game, @game)
+
+  opening = @game
+  var text = @hold_vote(opening)
   while not @game.business().is_empty() and not @game.house.date.is_winter() {
-    next = @hold_vote() catch reason { return "{text}\n{guide.refusal(reason, @game)}" }
+    invariant goes_as_forecast(opening, @game)
+
+    next = @hold_vote(opening) catch reason { return "{text}\n{guide.refusal(reason, @game)}" }
     text += "\n{next}"
   }
 

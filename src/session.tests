@@ -615,3 +615,24 @@ test "a sitting pauses before a bill that would now fail, and the next sit takes
     "  LOST 9-10, with 24 present.",
   ]
 }
+
+test "a changed margin alone doesn't pause a sitting" {
+  var session = Session(1)
+  expect business(session.play("ride brackmoor; move tax cargo"))[1].ends_with("would fail 7-9")
+  sitting = session.play("sit")
+  expect votes_in(sitting).last() == "  LOST 8-9, with 21 present." and not sitting.contains(pause)
+}
+
+test "a later bill that can't be put is refused as such, even if its majority has turned" {
+  (moves, before, refusal, after) = each(
+    ("wait 12; move tax grain", "would pass 8-4", "No vote can be held", "no quorum, 6-3"),
+    ("wait 12; move tax wool; move pave e b", "would fail 6-6", "No vote can be held", "5-4"),
+    ("sit; ride b; move pave e b; move pave e d", "would pass 7-6", "costs 20", "too dear, 7-7"),
+  )
+
+  var session = Session(1)
+  expect business(session.play(moves))[1].ends_with(before)
+  sitting = session.play("sit")
+  expect sitting.contains(refusal) and not sitting.contains(pause)
+  expect business(sitting)[0].ends_with(after)
+}

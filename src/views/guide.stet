@@ -42,7 +42,9 @@ pub fn rules() -> Text {
     """
       VOTES. A vote needs {quorum} present, and a tie is lost. Each member adds up their reasons, and
       abstains if they come to 0. Members come and go between votes, so the order matters. A bill that
-      fails can be moved again, but one that passes settles its subject until spring.
+      fails can be moved again, but one that passes settles its subject until spring. A sitting pauses
+      before a bill that would now pass, but would have failed when you said sit, or the reverse. No
+      time is lost, and you may bargain before you say sit again.
       """,
     """
       MOTIONS. A host that's unheard this year moves its own petition, if one of its members is present
@@ -82,6 +84,7 @@ pub fn help() -> Text {
     A BILL is tax TRADE, ease TRADE, enclose TOWN, open TOWN or pave TOWN-TOWN.
     A PRICE is visit or petition: you promise to hear that town, or to pass it.
     Say against in place of for, to buy pledges that oppose the bill.
+    A sitting pauses if a later bill's fate has turned. Say sit to go on.
     Say scout motions, to see the motion that waits at the end of each ride.
     Any word can be cut short: "ri d g" rides to Dunwold at a gallop.
 
@@ -118,5 +121,7 @@ pub fn refusal(reason: Refusal, game: Game) -> Text {
     :already_counted(province, vote) =>
       "{province.title}'s pledges were counted in vote {vote}, so your promise stands."
     :no_quorum => "No vote can be held: {company.attendance(game.house)}."
+    :fate_has_turned =>
+      "The order of business has changed, so the sitting pauses. Say sit to go on."
   })
 }
