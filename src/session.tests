@@ -636,3 +636,23 @@ test "a later bill that can't be put is refused as such, even if its majority ha
   expect sitting.contains(refusal) and not sitting.contains(pause)
   expect business(sitting)[0].ends_with(after)
 }
+
+const adjourn_in_full = "To end the year, say adjourn in full.\n"
+const quit_in_full = "To leave the game, say quit in full.\n"
+
+test "adjourn and quit have to be typed in full" {
+  var session = Session(1)
+  expect session.play("a") == adjourn_in_full and session.play("adjour") == adjourn_in_full
+  expect session.play("q") == quit_in_full and session.play("qui now") == quit_in_full
+  expect session == Session(1)
+  expect session.play("adjourn").starts_with("==== THE RECORD OF YEAR 1 ====")
+  expect session.play("quit") == "The Speaker dismounts.\n" and session.has_quit
+}
+
+test "so they do once the game is over" {
+  var session = Session(1)
+  expect session.play("adjourn; adjourn; adjourn").ends_with(guide.after_the_end)
+  expect session.play("A") == adjourn_in_full and session.play("Q") == quit_in_full
+  expect not session.has_quit
+  expect session.play("QUIT") == "The Speaker dismounts.\n" and session.has_quit
+}
