@@ -656,3 +656,18 @@ test "so they do once the game is over" {
   expect not session.has_quit
   expect session.play("QUIT") == "The Speaker dismounts.\n" and session.has_quit
 }
+
+test "no command that's cut short ends the year or leaves the game" {
+  verb = each(commands.Verb.all)
+  var start = Session(1)
+  _ = start.play(each("look", "adjourn; adjourn; adjourn"))
+  for size in 1..verb.name.size {
+    for rest in ["", " ", " now", " 2", " dunwold", " tax wool"] {
+      for word in [verb.name[..size].lower_ascii(), verb.name[..size].upper_ascii()] {
+        var session = copy start
+        _ = session.answer(word + rest)
+        expect not session.has_quit and session.game.records.size == start.game.records.size
+      }
+    }
+  }
+}
