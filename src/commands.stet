@@ -1,4 +1,4 @@
-// Reads a line of the player's. Case doesn't matter, and any word can be cut short.
+// Reads a line of the player's. Case doesn't matter, and nearly any word can be cut short.
 import ./game { Offer }
 import ./horses { Pace }
 import ./land { Province, Road, Trade }
@@ -55,6 +55,13 @@ pub table Verb | operands: Str         | summary: Str {
   quit         | ""                    | "leave the game"
 }
 
+// What a verb does that's too final to be left to a stray letter.
+table final_effect(verb: Verb) -> Str? {
+  :adjourn => "end the year"
+  :quit    => "leave the game"
+  else     => none
+}
+
 type Words { left: Deque<Text> }
 
 // Takes the next word as the one choice whose name it begins.
@@ -71,6 +78,16 @@ fn Words.one_of<T: Copy>(edit self, kind: Str, choices: [T], name: fn(T) -> Text
 }
 
 fn Words.is_done(self) -> Bool { @left.is_empty() }
+
+fn Words.verb(edit self) -> Verb {
+  word = @left.first()
+  verb = @one_of("command", Verb.all, choice => choice.name)
+  if final_effect(verb) is some(effect) and word != verb.name {
+    fail Misread { message: "To {effect}, say {verb.name} in full." }
+  }
+
+  verb
+}
 
 fn Words.province(edit self) -> Province {
   @one_of("province", Province.all, province => province.title)
@@ -158,7 +175,7 @@ pub fn parse(line: Str) -> Command {
   var words = Words { left: Deque() }
   for word in line.lower_ascii().words() { words.left.push_back(word) }
 
-  verb = words.one_of("command", Verb.all, verb => verb.name)
+  verb = words.verb()
   command = words.command(verb)
   if not words.is_done() {
     fail Misread { message: "Too many words. Say: {verb.usage()}" }

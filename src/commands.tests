@@ -51,8 +51,21 @@ fn sample_of(placeholder: Str) -> Text {
   }
 }
 
-test "any word of help's usages can be cut short, unless it then begins two words" {
-  line = each(Verb.all).usage().words().map(word => sample_of(word)).join(" ")
+test "adjourn and quit are refused if they're cut short, whatever follows" (rest: Text) {
+  (word, effect) = each(("adjourn", "end the year"), ("quit", "leave the game"))
+  for size in 1..word.size {
+    expect parse("{word[..size]} {rest}") fails Misread {
+      message: "To {effect}, say {word} in full.",
+    }
+  }
+}
+
+expect parse(" Adjourn ") == :adjourn and parse("QUIT") == :quit
+expect parse("quit now") fails Misread { message: "Too many words. Say: quit" }
+
+test "any other word of help's usages can be cut short, unless it then begins two words" {
+  verbs = Verb.all.filter(verb => verb is not :adjourn | :quit)
+  line = each(verbs).usage().words().map(word => sample_of(word)).join(" ")
   words = line.words().list()
   command = parse(words.join(" "))
   for at, word in words {

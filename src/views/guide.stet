@@ -86,7 +86,8 @@ pub fn help() -> Text {
     Say against in place of for, to buy pledges that oppose the bill.
     A sitting pauses if a later bill's fate has turned. Say sit to go on.
     Say scout motions, to see the motion that waits at the end of each ride.
-    Any word can be cut short: "ri d g" rides to Dunwold at a gallop.
+    Type adjourn and quit in full. Any other word can be cut short: "ri d g"
+    rides to Dunwold at a gallop.
 
     """
 }
