@@ -671,3 +671,14 @@ test "no command that's cut short ends the year or leaves the game" {
     }
   }
 }
+
+test "the book and the reminder say that a visit is a hearing, which a sitting may not be" {
+  var session = Session(1)
+  expect session.play("offer brackmoor visit for tax wool; move tax wool; ride brackmoor; sit")
+    .contains("  You owe Brackmoor a hearing in its town.\n")
+  expect session.play("adjourn; promises").lines() == [
+    "  Promise 1, year 1: Bellwether, Birkett, Blount and Burr of Brackmoor",
+    "    pledged to tax wool, in return for a hearing in its town before winter.",
+    "    BROKEN.",
+  ]
+}
