@@ -9,7 +9,7 @@ import ./land { Province }
 import ./laws { Bill }
 import ./ledger { Year }
 import ./members { Member }
-import ./promises { Citation }
+import ./promises { Citation, Promise }
 import ./session { Session }
 import ./calendar
 import ./commands
@@ -123,6 +123,17 @@ fn audit_roll(edit play: Session) -> List<Text> {
   present
 }
 
+// Whether the Speaker has done what a row of the book says is owed, taking it at its word.
+fn is_done_as_worded(row: Str, promise: Promise, game: Game) -> Bool {
+  debt = (row.cut_text(" in return for ").1 else "").cut_text(" before winter.").0
+  held = game.journal.divisions.filter(vote => vote.date.year == promise.year)
+  match debt {
+    "a sitting in its town" => held.any(vote => vote.host == promise.province)
+    "a hearing in its town" => held.any(vote => ledger.is_hearing_of(promise.province, vote))
+    else => held.any(vote => vote.ayes > vote.noes and debt == "a law to {vote.bill.title()}")
+  }
+}
+
 // Returns the printed book of promises.
 fn audit_book(edit play: Session) -> List<Text> {
   (book, look) = (ask(edit play, "promises"), ask(edit play, "look"))
@@ -140,6 +151,7 @@ fn audit_book(edit play: Session) -> List<Text> {
       == "Promise {at + 1}, year {promise.year}: {names} of {promise.province.title} "
         + "pledged {stance} {promise.bill.title()}, in return for {price} before winter. "
         + "{promise.status.name.upper_ascii()}."
+    expect book[at].ends_with("KEPT.") == is_done_as_worded(book[at], promise, play.game)
     if promise.status == :owed { owed.push("You owe {promise.province.title} {price}.") }
   }
 
@@ -501,6 +513,15 @@ fn audit_game(seed: Int) -> Int {
 
 test "every printed tally, reason and record stands up" {
   expect List.filled_by(50, seed => audit_game(seed)).sum() >= 300
+}
+
+test "a visit is kept just as it's worded, whichever bill is put in that town" {
+  (town, bill) = (each(Province.emberley.neighbors()).title, each(laws.all_bills()).title())
+  var play = Session(1)
+  for line in ["offer {town} visit for {bill}", "move {bill}", "ride {town}", "sit", "adjourn"] {
+    _ = ask(edit play, line)
+    _ = audit_book(edit play)
+  }
 }
 
 // Moves several bills at each stop, so that the house has time to change under them.
