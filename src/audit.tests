@@ -128,7 +128,6 @@ fn is_done_as_worded(row: Str, promise: Promise, game: Game) -> Bool {
   debt = (row.cut_text(" in return for ").1 else "").cut_text(" before winter.").0
   held = game.journal.divisions.filter(vote => vote.date.year == promise.year)
   match debt {
-    "a sitting in its town" => held.any(vote => vote.host == promise.province)
     "a hearing in its town" => held.any(vote => ledger.is_hearing_of(promise.province, vote))
     else => held.any(vote => vote.ayes > vote.noes and debt == "a law to {vote.bill.title()}")
   }
@@ -143,7 +142,7 @@ fn audit_book(edit play: Session) -> List<Text> {
     price = if promise.price is :law(bill) {
       "a law to {bill.title()}"
     } else {
-      "a sitting in its town"
+      "a hearing in its town"
     }
 
     stance = if promise.side == :in_favor { "to" } else { "not to" }

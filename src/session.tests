@@ -360,7 +360,7 @@ test "pledges against a motion defeat it, and may be bought with a bill's repeal
     == "Fenmarch won't pledge against its own petition.\n"
   expect session.play("offer brackmoor visit against open fenmarch").lines() == [
     "  Promise 1, year 1: Bellwether, Birkett, Blount and Burr of Brackmoor",
-    "    pledged not to open Fenmarch, in return for a sitting in its town before",
+    "    pledged not to open Fenmarch, in return for a hearing in its town before",
     "    winter. OWED.",
     "Today's count to open Fenmarch: would fail 6-10.",
   ]
@@ -409,7 +409,7 @@ test "a bill that settles the motion's subject leaves the host unheard until ano
   expect votes_in(sitting)
     == ["Vote 1, at Brackmoor, year 1, day 5: tax wool", "  CARRIED 11-7, with 18 present."]
   expect sitting.contains("not yet heard this year") and business(sitting) == []
-  expect sitting.contains("You owe Brackmoor a sitting in its town.")
+  expect sitting.contains("You owe Brackmoor a hearing in its town.")
   expect not session.play("map").contains("Brackmoor*")
 
   expect session.play("move tax grain; sit").contains("Loyalty 58, heard this year.")
@@ -500,7 +500,7 @@ test "the promises after a voided one move up a number" {
   _ = session.play("offer hartvale petition against tax wine; void dunwold")
   expect session.play("promises").lines() == [
     "  Promise 1, year 1: Bellwether, Birkett, Blount and Burr of Brackmoor",
-    "    pledged to tax wine, in return for a sitting in its town before winter.",
+    "    pledged to tax wine, in return for a hearing in its town before winter.",
     "    OWED.",
     "  Promise 2, year 1: Heriot, Hilder, Hogshead and Hurdle of Hartvale pledged",
     "    not to tax wine, in return for a law to ease wine before winter. OWED.",

@@ -5,7 +5,7 @@ import ../prose
 
 fn debt(promise: Promise) -> Text {
   match promise.price {
-    :visit => "a sitting in its town"
+    :visit => "a hearing in its town"
     :law(bill) => "a law to {bill.title()}"
   }
 }

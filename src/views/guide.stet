@@ -57,12 +57,12 @@ pub fn rules() -> Text {
       rent. Paving costs {laws.paving_cost}, and earns {accounts.toll} a year in tolls at each end.
       """,
     """
-      PROMISES. Once a year you may offer each province a visit, or the law that it has petitioned
-      for. Its members who are present then pledge for or against a bill, which is a strong reason,
-      though not always enough. They won't pledge against their own petition. If you haven't paid by
-      winter, they hold it against every bill next year, except a host's motion. You may void a
-      promise that you still owe, at no cost, until its pledges have been counted in a vote. That
-      frees its members, and the province may bargain again.
+      PROMISES. Once a year you may offer each province a visit, which means a hearing in its town, or
+      the law that it has petitioned for. Its members who are present then pledge for or against a
+      bill, which is a strong reason, though not always enough. They won't pledge against their own
+      petition. If you haven't paid by winter, they hold it against every bill next year, except a
+      host's motion. You may void a promise that you still owe, at no cost, until its pledges have been
+      counted in a vote. That frees its members, and the province may bargain again.
       """,
     """
       LOYALTY. A host is heard by a vote on its motion, won or lost, or by any vote while it has no
