@@ -682,3 +682,41 @@ test "the book and the reminder say that a visit is a hearing, which a sitting m
     "    BROKEN.",
   ]
 }
+
+test "pledges for one road can't be bought with another, without the money for both" {
+  var session = Session(1)
+  offer = "offer dunwold petition for pave dunwold-emberley"
+  expect session.play("offer hartvale petition for pave d e").starts_with("  Promise 1,")
+  expect session.play(offer).starts_with("  Promise 2,") and session.game.realm.treasury == 40
+  _ = session.play("void dunwold; sit")
+  before = session.game
+  expect session.play(offer)
+    == "There isn't the money both to pave Dunwold-Emberley and to pave\nAshfell-Dunwold.\n"
+  expect session.game == before
+
+  // One road is enough for the petition itself, for pledges against, and for a visit.
+  terms = each("petition for pave a d", "petition against pave d e", "visit for pave d e")
+  expect session.play("offer dunwold {terms}").starts_with("  Promise 2,")
+}
+
+test "pledges for one bill can't be bought with another law, without the days for both" {
+  var session = Session(1)
+  offer = "offer brackmoor petition for tax wine"
+  expect session.play("wait 50; ride brackmoor; wait 2; {offer}").starts_with("  Promise 1,")
+  expect session.play("void brackmoor; wait").contains("(3 days to winter)")
+  before = session.game
+  expect session.play(offer) == "There isn't time both to tax wine and to ease wool.\n"
+  expect session.play("offer brackmoor petition for tax wool")
+    == "The house can't both tax wool and ease wool in one year.\n"
+  expect session.game == before
+  expect session.play("offer brackmoor petition {each("for ease wool", "against tax wine")}")
+    .starts_with("  Promise 1,")
+}
+
+test "if both the days and the money are short, the refusal names the days" {
+  var session = Session(1)
+  _ = session.play("sit; wait 50; ride dunwold; wait")
+  expect session.game.realm.treasury == 20 and session.game.house.date.day == 58
+  expect session.play("offer dunwold petition for pave dunwold-emberley")
+    == "There isn't time both to pave Dunwold-Emberley and to pave Ashfell-Dunwold.\n"
+}
