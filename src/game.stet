@@ -137,6 +137,19 @@ pub type Game {
     }
   }
 
+  // Pledges for a bill are never bought with a law that the days or the money couldn't cover too.
+  claim every method {
+    every at, promise in @book.entries {
+      if at >= old @book.entries.size
+          and promise.side == :in_favor
+          and promise.price is :law(wish) {
+        wish == promise.bill
+          or (2 * days_per_vote <= @house.date.days_left()
+            and promise.bill.cost() + wish.cost() <= @realm.treasury)
+      }
+    }
+  }
+
   // Until winter, the treasury only changes by the 20 crowns for a road that the house has voted.
   claim every method except [adjourn] {
     @realm.treasury
