@@ -24,6 +24,7 @@ None.
 15. A `void` that's refused changes nothing.
 16. No bill is carried or lost against what the order of business said of it when I last said `sit`.
 17. A pause changes no vote if I say `sit` again at once.
+18. I never buy pledges for a bill with a law that the days or the treasury couldn't cover as well.
 
 ## Other rules
 The game's `rules` command gives the main ones. A player may also notice these.
@@ -79,7 +80,8 @@ The game's `rules` command gives the main ones. A player may also notice these.
   the year, unless it's voided. Pledges against a bill may be bought with its repeal, but no
   province pledges against its own petition.
 - An offer is refused as out of reach, or as its own bill's repeal, only if nothing else bars it,
-  except that the refusal to pledge against a petition comes last of all.
+  except that the refusal to pledge against a petition comes later. Last of all come the days, and
+  then the money, for both a bill and its price.
 - A pledge weighs 5 for its bill or 5 against, so interests that weigh more still outvote it.
 - A promise can't be voided once any of its members has voted under its pledge, whichever way they
   voted and however the bill fared. The refusal names the first such vote. A forecast doesn't bar

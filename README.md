@@ -99,8 +99,9 @@ These hold for the game's own records, in every game. They rest on a few jobs th
 - A bargain pledges just the province's members who are present. It's struck just when all of these
   hold:
   - One of them is present, and the book has no promise to that province this year.
-  - The law, the days and the money allow a vote on the bill, and on any law that's promised. Each
-    is judged by itself, so there may not be the days or the money for both.
+  - The law, the days and the money allow a vote on the bill, and on any law that's promised.
+  - If pledges for one bill are bought with a different law, four days are left, and there are 40
+    crowns if both are roads. Other bargains aren't counted, so you can still promise too much.
   - The pledges aren't against the province's own petition.
   - A promised law is the province's petition, and wouldn't undo a bill that it buys pledges for.
   - A promised visit is to a town that isn't the host, hasn't been heard this year, and could be

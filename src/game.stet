@@ -41,6 +41,8 @@ pub type Refusal =
   | no_petition(Province)
   | own_repeal(bill: Bill, repeal: Bill)
   | own_petition(Province)
+  | no_time_for_both(bill: Bill, price: Bill)
+  | no_money_for_both(bill: Bill, price: Bill)
   | nothing_owed(Province)
   | already_counted(Province, vote: Int)
 
@@ -439,6 +441,12 @@ fn Game.check_can_bargain_over(self, bill: Bill) {
   if not @can_afford(bill) { fail Refusal.too_dear(bill) }
 }
 
+fn Game.check_can_pass_both(self, bill: Bill, price: Bill) {
+  if bill.repeal() == price { fail Refusal.own_repeal(bill, price) }
+  if 2 * days_per_vote > @house.date.days_left() { fail Refusal.no_time_for_both(bill, price) }
+  if bill.cost() + price.cost() > @realm.treasury { fail Refusal.no_money_for_both(bill, price) }
+}
+
 fn Game.price_of(self, offer: Offer, province: Province, bill: Bill, side: Side) -> Price {
   match offer {
     :visit => {
@@ -452,7 +460,7 @@ fn Game.price_of(self, offer: Offer, province: Province, bill: Bill, side: Side)
     :petition => {
       wish = @realm.standing(province).petition else fail Refusal.no_petition(province)
       @check_can_bargain_over(wish)
-      if side == :in_favor and bill.repeal() == wish { fail Refusal.own_repeal(bill, wish) }
+      if side == :in_favor and wish != bill { @check_can_pass_both(bill, wish) }
       :law(wish)
     }
   }
@@ -470,6 +478,12 @@ spec fn Game.could_put(self, bill: Bill) -> Bool {
     and (bill is not :pave(_) or @realm.treasury >= 20)
 }
 
+spec fn Game.could_pass_both(self, bill: Bill, price: Bill) -> Bool {
+  bill.repeal() != price
+    and @house.date.day <= 57
+    and (bill is not :pave(_) or price is not :pave(_) or @realm.treasury >= 40)
+}
+
 // Finding a quorum or a majority is the Speaker's own risk.
 spec fn Game.could_owe(self, province: Province, offer: Offer, bill: Bill, side: Side) -> Bool {
   match offer {
@@ -478,7 +492,7 @@ spec fn Game.could_owe(self, province: Province, offer: Offer, bill: Bill, side:
       and @house.date.day + @fewest_days_to(province) <= 59
     :petition => @realm.standing(province).petition is some(wish)
       and @could_put(wish)
-      and (side == :against or bill.repeal() != wish)
+      and (side == :against or wish == bill or @could_pass_both(bill, wish))
   }
 }
 

@@ -211,7 +211,8 @@ test "no bargain is struck once it's too late to vote" {
   game.rest(58)
   var last_day = copy game
   last_day.rest(1)
-  expect game.bargain(:emberley, :petition, :tax(:wool)) succeeds
+  expect game.bargain(:emberley, :petition, :tax(:wool)) fails :no_time_for_both(_, _)
+  expect game.bargain(:emberley, :petition, :pave(:causeway)) succeeds
   expect last_day.bargain(:emberley, :petition, :tax(:wool)) fails :too_late_to_bargain
 }
 
@@ -433,14 +434,14 @@ test "a defiant host has its motion like any other" {
   expect game.motion() == Motion { bill: wish, mover: 12 } and game.business() == [wish]
 }
 
-test "an offer against is refused as an offer for is, but for a repeal or its own petition" {
+test "an offer against is refused as an offer for is, but for passing both or its own petition" {
   (province, offer) = (each(Province.all), each(Offer.all))
   var start = Game(1)
   start.rest(each(0, 57, 59))
   for bill in laws.all_bills() {
     var game = copy start, usual: Refusal? = none
     game.bargain(province, offer, bill) catch refusal { usual = refusal }
-    if usual is some(:own_repeal(_, _)) { usual = none }
+    if usual is some(:own_repeal(_, _) | :no_time_for_both(_, _)) { usual = none }
     if start.realm.standing(province).petition == bill {
       usual = usual else Refusal.own_petition(province)
     }

@@ -60,9 +60,11 @@ pub fn rules() -> Text {
       PROMISES. Once a year you may offer each province a visit, which means a hearing in its town, or
       the law that it has petitioned for. Its members who are present then pledge for or against a
       bill, which is a strong reason, though not always enough. They won't pledge against their own
-      petition. If you haven't paid by winter, they hold it against every bill next year, except a
-      host's motion. You may void a promise that you still owe, at no cost, until its pledges have been
-      counted in a vote. That frees its members, and the province may bargain again.
+      petition. To buy pledges for one bill with a different law, you need the days and the money for
+      both. Separate bargains that can't all be kept are your own risk. If you haven't paid by winter,
+      those members hold it against every bill next year, except a host's motion. You may void a promise that
+      you still owe, at no cost, until its pledges have been counted in a vote. That frees its members,
+      and the province may bargain again.
       """,
     """
       LOYALTY. A host is heard by a vote on its motion, won or lost, or by any vote while it has no
@@ -117,6 +119,10 @@ pub fn refusal(reason: Refusal, game: Game) -> Text {
     :no_petition(province) => "{province.title} has nothing left to ask for."
     :own_repeal(bill, repeal) =>
       "The house can't both {bill.title()} and {repeal.title()} in one year."
+    :no_time_for_both(bill, price) =>
+      "There isn't time both to {bill.title()} and to {price.title()}."
+    :no_money_for_both(bill, price) =>
+      "There isn't the money both to {bill.title()} and to {price.title()}."
     :own_petition(province) => "{province.title} won't pledge against its own petition."
     :nothing_owed(province) => "You owe {province.title} nothing."
     :already_counted(province, vote) =>
