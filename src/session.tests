@@ -720,3 +720,13 @@ test "if both the days and the money are short, the refusal names the days" {
   expect session.play("offer dunwold petition for pave dunwold-emberley")
     == "There isn't time both to pave Dunwold-Emberley and to pave Ashfell-Dunwold.\n"
 }
+
+test "the map ends with the fences and paving that are defied, just when there are any" {
+  var session = Session(1)
+  expect session.play("sit; adjourn; map").ends_with(" a year coming in.\n")
+  expect session.play("adjourn; map").lines().last_items(3) == [
+    "  Treasury: 126 of the Hall's 700 crowns, and 34 a year coming in.",
+    "  Defied, but still the law: Fenmarch's fences, Goldcombe's fences and the",
+    "    Emberley-Fenmarch paving.",
+  ]
+}
