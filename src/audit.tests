@@ -5,7 +5,7 @@ import ./accounts { Cause }
 import ./division { Ballot, Division }
 import ./game { Game }
 import ./horses { Pace }
-import ./land { Province }
+import ./land { Province, Road }
 import ./laws { Bill }
 import ./ledger { Year }
 import ./members { Member }
@@ -372,6 +372,22 @@ fn audit_barns(town: Province, now: Game, year: Year) {
   }
 }
 
+// Checks that the map owns up to each fence and paving on the books that it doesn't show at work.
+fn audit_defied(map: [Text], game: Game) {
+  defied = map.last_where(line => line.starts_with("Defied, but still the law: ")) else ""
+  for town in Province.all {
+    is_shown = map.any(row => row.starts_with(town.title) and row.contains(" fenced "))
+    expect game.journal.laws.is_enclosed(town)
+      == (is_shown or defied.contains("{town.title}'s fences"))
+  }
+
+  for road in Road.all {
+    is_kept_up = game.realm.obeys(road.start) and game.realm.obeys(road.end)
+    expect defied.count("the {road.start.title}-{road.end.title} paving")
+      == if game.journal.laws.is_paved(road) and not is_kept_up { 1 } else { 0 }
+  }
+}
+
 // Checks the map against the present, and against what adjourning now would really bring.
 fn audit_map(edit play: Session, spring: Game) {
   (map, look) = (ask(edit play, "map"), ask(edit play, "look"))
@@ -408,6 +424,7 @@ fn audit_map(edit play: Session, spring: Game) {
   expect look.any(line => line.contains("DEFIANT")) == not now.realm.obeys(now.host())
   drawing = map.filter(line => not line.starts_with("Distances are in leagues."))
   expect drawing.any(line => line.contains("#")) == now.laws_in_force().paved.has(true)
+  audit_defied(map, now)
 }
 
 // Checks the record, if a year has ended since `spring`, and then moves `spring` on.
