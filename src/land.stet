@@ -37,6 +37,8 @@ pub table Road | start: Province | end: Province | leagues: Int {
   tow_path     | :hartvale       | :inchport     | 30
 }
 
+pub fn Road.title(self) -> Text { "{@start.title}-{@end.title}" }
+
 pub fn Road.touches(self, province: Province) -> Bool { @start == province or @end == province }
 
 pub fn road_between(a: Province, b: Province) -> Road? {

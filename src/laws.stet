@@ -12,7 +12,7 @@ pub type Bill = pave(Road) | tax(Trade) | ease(Trade) | enclose(Province) | open
 // This is also how the player types it.
 pub fn Bill.title(self) -> Text {
   match self {
-    :pave(road) => "pave {road.start.title}-{road.end.title}"
+    :pave(road) => "pave {road.title()}"
     :tax(trade) => "tax {trade.name}"
     :ease(trade) => "ease {trade.name}"
     :enclose(province) => "enclose {province.title}"

@@ -2,7 +2,8 @@
 import ../accounts
 import ../calendar
 import ../game { Game, hall_cost }
-import ../land { Province, Trade }
+import ../land { Province, Road, Trade }
+import ../laws { Laws }
 import ../prose
 import ./bargains
 import ./company
@@ -36,6 +37,16 @@ fn finances(game: Game) -> Text {
     + "  Treasury: {game.realm.treasury} of the Hall's {hall_cost} crowns, and {income} a year coming in.\n"
 }
 
+// The tables of provinces and roads are both in alphabetical order.
+fn defied(enacted: Laws, in_force: Laws) -> Text {
+  fences = Province.all.filter(town => enacted.is_enclosed(town) and not in_force.is_enclosed(town))
+  roads = Road.all.filter(road => enacted.is_paved(road) and not in_force.is_paved(road))
+  names =
+    fences.map(town => "{town.title}'s fences") + roads.map(road => "the {road.title()} paving")
+  if names.is_empty() { return "" }
+  prose.item("Defied, but still the law: {prose.series(names)}.")
+}
+
 pub fn survey(game: Game) -> Text {
   var rows: List<List<Text>> = [
     ["Province", "Loyalty", "Trade", "Food", "Harvest", "Grass", "Petition"],
@@ -58,6 +69,7 @@ pub fn survey(game: Game) -> Text {
     + "  * has been heard this year. Loyalty is given as it is, and as it would be if\n"
     + "  the year ended today. Under {accounts.least_to_obey} (!) a province stops obeying.\n"
     + finances(game)
+    + defied(game.journal.laws, game.laws_in_force())
 }
 
 fn warning(game: Game) -> Text {

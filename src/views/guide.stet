@@ -71,7 +71,8 @@ pub fn rules() -> Text {
       motion. Only that keeps a promised visit. Each winter, a province's loyalty rises if it was
       heard or its petition passed. It falls for neglect, faster every year, and for high taxes,
       fences, eaten stores and broken promises. Under {accounts.least_to_obey}, a province pays
-      nothing, ignores fences and paving, and sends members only to its own town. If
+      nothing, ignores fences and paving, and sends members only to its own town. Its fences and
+      paving are still the law, as the map says, and come back once it obeys. If
       {defiant_to_dissolve} are defiant, the realm dissolves.
       """,
   ]
