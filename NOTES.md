@@ -12,7 +12,7 @@ None.
 6. The yearly record names just the provinces that have stopped obeying, and they pay no tax.
 7. I never promise a visit that I couldn't then make in time, nor the repeal of a bill that the
    same bargain buys pledges for.
-8. A refused offer changes nothing.
+8. A refused line changes nothing.
 9. Where the roll says a member is, and why, is true that day.
 10. While a host has a motion, I can't withdraw it, and no vote on anything else makes that host
     heard or keeps a visit promised to it.
@@ -21,10 +21,9 @@ None.
 12. No province has its motion put more than once in a year.
 13. A voided promise sways no later vote, and costs me nothing at winter.
 14. Voiding one promise changes the terms of no other, nor whether it's owed, kept or broken.
-15. A `void` that's refused changes nothing.
-16. No bill is carried or lost against what the order of business said of it when I last said `sit`.
-17. A pause changes no vote if I say `sit` again at once.
-18. I never buy pledges for a bill with a law that the days or the treasury couldn't cover as well.
+15. No bill is carried or lost against what the order of business said of it when I last said `sit`.
+16. A pause changes no vote if I say `sit` again at once.
+17. I never buy pledges for a bill with a law that the days or the treasury couldn't cover as well.
 
 ## Other rules
 The game's `rules` command gives the main ones. A player may also notice these.

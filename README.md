@@ -65,7 +65,7 @@ These hold for the game's own records, in every game. They rest on a few jobs th
 - A bill can be moved just when it would change the law, and neither it nor its repeal has passed
   this year. The Speaker's own bills wait through rides and winters. What's left of them after a
   vote, and which bill repeals which, are only tested.
-- A move that's refused changes nothing. Each bill of a sitting is a move of its own.
+- A command that's refused changes nothing. Nor does the bill at which a sitting stops or pauses.
 
 **Motions**
 - The host has a motion just while it's unheard this year, one of its members is present, and its

@@ -46,6 +46,9 @@ pub fn Session.answer(edit self, line: Str) -> Text {
 }
 
 fn Session.obey(edit self, command: Command) -> Text {
+  // A command that's refused changes nothing.
+  claim if fails { identical(self, old self) }
+
   is_about_past = command is :why(_) | :record(_) | :promises | :rules | :help | :quit
   if @game.ending() is not none and not is_about_past { return guide.after_the_end }
 
@@ -113,6 +116,9 @@ fn Session.pass_time(edit self, move: fn(edit Game) fails Refusal) -> Text {
 // Holds the next vote, unless it would have gone the other way as the sitting opened.
 fn Session.hold_vote(edit self, opening: Game) -> Text {
   claim if goes_as_forecast(opening, old @game) { goes_as_forecast(opening, @game) }
+
+  // A pause changes nothing, and nor does a bill that can't be put.
+  claim if fails { identical(self, old self) }
 
   vote = @game.next_vote()
   if vote.outcome() != opening.count(vote.bill).outcome() { fail Refusal.fate_has_turned }
