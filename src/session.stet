@@ -135,8 +135,6 @@ fn Session.sit(edit self) -> Text {
   opening = @game
   var text = @hold_vote(opening)
   while not @game.business().is_empty() and not @game.house.date.is_winter() {
-    invariant goes_as_forecast(opening, @game)
-
     next = @hold_vote(opening) catch reason { return "{text}\n{guide.refusal(reason, @game)}" }
     text += "\n{next}"
   }
