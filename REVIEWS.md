@@ -1,5 +1,8 @@
 # Reviews
 
+The owner has since settled all seven points below, in the ticket "Five ways that the game catches
+me out". NOTES.md and README.md say what holds today.
+
 ## 2027-01-08, at 555cb44: no bug found
 
 ### What I tried
