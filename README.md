@@ -41,7 +41,7 @@ are free of their pledges, and it may bargain again that year. But once a vote h
 pledges, the promise stands, since the book has to explain that vote.
 
 `help` lists the commands, `rules` explains the game, and `map` shows who is about to defy you.
-It ends with any fences and paving that are defied, but are still the law. Any word can be cut
+The map ends with any fences and paving that are defied, but are still the law. Any word can be cut
 short, except `adjourn` and `quit`.
 
 ## What's proved

@@ -62,9 +62,9 @@ pub fn rules() -> Text {
       bill, which is a strong reason, though not always enough. They won't pledge against their own
       petition. To buy pledges for one bill with a different law, you need the days and the money for
       both. Separate bargains that can't all be kept are your own risk. If you haven't paid by winter,
-      those members hold it against every bill next year, except a host's motion. You may void a promise that
-      you still owe, at no cost, until its pledges have been counted in a vote. That frees its members,
-      and the province may bargain again.
+      the pledged members hold it against every bill next year, except a host's motion. You may void a
+      promise that you still owe, at no cost, until its pledges have been counted in a vote. That
+      frees its members, and the province may bargain again.
       """,
     """
       LOYALTY. A host is heard by a vote on its motion, won or lost, or by any vote while it has no
