@@ -18,7 +18,8 @@ test "a seed repeats its game, and has to be a number" with scenarios {
     first = run_command("--seed 1", input: "roll")
     expect first.exit_code == 0 and run_command("--seed 1", input: "roll") == first
     expect run_command("--seed 2", input: "roll") != first
-    expect run_command("--seed oats").exit_code == 2
+    refused = run_command("--seed oats")
+    expect refused.exit_code == 2 and refused.stdout == "" and refused.stderr.contains("seed")
   })
 }
 
