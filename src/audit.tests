@@ -10,6 +10,7 @@ import ./laws { Bill }
 import ./ledger { Year }
 import ./members { Member }
 import ./promises { Citation, Promise }
+import ./screen { business_in, rows_in }
 import ./session { Session }
 import ./calendar
 import ./commands
@@ -45,7 +46,7 @@ fn ask(edit play: Session, line: Str) -> List<Text> {
   answer = play.answer(line)
   expect answer.ends_with("\n")
   expect answer.lines().filter(row => row.size > 80) == []
-  answer.replace("\n    ", " ").lines().map(row => "{row.trim()}")
+  rows_in(answer)
 }
 
 fn first_word(line: Str) -> Text { line.cut(' ').0.trim_suffix(",") }
@@ -200,14 +201,9 @@ fn plain_business(game: Game) -> List<(Bill, Text?)> {
   listed
 }
 
-fn business_rows(edit play: Session) -> List<Text> {
-  listing = play.answer("look").cut_text("as the house stands today:\n").1 else ""
-  listing.lines().map(row => "{row.trim()}")
-}
-
 // Checks the printed order of business, and that no `drop` gets rid of the motion.
 fn audit_business(edit play: Session) {
-  rows = business_rows(edit play)
+  rows = business_in(play.answer("look"))
   listed = plain_business(play.game)
   expect rows.size == listed.size
   for at, (bill, mover) in listed {
@@ -236,7 +232,7 @@ fn audit_scouts(edit play: Session) {
 
     var trial = copy play
     _ = trial.answer("ride {town} {pace}")
-    listed = business_rows(edit trial).first_where(line => line.contains(", moved by "))
+    listed = business_in(trial.answer("look")).first_where(line => line.contains(", moved by "))
     expect told == match plain_motion(trial.game) {
       some((wish, _)) => "{wish.title()} {(listed else "").cut_text(": ").1 else ""}"
       none => "none"
@@ -248,7 +244,7 @@ fn audit_scouts(edit play: Session) {
 fn audit_forecast(edit play: Session, bill: Str) -> List<Text> {
   count = ask(edit play, "count {bill}")
   fate = (count[0].cut_text(": ").1 else panic("no forecast")).trim_suffix(".")
-  expect business_rows(edit play)[0].ends_with(": {fate}")
+  expect business_in(play.answer("look"))[0].ends_with(": {fate}")
   expect ask(edit play, "bills").any(row => row.starts_with(bill) and row.contains(fate))
   count
 }
@@ -317,7 +313,7 @@ fn goes_as_listed(vote: Division, listed: [Text]) -> Bool {
 fn audit_sitting(edit play: Session, bill: Str) {
   present = audit_roll(edit play)
   forecast = audit_forecast(edit play, bill)
-  (listed, held) = (business_rows(edit play), play.game.journal.divisions.size)
+  (listed, held) = (business_in(play.answer("look")), play.game.journal.divisions.size)
   var game = copy play.game
   sitting = ask(edit play, "sit")
   if not sitting[0].starts_with("Vote") {

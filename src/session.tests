@@ -1,3 +1,12 @@
+import ./screen { business_in, rows_in, votes_in }
+
+// Answers lines that are separated by semicolons, and returns the last answer.
+fn Session.play(edit self, lines: Str) -> Text {
+  var last = ""
+  for line in lines.split(';') { last = @answer(line) }
+  last
+}
+
 test "the route determines the majority, just as the scouts foretell" {
   var session = Session(1)
   _ = session.answer("move tax wool")
@@ -12,12 +21,6 @@ test "the route determines the majority, just as the scouts foretell" {
   }
 
   expect verdicts.size == 2
-}
-
-fn Session.play(edit self, lines: Str) -> Text {
-  var last = ""
-  for line in lines.split(';') { last = @answer(line) }
-  last
 }
 
 test "a road that can't be paid for isn't forecast to pass" {
@@ -192,7 +195,7 @@ test "a steady member follows parliament to a town 57 leagues from home" {
 
 test "a long wait gives the reason that members left for, and not what they're doing by its end" {
   var session = Session(1)
-  news = session.play("wait 33").replace("\n    ", " ").lines().map(line => "{line.trim()}")
+  news = rows_in(session.play("wait 33"))
 
   // Dunwold's members were starved out by day 18, and their harvest only began on day 33.
   expect news.filter(line => line.contains("Dapple")).map(line => line.cut(':').0)
@@ -254,16 +257,11 @@ test "once the game is over, no move can be made, but the books can be read" {
   expect session.answer("record 1").contains("YEAR 1")
 }
 
-// The lines of an answer that list the order of business.
-fn business(answer: Str) -> List<Text> {
-  (answer.cut_text("as the house stands today:\n").1 else "").lines().map(line => "{line.trim()}")
-}
-
 const emberleys_motion = "pave Emberley-Fenmarch, moved by Eames: would pass 8-7"
 
 test "the host's motion can't be withdrawn, and a sitting takes it like any bill" {
   var session = Session(1)
-  expect business(session.opening()) == ["1. {emberleys_motion}"]
+  expect business_in(session.opening()) == ["1. {emberleys_motion}"]
   expect session.play("drop pave emberley-fenmarch")
     == "That's Emberley's motion, and you can't withdraw it.\n"
   expect session.play("drop tax wool") == "That bill isn't in the order of business.\n"
@@ -280,11 +278,11 @@ test "the host's motion can't be withdrawn, and a sitting takes it like any bill
 test "a motion that the Speaker has moved too is listed once, and rides on only as their bill" {
   var session = Session(1)
   last: List<Text> = ["1. tax wool: would pass 11-9", "2. {emberleys_motion}"]
-  expect business(session.play("move tax wool")) == last
-  expect business(session.play("first pave emberley-fenmarch"))
+  expect business_in(session.play("move tax wool")) == last
+  expect business_in(session.play("first pave emberley-fenmarch"))
     == ["1. {emberleys_motion}", "2. tax wool: would pass 11-9"]
-  expect business(session.play("drop pave emberley-fenmarch")) == last
-  expect business(session.play("first pave emberley-fenmarch; ride hartvale")) == [
+  expect business_in(session.play("drop pave emberley-fenmarch")) == last
+  expect business_in(session.play("first pave emberley-fenmarch; ride hartvale")) == [
     "1. pave Emberley-Fenmarch: would fail 6-9",
     "2. tax wool: would pass 12-8",
     "3. ease wine, moved by Heriot: would pass 8-5",
@@ -300,17 +298,11 @@ test "a motion that the Speaker has moved too is listed once, and rides on only 
   ]
 }
 
-// Each vote's heading, mover and verdict.
-fn votes_in(sitting: Str) -> List<Text> {
-  starts = ["Vote ", "  Moved by ", "  CARRIED ", "  LOST "]
-  sitting.lines().filter(line => starts.any(start => line.starts_with(start))).map(line => "{line}")
-}
-
 test "a motion waits for one of the host's members, and isn't put again once it's lost" {
   var session = Session(1)
   expect session.play("ride dunwold gallop").ends_with("No business is waiting. Try bills.\n")
   expect session.play("sit") == "There's nothing to vote on. Move a bill first.\n"
-  expect business(session.play("wait 2"))
+  expect business_in(session.play("wait 2"))
     == ["1. pave Ashfell-Dunwold, moved by Dapple: would fail 8-12"]
   sitting = session.play("sit")
   expect votes_in(sitting) == [
@@ -318,8 +310,8 @@ test "a motion waits for one of the host's members, and isn't put again once it'
     "  Moved by Dapple.",
     "  LOST 8-12, with 25 present.",
   ]
-  expect sitting.contains("Loyalty 58, heard this year.") and business(sitting) == []
-  expect business(session.play("move pave ashfell-dunwold"))
+  expect sitting.contains("Loyalty 58, heard this year.") and business_in(sitting) == []
+  expect business_in(session.play("move pave ashfell-dunwold"))
     == ["1. pave Ashfell-Dunwold: would fail 8-12"]
 }
 
@@ -335,9 +327,10 @@ fn after_two_broken_promises() -> Session {
 test "a grudge isn't held against a motion, even if the Speaker has moved it too" {
   var session = after_two_broken_promises()
   motion = "pave Brackmoor-Emberley, moved by Eames: would pass 10-6"
-  expect business(session.play("move tax wool")) == ["1. tax wool: would fail 8-12", "2. {motion}"]
+  expect business_in(session.play("move tax wool"))
+    == ["1. tax wool: would fail 8-12", "2. {motion}"]
   expect session.play("count tax wool").contains("you broke promise 1 (-3)")
-  expect business(session.play("first pave brackmoor-emberley"))[0] == "1. {motion}"
+  expect business_in(session.play("first pave brackmoor-emberley"))[0] == "1. {motion}"
   expect not session.play("count pave brackmoor-emberley").contains("broke")
   expect session.play("sit").contains("CARRIED 10-6")
   expect not session.play("why 2").contains("broke") and session.play("why 3").contains("broke")
@@ -354,7 +347,7 @@ test "a grudge counts against the same bill where it isn't the motion" {
 
 test "pledges against a motion defeat it, and may be bought with a bill's repeal" {
   var session = Session(1)
-  expect business(session.play("ride fenmarch"))
+  expect business_in(session.play("ride fenmarch"))
     == ["1. open Fenmarch, moved by Fallow: would pass 8-7"]
   expect session.play("offer fenmarch petition against open fenmarch")
     == "Fenmarch won't pledge against its own petition.\n"
@@ -372,9 +365,9 @@ test "pledges against a motion defeat it, and may be bought with a bill's repeal
     "Today's count to tax wine: would fail 6-12.",
   ]
   expect session.play("sit").contains("LOST 6-10, with 18 present.")
-  expect session.play("why").replace("\n    ", " ").count("pledged in promise 1 (-5)") == 4
+  expect prose.unwrap_items(session.play("why")).count("pledged in promise 1 (-5)") == 4
   expect session.play("promises").count("OWED.") == 2
-  expect session.play("adjourn").replace("\n    ", " ").count("promise broken -15") == 2
+  expect prose.unwrap_items(session.play("adjourn")).count("promise broken -15") == 2
 }
 
 test "the scouts report each ride's motion, and otherwise only the Speaker's own first bill" {
@@ -403,12 +396,13 @@ test "the scouts report each ride's motion, and otherwise only the Speaker's own
 
 test "a bill that settles the motion's subject leaves the host unheard until another vote" {
   var session = Session(1)
-  expect business(session.play("offer brackmoor visit for tax wool; move tax wool; ride brackmoor"))
-    == ["1. tax wool: would pass 11-7", "2. ease wool, moved by Bellwether: would fail 7-9"]
+  expect business_in(
+    session.play("offer brackmoor visit for tax wool; move tax wool; ride brackmoor")
+  ) == ["1. tax wool: would pass 11-7", "2. ease wool, moved by Bellwether: would fail 7-9"]
   sitting = session.play("sit")
   expect votes_in(sitting)
     == ["Vote 1, at Brackmoor, year 1, day 5: tax wool", "  CARRIED 11-7, with 18 present."]
-  expect sitting.contains("not yet heard this year") and business(sitting) == []
+  expect sitting.contains("not yet heard this year") and business_in(sitting) == []
   expect sitting.contains("You owe Brackmoor a hearing in its town.")
   expect not session.play("map").contains("Brackmoor*")
 
@@ -421,7 +415,7 @@ test "so does a bill that spends the motion's money" {
   var session = Session(1)
   sitting = session.play("move pave brackmoor-emberley; move pave dunwold-emberley; sit")
   expect sitting.count("CARRIED 10-6") == 2 and not sitting.contains("Moved by")
-  expect sitting.contains("Loyalty 54, not yet heard this year.") and business(sitting) == []
+  expect sitting.contains("Loyalty 54, not yet heard this year.") and business_in(sitting) == []
   expect session.play("move tax wool; sit").contains("Loyalty 54, heard this year.")
 }
 
@@ -430,9 +424,10 @@ test "a bill that uses up the last days leaves the host unheard, and its visit b
   _ = session.play("wait 5; ride dunwold; wait 6; ride goldcombe; wait 6; ride hartvale; wait 8")
 
   // Fallow is first on the roll, but is still at the harvest on day 47.
-  expect business(session.play("ride emberley; ride fenmarch"))
+  expect business_in(session.play("ride emberley; ride fenmarch"))
     == ["1. open Fenmarch, moved by Finch: no quorum, 7-2"]
-  expect business(session.play("wait 2")) == ["1. open Fenmarch, moved by Fallow: would pass 13-4"]
+  expect business_in(session.play("wait 2"))
+    == ["1. open Fenmarch, moved by Fallow: would pass 13-4"]
   _ = session.play("offer emberley visit for tax wool; wait 7; ride emberley; move tax wool")
 
   var brought_forward = copy session
@@ -442,7 +437,7 @@ test "a bill that uses up the last days leaves the host unheard, and its visit b
   expect votes_in(sitting)
     == ["Vote 1, at Emberley, year 1, day 59: tax wool", "  LOST 10-10, with 20 present."]
   expect sitting.contains("Emberley: DEFIANT, loyalty 17 (neglected -8, promise broken -15,")
-  expect business(sitting) == ["1. pave Brackmoor-Emberley, moved by Eames: would pass 12-7"]
+  expect business_in(sitting) == ["1. pave Brackmoor-Emberley, moved by Eames: would pass 12-7"]
   expect session.play("promises").ends_with("BROKEN.\n")
 }
 
@@ -452,7 +447,7 @@ test "a bill that uses up the quorum leaves the host unheard, and its motion sta
   sitting = session.play("move tax cargo; sit")
   expect votes_in(sitting).size == 2 and sitting.contains("No vote can be held: 13 of 36 present")
   expect sitting.contains("not yet heard this year")
-  expect business(sitting) == ["1. pave Dunwold-Goldcombe, moved by Gascon: no quorum, 8-2"]
+  expect business_in(sitting) == ["1. pave Dunwold-Goldcombe, moved by Gascon: no quorum, 8-2"]
 }
 
 test "a sitting goes on to the motion, and grudges count only in the vote before it" {
@@ -472,7 +467,7 @@ test "a void undoes its bargain, and shows the order of business" {
   var session = Session(1)
   agenda = session.play("move tax wine")
   before = session.game
-  expect business(agenda) == ["1. tax wine: would fail 7-13", "2. {emberleys_motion}"]
+  expect business_in(agenda) == ["1. tax wine: would fail 7-13", "2. {emberleys_motion}"]
   expect session.play("offer dunwold {each("visit", "petition")} for tax wine")
     .ends_with("would fail 10-10.\n")
   expect session.play("void dunwold") == struck("Dunwold") + agenda
@@ -538,7 +533,7 @@ test "voiding this year's promise leaves last year's, and its grudge" {
   var session = Session(1)
   book = session.play("offer dunwold visit for tax wine; adjourn; promises")
   expect session.play("move tax wool; offer dunwold visit for tax wool").ends_with("pass 11-9.\n")
-  expect business(session.play("void dunwold"))[0] == "1. tax wool: would fail 8-12"
+  expect business_in(session.play("void dunwold"))[0] == "1. tax wool: would fail 8-12"
   expect session.play("promises") == book and book.ends_with("BROKEN.\n")
 
   // A vote that counts the old grudge doesn't hold the Speaker to a new promise.
@@ -577,11 +572,11 @@ test "a vote on the pledged bill is no bar, if it came before the bargain or wit
 test "a past vote names the same promise after that has moved up a number" {
   var session = Session(1)
   _ = session.play("offer brackmoor visit for tax cargo; offer dunwold visit for tax wine")
-  why = session.play("move tax wine; sit; why 1").replace("\n    ", " ")
+  why = prose.unwrap_items(session.play("move tax wine; sit; why 1"))
   expect why.count("pledged in promise 2 (+5)") == 4
-  expect session.play("void brackmoor; offer hartvale visit for tax wool; why 1")
-      .replace("\n    ", " ")
-    == why.replace("promise 2", "promise 1")
+  expect prose.unwrap_items(
+    session.play("void brackmoor; offer hartvale visit for tax wool; why 1")
+  ) == why.replace("promise 2", "promise 1")
 }
 
 const pause = "The order of business has changed, so the sitting pauses. Say sit to go on.\n"
@@ -589,12 +584,12 @@ const pause = "The order of business has changed, so the sitting pauses. Say sit
 test "a sitting pauses before a bill that would now pass, in time to bargain against it" {
   var session = Session(1)
   motion = "pave Dunwold-Goldcombe, moved by Gascon"
-  expect business(session.play("ride dunwold; ride goldcombe; move tax cargo"))[1]
+  expect business_in(session.play("ride dunwold; ride goldcombe; move tax cargo"))[1]
     == "2. {motion}: would fail 6-7"
   sitting = session.play("sit")
   expect sitting.ends_with("\n\n{pause}\n{session.play("look")}")
   expect session.game.house.date.day == 12 and session.game.realm.treasury == 40
-  expect business(sitting) == ["1. {motion}: would pass 8-7"]
+  expect business_in(sitting) == ["1. {motion}: would pass 8-7"]
   expect votes_in(session.play("offer dunwold visit against pave dunwold-goldcombe; sit")) == [
     "Vote 2, at Goldcombe, year 1, day 12: pave Dunwold-Goldcombe",
     "  Moved by Gascon.",
@@ -605,10 +600,10 @@ test "a sitting pauses before a bill that would now pass, in time to bargain aga
 test "a sitting pauses before a bill that would now fail, and the next sit takes it" {
   var session = Session(1)
   motion = "pave Emberley-Fenmarch, moved by Eames"
-  expect business(session.play("ride brackmoor gallop; ride emberley; move tax wool"))[1]
+  expect business_in(session.play("ride brackmoor gallop; ride emberley; move tax wool"))[1]
     == "2. {motion}: would pass 9-8"
   sitting = session.play("sit")
-  expect sitting.contains(pause) and business(sitting) == ["1. {motion}: would fail 9-10"]
+  expect sitting.contains(pause) and business_in(sitting) == ["1. {motion}: would fail 9-10"]
   expect votes_in(session.play("sit")) == [
     "Vote 2, at Emberley, year 1, day 10: pave Emberley-Fenmarch",
     "  Moved by Eames.",
@@ -618,7 +613,7 @@ test "a sitting pauses before a bill that would now fail, and the next sit takes
 
 test "a changed margin alone doesn't pause a sitting" {
   var session = Session(1)
-  expect business(session.play("ride brackmoor; move tax cargo"))[1].ends_with("would fail 7-9")
+  expect business_in(session.play("ride brackmoor; move tax cargo"))[1].ends_with("would fail 7-9")
   sitting = session.play("sit")
   expect votes_in(sitting).last() == "  LOST 8-9, with 21 present." and not sitting.contains(pause)
 }
@@ -631,10 +626,10 @@ test "a later bill that can't be put is refused as such, even if its majority ha
   )
 
   var session = Session(1)
-  expect business(session.play(moves))[1].ends_with(before)
+  expect business_in(session.play(moves))[1].ends_with(before)
   sitting = session.play("sit")
   expect sitting.contains(refusal) and not sitting.contains(pause)
-  expect business(sitting)[0].ends_with(after)
+  expect business_in(sitting)[0].ends_with(after)
 }
 
 const adjourn_in_full = "To end the year, say adjourn in full.\n"

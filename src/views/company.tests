@@ -38,7 +38,7 @@ test "however long a move takes, the news gives what first drew each member away
   }
 
   move = nights[rng.below(nights.size)..]
-  news = comings_and_goings(move[0], house).replace("\n    ", " ")
+  news = prose.unwrap_items(comings_and_goings(move[0], house))
   for seat, member in house.members {
     line = news.lines().first_where(row => row.contains(member.name))
     expect line.map(row => row.cut(':').0.trim()) == heading_for(seat, move)

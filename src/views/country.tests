@@ -21,6 +21,6 @@ test "defied fences come before roads, each in alphabetical order" (
   }
 
   names = fences.sorted() + roads.sorted()
-  expect defied(enacted, enacted.defied_by(defiant)).replace("\n    ", " ")
+  expect prose.unwrap_items(defied(enacted, enacted.defied_by(defiant)))
     == if names.is_empty() { "" } else { "  Defied, but still the law: {prose.series(names)}.\n" }
 }
