@@ -1,9 +1,9 @@
 import ./screen { business_in, rows_in, votes_in }
 
 // Answers lines that are separated by semicolons, and returns the last answer.
-fn Session.play(edit self, lines: Str) -> Text {
+pub fn play(edit session: Session, lines: Str) -> Text {
   var last = ""
-  for line in lines.split(';') { last = @answer(line) }
+  for line in lines.split(';') { last = session.answer(line) }
   last
 }
 
@@ -25,14 +25,15 @@ test "the route determines the majority, just as the scouts foretell" {
 
 test "a road that can't be paid for isn't forecast to pass" {
   var session = Session(1)
-  expect session.play("move pave e b; move pave e d; sit; move pave e h").contains("too dear")
+  expect play(edit session, "move pave e b; move pave e d; sit; move pave e h").contains("too dear")
 }
 
 test "no bill is forecast to pass on the last day, when it's too late to sit" {
   var session = Session(1)
-  expect session.play("wait 48; ride fenmarch; wait 7; move ease grain").contains("would pass")
-  expect session.play("wait").contains("1. ease grain: too late to sit\n")
-  expect session.play("sit").starts_with("That takes 2 days, and winter comes in 1 day.")
+  expect play(edit session, "wait 48; ride fenmarch; wait 7; move ease grain")
+    .contains("would pass")
+  expect play(edit session, "wait").contains("1. ease grain: too late to sit\n")
+  expect play(edit session, "sit").starts_with("That takes 2 days, and winter comes in 1 day.")
 }
 
 fn out_of_reach(town: Str) -> Text {
@@ -43,48 +44,49 @@ test "a visit that's too far off is refused, and the province may still bargain"
   var session = Session(1)
 
   // Ashfell and Emberley are each three days' gallop away. These are days 56 and 57.
-  expect session.play("wait 50; ride brackmoor; wait; offer ashfell visit for tax wine")
+  expect play(edit session, "wait 50; ride brackmoor; wait; offer ashfell visit for tax wine")
     .starts_with("  Promise 1, year 1: Abney, Arkwright and Askew of Ashfell pledged")
-  expect session.play("wait; offer emberley visit for tax wine") == out_of_reach("Emberley")
-  expect session.play("offer emberley petition for tax wine")
+  expect play(edit session, "wait; offer emberley visit for tax wine") == out_of_reach("Emberley")
+  expect play(edit session, "offer emberley petition for tax wine")
     .starts_with("  Promise 2, year 1: Eames, Egerton, Elwes and Everard of Emberley pledged")
 
   // Any other refusal comes first.
-  expect session.play("offer ashfell visit for tax wine")
+  expect play(edit session, "offer ashfell visit for tax wine")
     == "Ashfell has struck its bargain for this year.\n"
-  expect session.play("offer goldcombe visit for tax wine")
+  expect play(edit session, "offer goldcombe visit for tax wine")
     == "No member for Goldcombe is here to bargain with.\n"
 }
 
 test "paving can bring a visit within reach" {
   var session = Session(1)
-  _ = session.play(
-    "move pave brackmoor-emberley; sit; ride brackmoor; wait 33; ride emberley; wait 13"
+  _ = play(
+    edit session,
+    "move pave brackmoor-emberley; sit; ride brackmoor; wait 33; ride emberley; wait 13",
   )
-  expect session.play("offer dunwold visit for tax wine") == out_of_reach("Dunwold")
-  expect session.play("offer brackmoor visit for tax wine")
+  expect play(edit session, "offer dunwold visit for tax wine") == out_of_reach("Dunwold")
+  expect play(edit session, "offer brackmoor visit for tax wine")
     .starts_with("  Promise 1, year 1: Bellwether and Birkett of Brackmoor")
 }
 
 test "each ride on the way to a visit takes whole days" {
   var session = Session(1)
-  _ = session.play("wait 20; ride dunwold; ride goldcombe; wait 21")
+  _ = play(edit session, "wait 20; ride dunwold; ride goldcombe; wait 21")
 
   // There are eight days for 75 leagues, but the three roads take three days each.
-  expect session.play("offer brackmoor visit for tax wine") == out_of_reach("Brackmoor")
-  expect session.play("promises") == "The book of promises is blank.\n"
-  expect session.play("offer dunwold visit for tax wine")
+  expect play(edit session, "offer brackmoor visit for tax wine") == out_of_reach("Brackmoor")
+  expect play(edit session, "promises") == "The book of promises is blank.\n"
+  expect play(edit session, "offer dunwold visit for tax wine")
     .starts_with("  Promise 1, year 1: Dapple and Dorling of Dunwold pledged")
 }
 
 test "a bill can't be bought with its own repeal, and the province may still bargain" {
   var session = Session(1)
-  expect session.play("offer brackmoor petition for tax wool")
+  expect play(edit session, "offer brackmoor petition for tax wool")
     == "The house can't both tax wool and ease wool in one year.\n"
-  expect session.play("promises") == "The book of promises is blank.\n"
-  expect session.play("offer brackmoor petition for ease wool")
+  expect play(edit session, "promises") == "The book of promises is blank.\n"
+  expect play(edit session, "offer brackmoor petition for ease wool")
     .contains("pledged to ease wool, in return for a law to ease wool before winter.")
-  expect session.play("offer hartvale petition for tax wool")
+  expect play(edit session, "offer hartvale petition for tax wool")
     .ends_with("Today's count to tax wool: would pass 11-9.\n")
 }
 
@@ -96,16 +98,16 @@ test "the map shows petitions for a road, an easier tax and an open pasture" {
   )
 
   var session = Session(1)
-  rows = session.play("map").lines()
+  rows = play(edit session, "map").lines()
   expect rows.any(row => row.starts_with("  {town} ") and row.ends_with(petition))
 }
 
 test "the Speaker is warned before a province stops obeying" {
   var session = Session(1)
-  expect not session.play("ride hartvale walk; wait").contains("will defy you")
-  expect session.play("offer inchport petition for tax wool; look")
+  expect not play(edit session, "ride hartvale walk; wait").contains("will defy you")
+  expect play(edit session, "offer inchport petition for tax wool; look")
     .contains("Inchport will defy you")
-  expect session.play("adjourn").contains("Inchport HAS STOPPED OBEYING.")
+  expect play(edit session, "adjourn").contains("Inchport HAS STOPPED OBEYING.")
 }
 
 test "the scouts foretell each ride's days, company and food" {
@@ -126,7 +128,7 @@ test "the scouts foretell each ride's days, company and food" {
 
 test "the scouts report on the bill that's asked for, and say when it's too late to sit" {
   var session = Session(1)
-  rows = session.play("move tax wool; wait 56; scout tax wine").lines()
+  rows = play(edit session, "move tax wool; wait 56; scout tax wine").lines()
   expect rows[1].ends_with("tax wine")
   in_time = rows[2..].filter(row => not row.ends_with("too late to sit"))
   expect in_time.map(row => row.words().list()[..2].join(" ")) == ["Fenmarch gallop"]
@@ -134,7 +136,7 @@ test "the scouts report on the bill that's asked for, and say when it's too late
 
 test "a sitting follows the order of business, and stops at a bill that can't be put" {
   var session = Session(1)
-  text = session.play("move pave e b; move pave e h; move tax cargo; first pave e d; sit")
+  text = play(edit session, "move pave e b; move pave e h; move tax cargo; first pave e d; sit")
   expect text.lines().filter(line => line.starts_with("Vote")) == [
     "Vote 1, at Emberley, year 1, day 1: pave Dunwold-Emberley",
     "Vote 2, at Emberley, year 1, day 3: pave Brackmoor-Emberley",
@@ -146,7 +148,7 @@ test "a sitting follows the order of business, and stops at a bill that can't be
 
 test "a sitting that runs into winter goes straight on to the record, and keeps its other bills" {
   var session = Session(1)
-  text = session.play("wait 48; ride fenmarch; wait 7; move tax cargo; move tax wool; sit")
+  text = play(edit session, "wait 48; ride fenmarch; wait 7; move tax cargo; move tax wool; sit")
   parts = text.split_text("\n\n").map(part => "{part.cut('\n').0}")
   expect parts == [
     "Vote 1, at Fenmarch, year 1, day 59: tax cargo",
@@ -158,21 +160,22 @@ test "a sitting that runs into winter goes straight on to the record, and keeps 
 
 test "the year has a sixtieth day, and its record follows by itself" {
   var session = Session(1)
-  expect session.play("wait 59").contains("year 1, day 60 (1 day to winter)")
-  expect session.play("wait").contains("THE RECORD OF YEAR 1")
+  expect play(edit session, "wait 59").contains("year 1, day 60 (1 day to winter)")
+  expect play(edit session, "wait").contains("THE RECORD OF YEAR 1")
 }
 
 test "a ride tells who fell behind, and a wait tells who caught up" {
   var session = Session(1)
-  expect session.play("ride dunwold gallop")
+  expect play(edit session, "ride dunwold gallop")
     .contains("Fell behind: Birkett, Blount and Burr of Brackmoor;")
-  expect session.play("wait").contains("Joined: Alder, Arkwright and Askew of Ashfell; Birkett,")
+  expect play(edit session, "wait")
+    .contains("Joined: Alder, Arkwright and Askew of Ashfell; Birkett,")
 }
 
 test "those who leave are listed under their reason" {
   var session = Session(1)
-  expect session.play("wait 10").contains("Left for the harvest: Bellwether,")
-  expect session.play("wait 8").contains("Left hungry: Dapple,")
+  expect play(edit session, "wait 10").contains("Left for the harvest: Bellwether,")
+  expect play(edit session, "wait 8").contains("Left hungry: Dapple,")
 }
 
 // What the last column of the roll says of a member.
@@ -183,19 +186,20 @@ fn whereabouts(name: Str, roll: Str) -> Text {
 
 test "the roll tells the hungry who are home from those still on the road" {
   var session = Session(1)
-  roll = session.play("wait 16; roll")
+  roll = play(edit session, "wait 16; roll")
   for name in ["Finch", "Flail"] { expect whereabouts(name, roll) == "at home, hungry" }
   for name in ["Dapple", "Frome"] { expect whereabouts(name, roll) == "leaving hungry" }
 }
 
 test "a steady member follows parliament to a town 57 leagues from home" {
   var session = Session(1)
-  expect whereabouts("Arkwright", session.play("ride dunwold; ride goldcombe; roll")) == "PRESENT"
+  expect whereabouts("Arkwright", play(edit session, "ride dunwold; ride goldcombe; roll"))
+    == "PRESENT"
 }
 
 test "a long wait gives the reason that members left for, and not what they're doing by its end" {
   var session = Session(1)
-  news = rows_in(session.play("wait 33"))
+  news = rows_in(play(edit session, "wait 33"))
 
   // Dunwold's members were starved out by day 18, and their harvest only began on day 33.
   expect news.filter(line => line.contains("Dapple")).map(line => line.cut(':').0)
@@ -204,13 +208,14 @@ test "a long wait gives the reason that members left for, and not what they're d
 
 test "nobody falls behind a parliament that's standing still" {
   var session = Session(64)
-  expect not session.play("wait 22").contains("Fell behind")
+  expect not play(edit session, "wait 22").contains("Fell behind")
 }
 
 test "a bill's yearly gain leaves out a defiant province, and its paving" {
   var session = Session(1)
-  _ = session.play(
-    "offer hartvale petition for tax wool; move tax wool; move pave e h; sit; adjourn"
+  _ = play(
+    edit session,
+    "offer hartvale petition for tax wool; move tax wool; move pave e h; sit; adjourn",
   )
   expect session.game.realm.defiant() == [:hartvale]
     and session.game.journal.laws.is_paved(:kings_ride)
@@ -221,12 +226,12 @@ test "a bill's yearly gain leaves out a defiant province, and its paving" {
 
 test "neglect still costs more in its fourth year" {
   var session = Session(1)
-  _ = session.play("move tax grain; sit")
+  _ = play(edit session, "move tax grain; sit")
   for town in ["hartvale", "inchport", "coldhaven", "brackmoor"] {
-    _ = session.play("ride {town}; move tax grain; sit")
+    _ = play(edit session, "ride {town}; move tax grain; sit")
   }
 
-  record = session.play("adjourn; adjourn; adjourn; adjourn")
+  record = play(edit session, "adjourn; adjourn; adjourn; adjourn")
   expect record.starts_with("==== THE RECORD OF YEAR 4 ====")
   expect record.contains("Ashfell: DEFIANT, loyalty 0 (neglected -32)")
   expect record.contains("Inchport: DEFIANT, loyalty 25 (neglected -24, taxes +5)")
@@ -234,8 +239,9 @@ test "neglect still costs more in its fourth year" {
 
 test "once the game is over, no move can be made, but the books can be read" {
   var session = Session(1)
-  _ = session.play(
-    "offer dunwold visit for tax wool; move tax wool; sit; move tax wine; adjourn; adjourn; adjourn"
+  _ = play(
+    edit session,
+    "offer dunwold visit for tax wool; move tax wool; sit; move tax wine; adjourn; adjourn; adjourn",
   )
   ended = session.game
   expect ended.ending() == :dissolved
@@ -262,32 +268,32 @@ const emberleys_motion = "pave Emberley-Fenmarch, moved by Eames: would pass 8-7
 test "the host's motion can't be withdrawn, and a sitting takes it like any bill" {
   var session = Session(1)
   expect business_in(session.opening()) == ["1. {emberleys_motion}"]
-  expect session.play("drop pave emberley-fenmarch")
+  expect play(edit session, "drop pave emberley-fenmarch")
     == "That's Emberley's motion, and you can't withdraw it.\n"
-  expect session.play("drop tax wool") == "That bill isn't in the order of business.\n"
+  expect play(edit session, "drop tax wool") == "That bill isn't in the order of business.\n"
 
   heading = "Vote 1, at Emberley, year 1, day 1: pave Emberley-Fenmarch\n  Moved by Eames.\n"
-  sitting = session.play("sit")
+  sitting = play(edit session, "sit")
   expect sitting.starts_with("{heading}  Ayes 8: Eames,")
   expect sitting.contains("CARRIED 8-7, with 20 present.\n\n== Emberley, year 1, day 3 ")
   expect sitting.contains("Loyalty 54, heard this year. Petition: granted.")
-  expect session.game.realm.treasury == 20 and session.play("why").starts_with(heading)
-  expect session.play("sit") == "There's nothing to vote on. Move a bill first.\n"
+  expect session.game.realm.treasury == 20 and play(edit session, "why").starts_with(heading)
+  expect play(edit session, "sit") == "There's nothing to vote on. Move a bill first.\n"
 }
 
 test "a motion that the Speaker has moved too is listed once, and rides on only as their bill" {
   var session = Session(1)
   last: List<Text> = ["1. tax wool: would pass 11-9", "2. {emberleys_motion}"]
-  expect business_in(session.play("move tax wool")) == last
-  expect business_in(session.play("first pave emberley-fenmarch"))
+  expect business_in(play(edit session, "move tax wool")) == last
+  expect business_in(play(edit session, "first pave emberley-fenmarch"))
     == ["1. {emberleys_motion}", "2. tax wool: would pass 11-9"]
-  expect business_in(session.play("drop pave emberley-fenmarch")) == last
-  expect business_in(session.play("first pave emberley-fenmarch; ride hartvale")) == [
+  expect business_in(play(edit session, "drop pave emberley-fenmarch")) == last
+  expect business_in(play(edit session, "first pave emberley-fenmarch; ride hartvale")) == [
     "1. pave Emberley-Fenmarch: would fail 6-9",
     "2. tax wool: would pass 12-8",
     "3. ease wine, moved by Heriot: would pass 8-5",
   ]
-  expect votes_in(session.play("first ease wine; sit")) == [
+  expect votes_in(play(edit session, "first ease wine; sit")) == [
     "Vote 1, at Hartvale, year 1, day 5: ease wine",
     "  Moved by Heriot.",
     "  CARRIED 8-5, with 20 present.",
@@ -300,26 +306,27 @@ test "a motion that the Speaker has moved too is listed once, and rides on only 
 
 test "a motion waits for one of the host's members, and isn't put again once it's lost" {
   var session = Session(1)
-  expect session.play("ride dunwold gallop").ends_with("No business is waiting. Try bills.\n")
-  expect session.play("sit") == "There's nothing to vote on. Move a bill first.\n"
-  expect business_in(session.play("wait 2"))
+  expect play(edit session, "ride dunwold gallop").ends_with("No business is waiting. Try bills.\n")
+  expect play(edit session, "sit") == "There's nothing to vote on. Move a bill first.\n"
+  expect business_in(play(edit session, "wait 2"))
     == ["1. pave Ashfell-Dunwold, moved by Dapple: would fail 8-12"]
-  sitting = session.play("sit")
+  sitting = play(edit session, "sit")
   expect votes_in(sitting) == [
     "Vote 1, at Dunwold, year 1, day 6: pave Ashfell-Dunwold",
     "  Moved by Dapple.",
     "  LOST 8-12, with 25 present.",
   ]
   expect sitting.contains("Loyalty 58, heard this year.") and business_in(sitting) == []
-  expect business_in(session.play("move pave ashfell-dunwold"))
+  expect business_in(play(edit session, "move pave ashfell-dunwold"))
     == ["1. pave Ashfell-Dunwold: would fail 8-12"]
 }
 
 // Emberley in the second spring, when Brackmoor's and Dunwold's members each bear a grudge.
 fn after_two_broken_promises() -> Session {
   var session = Session(1)
-  _ = session.play(
-    "offer brackmoor visit for tax wine; offer dunwold visit for tax wine; sit; adjourn"
+  _ = play(
+    edit session,
+    "offer brackmoor visit for tax wine; offer dunwold visit for tax wine; sit; adjourn",
   )
   session
 }
@@ -327,52 +334,54 @@ fn after_two_broken_promises() -> Session {
 test "a grudge isn't held against a motion, even if the Speaker has moved it too" {
   var session = after_two_broken_promises()
   motion = "pave Brackmoor-Emberley, moved by Eames: would pass 10-6"
-  expect business_in(session.play("move tax wool"))
+  expect business_in(play(edit session, "move tax wool"))
     == ["1. tax wool: would fail 8-12", "2. {motion}"]
-  expect session.play("count tax wool").contains("you broke promise 1 (-3)")
-  expect business_in(session.play("first pave brackmoor-emberley"))[0] == "1. {motion}"
-  expect not session.play("count pave brackmoor-emberley").contains("broke")
-  expect session.play("sit").contains("CARRIED 10-6")
-  expect not session.play("why 2").contains("broke") and session.play("why 3").contains("broke")
+  expect play(edit session, "count tax wool").contains("you broke promise 1 (-3)")
+  expect business_in(play(edit session, "first pave brackmoor-emberley"))[0] == "1. {motion}"
+  expect not play(edit session, "count pave brackmoor-emberley").contains("broke")
+  expect play(edit session, "sit").contains("CARRIED 10-6")
+  expect not play(edit session, "why 2").contains("broke")
+    and play(edit session, "why 3").contains("broke")
 }
 
 test "a grudge counts against the same bill where it isn't the motion" {
   var session = after_two_broken_promises()
   bill = "pave brackmoor-emberley"
-  scouted = session.play("scout {bill}").lines().filter(row => row.starts_with("  Dunwold    walk"))
-  count = session.play("ride dunwold walk; count {bill}")
+  scouted =
+    play(edit session, "scout {bill}").lines().filter(row => row.starts_with("  Dunwold    walk"))
+  count = play(edit session, "ride dunwold walk; count {bill}")
   expect count.contains("you broke promise 2 (-3)")
   expect count.lines()[0].ends_with(" {scouted[0].words().list()[6..].join(" ")}.")
 }
 
 test "pledges against a motion defeat it, and may be bought with a bill's repeal" {
   var session = Session(1)
-  expect business_in(session.play("ride fenmarch"))
+  expect business_in(play(edit session, "ride fenmarch"))
     == ["1. open Fenmarch, moved by Fallow: would pass 8-7"]
-  expect session.play("offer fenmarch petition against open fenmarch")
+  expect play(edit session, "offer fenmarch petition against open fenmarch")
     == "Fenmarch won't pledge against its own petition.\n"
-  expect session.play("offer brackmoor visit against open fenmarch").lines() == [
+  expect play(edit session, "offer brackmoor visit against open fenmarch").lines() == [
     "  Promise 1, year 1: Bellwether, Birkett, Blount and Burr of Brackmoor",
     "    pledged not to open Fenmarch, in return for a hearing in its town before",
     "    winter. OWED.",
     "Today's count to open Fenmarch: would fail 6-10.",
   ]
-  expect session.play("offer brackmoor visit for tax wine")
+  expect play(edit session, "offer brackmoor visit for tax wine")
     == "Brackmoor has struck its bargain for this year.\n"
-  expect session.play("offer hartvale petition against tax wine").lines() == [
+  expect play(edit session, "offer hartvale petition against tax wine").lines() == [
     "  Promise 2, year 1: Heriot, Hilder, Hogshead and Hurdle of Hartvale pledged",
     "    not to tax wine, in return for a law to ease wine before winter. OWED.",
     "Today's count to tax wine: would fail 6-12.",
   ]
-  expect session.play("sit").contains("LOST 6-10, with 18 present.")
-  expect prose.unwrap_items(session.play("why")).count("pledged in promise 1 (-5)") == 4
-  expect session.play("promises").count("OWED.") == 2
-  expect prose.unwrap_items(session.play("adjourn")).count("promise broken -15") == 2
+  expect play(edit session, "sit").contains("LOST 6-10, with 18 present.")
+  expect prose.unwrap_items(play(edit session, "why")).count("pledged in promise 1 (-5)") == 4
+  expect play(edit session, "promises").count("OWED.") == 2
+  expect prose.unwrap_items(play(edit session, "adjourn")).count("promise broken -15") == 2
 }
 
 test "the scouts report each ride's motion, and otherwise only the Speaker's own first bill" {
   var session = Session(1)
-  expect session.play("scout motions").lines() == [
+  expect play(edit session, "scout motions").lines() == [
     "The scouts report how the house would stand on arrival.",
     "  To         Pace    Days  Motion                On arrival",
     "  Brackmoor  walk    6     ease wool             would fail 8-9",
@@ -388,63 +397,67 @@ test "the scouts report each ride's motion, and otherwise only the Speaker's own
     "  Hartvale   trot    4     ease wine             would pass 8-5",
     "  Hartvale   gallop  3     ease wine             no quorum, 2-4",
   ]
-  expect session.play("scout").lines()[1].ends_with("Food")
-  expect session.play("move pave e f; scout").lines()[1].ends_with("pave Emberley-Fenmarch")
-  expect session.play("wait 59; scout motions")
+  expect play(edit session, "scout").lines()[1].ends_with("Food")
+  expect play(edit session, "move pave e f; scout").lines()[1].ends_with("pave Emberley-Fenmarch")
+  expect play(edit session, "wait 59; scout motions")
     == "No town can be reached before winter. Wait, sit or adjourn.\n"
 }
 
 test "a bill that settles the motion's subject leaves the host unheard until another vote" {
   var session = Session(1)
   expect business_in(
-    session.play("offer brackmoor visit for tax wool; move tax wool; ride brackmoor")
+    play(edit session, "offer brackmoor visit for tax wool; move tax wool; ride brackmoor")
   ) == ["1. tax wool: would pass 11-7", "2. ease wool, moved by Bellwether: would fail 7-9"]
-  sitting = session.play("sit")
+  sitting = play(edit session, "sit")
   expect votes_in(sitting)
     == ["Vote 1, at Brackmoor, year 1, day 5: tax wool", "  CARRIED 11-7, with 18 present."]
   expect sitting.contains("not yet heard this year") and business_in(sitting) == []
   expect sitting.contains("You owe Brackmoor a hearing in its town.")
-  expect not session.play("map").contains("Brackmoor*")
+  expect not play(edit session, "map").contains("Brackmoor*")
 
-  expect session.play("move tax grain; sit").contains("Loyalty 58, heard this year.")
-  expect session.play("promises").ends_with("KEPT.\n")
-    and session.play("map").contains("Brackmoor*")
+  expect play(edit session, "move tax grain; sit").contains("Loyalty 58, heard this year.")
+  expect play(edit session, "promises").ends_with("KEPT.\n")
+    and play(edit session, "map").contains("Brackmoor*")
 }
 
-test "so does a bill that spends the motion's money" {
+test "a bill that spends the motion's money leaves the host unheard until another vote" {
   var session = Session(1)
-  sitting = session.play("move pave brackmoor-emberley; move pave dunwold-emberley; sit")
+  sitting = play(edit session, "move pave brackmoor-emberley; move pave dunwold-emberley; sit")
   expect sitting.count("CARRIED 10-6") == 2 and not sitting.contains("Moved by")
   expect sitting.contains("Loyalty 54, not yet heard this year.") and business_in(sitting) == []
-  expect session.play("move tax wool; sit").contains("Loyalty 54, heard this year.")
+  expect play(edit session, "move tax wool; sit").contains("Loyalty 54, heard this year.")
 }
 
 test "a bill that uses up the last days leaves the host unheard, and its visit broken" {
   var session = Session(1)
-  _ = session.play("wait 5; ride dunwold; wait 6; ride goldcombe; wait 6; ride hartvale; wait 8")
+  _ = play(
+    edit session,
+    "wait 5; ride dunwold; wait 6; ride goldcombe; wait 6; ride hartvale; wait 8",
+  )
 
   // Fallow is first on the roll, but is still at the harvest on day 47.
-  expect business_in(session.play("ride emberley; ride fenmarch"))
+  expect business_in(play(edit session, "ride emberley; ride fenmarch"))
     == ["1. open Fenmarch, moved by Finch: no quorum, 7-2"]
-  expect business_in(session.play("wait 2"))
+  expect business_in(play(edit session, "wait 2"))
     == ["1. open Fenmarch, moved by Fallow: would pass 13-4"]
-  _ = session.play("offer emberley visit for tax wool; wait 7; ride emberley; move tax wool")
+  _ = play(edit session, "offer emberley visit for tax wool; wait 7; ride emberley; move tax wool")
 
   var brought_forward = copy session
-  expect brought_forward.play("first pave emberley-fenmarch; sit; promises").ends_with("KEPT.\n")
+  expect play(edit brought_forward, "first pave emberley-fenmarch; sit; promises")
+    .ends_with("KEPT.\n")
 
-  sitting = session.play("sit")
+  sitting = play(edit session, "sit")
   expect votes_in(sitting)
     == ["Vote 1, at Emberley, year 1, day 59: tax wool", "  LOST 10-10, with 20 present."]
   expect sitting.contains("Emberley: DEFIANT, loyalty 17 (neglected -8, promise broken -15,")
   expect business_in(sitting) == ["1. pave Brackmoor-Emberley, moved by Eames: would pass 12-7"]
-  expect session.play("promises").ends_with("BROKEN.\n")
+  expect play(edit session, "promises").ends_with("BROKEN.\n")
 }
 
 test "a bill that uses up the quorum leaves the host unheard, and its motion standing" {
   var session = Session(1)
-  _ = session.play("wait 5; ride dunwold; wait 6; ride goldcombe; wait 4")
-  sitting = session.play("move tax cargo; sit")
+  _ = play(edit session, "wait 5; ride dunwold; wait 6; ride goldcombe; wait 4")
+  sitting = play(edit session, "move tax cargo; sit")
   expect votes_in(sitting).size == 2 and sitting.contains("No vote can be held: 13 of 36 present")
   expect sitting.contains("not yet heard this year")
   expect business_in(sitting) == ["1. pave Dunwold-Goldcombe, moved by Gascon: no quorum, 8-2"]
@@ -452,7 +465,7 @@ test "a bill that uses up the quorum leaves the host unheard, and its motion sta
 
 test "a sitting goes on to the motion, and grudges count only in the vote before it" {
   var session = after_two_broken_promises()
-  expect votes_in(session.play("move tax wool; sit")) == [
+  expect votes_in(play(edit session, "move tax wool; sit")) == [
     "Vote 2, at Emberley, year 2, day 1: tax wool",
     "  LOST 8-12, with 20 present.",
     "Vote 3, at Emberley, year 2, day 3: pave Brackmoor-Emberley",
@@ -465,25 +478,26 @@ fn struck(town: Str) -> Text { "Your promise to {town} is struck from the book.\
 
 test "a void undoes its bargain, and shows the order of business" {
   var session = Session(1)
-  agenda = session.play("move tax wine")
+  agenda = play(edit session, "move tax wine")
   before = session.game
   expect business_in(agenda) == ["1. tax wine: would fail 7-13", "2. {emberleys_motion}"]
-  expect session.play("offer dunwold {each("visit", "petition")} for tax wine")
+  expect play(edit session, "offer dunwold {each("visit", "petition")} for tax wine")
     .ends_with("would fail 10-10.\n")
-  expect session.play("void dunwold") == struck("Dunwold") + agenda
-  expect session.play("promises") == "The book of promises is blank.\n" and session.game == before
+  expect play(edit session, "void dunwold") == struck("Dunwold") + agenda
+  expect play(edit session, "promises") == "The book of promises is blank.\n"
+    and session.game == before
 }
 
 test "a void needs a town that's owed something, which may then bargain again" {
   var session = Session(1)
-  expect session.play("void").starts_with("Which province? Say Ashfell,")
-  expect session.play("void paris") == "The clerk knows of no such province. Try help.\n"
-  expect session.play("void dunwold") == "You owe Dunwold nothing.\n"
-  expect session.play("offer dunwold visit for tax wine; void brackmoor")
+  expect play(edit session, "void").starts_with("Which province? Say Ashfell,")
+  expect play(edit session, "void paris") == "The clerk knows of no such province. Try help.\n"
+  expect play(edit session, "void dunwold") == "You owe Dunwold nothing.\n"
+  expect play(edit session, "offer dunwold visit for tax wine; void brackmoor")
     == "You owe Brackmoor nothing.\n"
-  expect session.play("void dunwold; void dunwold") == "You owe Dunwold nothing.\n"
-  expect session.play("offer dunwold petition for tax wool").ends_with("would pass 12-8.\n")
-  expect session.play("promises").lines() == [
+  expect play(edit session, "void dunwold; void dunwold") == "You owe Dunwold nothing.\n"
+  expect play(edit session, "offer dunwold petition for tax wool").ends_with("would pass 12-8.\n")
+  expect play(edit session, "promises").lines() == [
     "  Promise 1, year 1: Dapple, Dibble, Dorling and Drage of Dunwold pledged to",
     "    tax wool, in return for a law to pave Ashfell-Dunwold before winter. OWED.",
   ]
@@ -491,54 +505,59 @@ test "a void needs a town that's owed something, which may then bargain again" {
 
 test "the promises after a voided one move up a number" {
   var session = Session(1)
-  _ = session.play("offer brackmoor visit for tax wine; offer dunwold visit for tax wine")
-  _ = session.play("offer hartvale petition against tax wine; void dunwold")
-  expect session.play("promises").lines() == [
+  _ = play(edit session, "offer brackmoor visit for tax wine; offer dunwold visit for tax wine")
+  _ = play(edit session, "offer hartvale petition against tax wine; void dunwold")
+  expect play(edit session, "promises").lines() == [
     "  Promise 1, year 1: Bellwether, Birkett, Blount and Burr of Brackmoor",
     "    pledged to tax wine, in return for a hearing in its town before winter.",
     "    OWED.",
     "  Promise 2, year 1: Heriot, Hilder, Hogshead and Hurdle of Hartvale pledged",
     "    not to tax wine, in return for a law to ease wine before winter. OWED.",
   ]
-  expect session.play("offer fenmarch visit for tax wool").starts_with("  Promise 3, year 1:")
+  expect play(edit session, "offer fenmarch visit for tax wool").starts_with("  Promise 3, year 1:")
 }
 
 test "voided pledges don't sway the vote" {
   var session = Session(1), plain = Session(1)
-  expect session.play("offer fenmarch visit against pave e f").ends_with("would fail 4-9.\n")
-  sitting = session.play("void fenmarch; sit")
-  expect sitting.contains("CARRIED 8-7") and sitting == plain.play("sit")
+  expect play(edit session, "offer fenmarch visit against pave e f").ends_with("would fail 4-9.\n")
+  sitting = play(edit session, "void fenmarch; sit")
+  expect sitting.contains("CARRIED 8-7") and sitting == play(edit plain, "sit")
 }
 
 test "a promise can be voided from afar, after a vote on another bill, and costs nothing" {
   var session = Session(1)
-  _ = session.play("offer brackmoor visit for tax wine; offer dunwold visit for tax wine; sit")
-  expect session.play("ride hartvale; ride inchport; void brackmoor")
+  _ = play(
+    edit session,
+    "offer brackmoor visit for tax wine; offer dunwold visit for tax wine; sit",
+  )
+  expect play(edit session, "ride hartvale; ride inchport; void brackmoor")
     .starts_with(struck("Brackmoor"))
-  record = session.play("adjourn")
+  record = play(edit session, "adjourn")
   expect record.contains("Brackmoor: pays 6, loyalty 50 (neglected -8)\n")
   expect record.contains("Dunwold: pays 6, loyalty 35 (neglected -8, promise broken -15)\n")
-  expect session.play("promises").starts_with("  Promise 1, year 1: Dapple,")
+  expect play(edit session, "promises").starts_with("  Promise 1, year 1: Dapple,")
 }
 
 test "a promise that's been kept or broken can't be voided" {
   var session = Session(1)
-  _ = session.play("offer brackmoor visit for tax wine; offer dunwold visit for tax wine")
-  expect session.play("ride brackmoor; sit; void brackmoor") == "You owe Brackmoor nothing.\n"
-  expect session.play("adjourn; void dunwold") == "You owe Dunwold nothing.\n"
+  _ = play(edit session, "offer brackmoor visit for tax wine; offer dunwold visit for tax wine")
+  expect play(edit session, "ride brackmoor; sit; void brackmoor") == "You owe Brackmoor nothing.\n"
+  expect play(edit session, "adjourn; void dunwold") == "You owe Dunwold nothing.\n"
   expect session.game.book.entries.map(promise => promise.status) == [:kept, :broken]
 }
 
 test "voiding this year's promise leaves last year's, and its grudge" {
   var session = Session(1)
-  book = session.play("offer dunwold visit for tax wine; adjourn; promises")
-  expect session.play("move tax wool; offer dunwold visit for tax wool").ends_with("pass 11-9.\n")
-  expect business_in(session.play("void dunwold"))[0] == "1. tax wool: would fail 8-12"
-  expect session.play("promises") == book and book.ends_with("BROKEN.\n")
+  book = play(edit session, "offer dunwold visit for tax wine; adjourn; promises")
+  expect play(edit session, "move tax wool; offer dunwold visit for tax wool")
+    .ends_with("pass 11-9.\n")
+  expect business_in(play(edit session, "void dunwold"))[0] == "1. tax wool: would fail 8-12"
+  expect play(edit session, "promises") == book and book.ends_with("BROKEN.\n")
 
   // A vote that counts the old grudge doesn't hold the Speaker to a new promise.
-  expect session.play("offer dunwold visit for tax wine; sit; why 1").contains("broke promise 1")
-  expect session.play("void dunwold").starts_with(struck("Dunwold"))
+  expect play(edit session, "offer dunwold visit for tax wine; sit; why 1")
+    .contains("broke promise 1")
+  expect play(edit session, "void dunwold").starts_with(struck("Dunwold"))
 }
 
 test "a promise stands once a vote has counted its pledges, however they or the bill fared" {
@@ -549,33 +568,34 @@ test "a promise stands once a vote has counted its pledges, however they or the 
   )
 
   var session = Session(1)
-  expect session.play("sit; move tax wool; offer {town} {terms}; sit").contains(verdict)
+  expect play(edit session, "sit; move tax wool; offer {town} {terms}; sit").contains(verdict)
   before = session.game
-  expect session.play("void {town}")
+  expect play(edit session, "void {town}")
     == "{town}'s pledges were counted in vote 2, so your promise stands.\n"
   expect session.game == before
 }
 
 test "a vote on the pledged bill is no bar, if it came before the bargain or without its members" {
   var session = Session(1)
-  _ = session.play(
+  _ = play(
+    edit session,
     each(
       "move tax wine; sit; offer brackmoor visit for tax wine",
       // They're at the shearing.
       "offer brackmoor visit for tax wine; wait 10; move tax wine; sit",
-    )
+    ),
   )
   expect session.game.journal.divisions[0].bill == :tax(:wine)
-  expect session.play("void brackmoor").starts_with(struck("Brackmoor"))
+  expect play(edit session, "void brackmoor").starts_with(struck("Brackmoor"))
 }
 
 test "a past vote names the same promise after that has moved up a number" {
   var session = Session(1)
-  _ = session.play("offer brackmoor visit for tax cargo; offer dunwold visit for tax wine")
-  why = prose.unwrap_items(session.play("move tax wine; sit; why 1"))
+  _ = play(edit session, "offer brackmoor visit for tax cargo; offer dunwold visit for tax wine")
+  why = prose.unwrap_items(play(edit session, "move tax wine; sit; why 1"))
   expect why.count("pledged in promise 2 (+5)") == 4
   expect prose.unwrap_items(
-    session.play("void brackmoor; offer hartvale visit for tax wool; why 1")
+    play(edit session, "void brackmoor; offer hartvale visit for tax wool; why 1")
   ) == why.replace("promise 2", "promise 1")
 }
 
@@ -584,27 +604,28 @@ const pause = "The order of business has changed, so the sitting pauses. Say sit
 test "a sitting pauses before a bill that would now pass, in time to bargain against it" {
   var session = Session(1)
   motion = "pave Dunwold-Goldcombe, moved by Gascon"
-  expect business_in(session.play("ride dunwold; ride goldcombe; move tax cargo"))[1]
+  expect business_in(play(edit session, "ride dunwold; ride goldcombe; move tax cargo"))[1]
     == "2. {motion}: would fail 6-7"
-  sitting = session.play("sit")
-  expect sitting.ends_with("\n\n{pause}\n{session.play("look")}")
+  sitting = play(edit session, "sit")
+  expect sitting.ends_with("\n\n{pause}\n{play(edit session, "look")}")
   expect session.game.house.date.day == 12 and session.game.realm.treasury == 40
   expect business_in(sitting) == ["1. {motion}: would pass 8-7"]
-  expect votes_in(session.play("offer dunwold visit against pave dunwold-goldcombe; sit")) == [
-    "Vote 2, at Goldcombe, year 1, day 12: pave Dunwold-Goldcombe",
-    "  Moved by Gascon.",
-    "  LOST 4-11, with 19 present.",
-  ]
+  expect votes_in(play(edit session, "offer dunwold visit against pave dunwold-goldcombe; sit"))
+    == [
+      "Vote 2, at Goldcombe, year 1, day 12: pave Dunwold-Goldcombe",
+      "  Moved by Gascon.",
+      "  LOST 4-11, with 19 present.",
+    ]
 }
 
 test "a sitting pauses before a bill that would now fail, and the next sit takes it" {
   var session = Session(1)
   motion = "pave Emberley-Fenmarch, moved by Eames"
-  expect business_in(session.play("ride brackmoor gallop; ride emberley; move tax wool"))[1]
+  expect business_in(play(edit session, "ride brackmoor gallop; ride emberley; move tax wool"))[1]
     == "2. {motion}: would pass 9-8"
-  sitting = session.play("sit")
+  sitting = play(edit session, "sit")
   expect sitting.contains(pause) and business_in(sitting) == ["1. {motion}: would fail 9-10"]
-  expect votes_in(session.play("sit")) == [
+  expect votes_in(play(edit session, "sit")) == [
     "Vote 2, at Emberley, year 1, day 10: pave Emberley-Fenmarch",
     "  Moved by Eames.",
     "  LOST 9-10, with 24 present.",
@@ -613,8 +634,9 @@ test "a sitting pauses before a bill that would now fail, and the next sit takes
 
 test "a changed margin alone doesn't pause a sitting" {
   var session = Session(1)
-  expect business_in(session.play("ride brackmoor; move tax cargo"))[1].ends_with("would fail 7-9")
-  sitting = session.play("sit")
+  expect business_in(play(edit session, "ride brackmoor; move tax cargo"))[1]
+    .ends_with("would fail 7-9")
+  sitting = play(edit session, "sit")
   expect votes_in(sitting).last() == "  LOST 8-9, with 21 present." and not sitting.contains(pause)
 }
 
@@ -626,8 +648,8 @@ test "a later bill that can't be put is refused as such, even if its majority ha
   )
 
   var session = Session(1)
-  expect business_in(session.play(moves))[1].ends_with(before)
-  sitting = session.play("sit")
+  expect business_in(play(edit session, moves))[1].ends_with(before)
+  sitting = play(edit session, "sit")
   expect sitting.contains(refusal) and not sitting.contains(pause)
   expect business_in(sitting)[0].ends_with(after)
 }
@@ -637,25 +659,26 @@ const quit_in_full = "To leave the game, say quit in full.\n"
 
 test "adjourn and quit have to be typed in full" {
   var session = Session(1)
-  expect session.play("a") == adjourn_in_full and session.play("adjour") == adjourn_in_full
-  expect session.play("q") == quit_in_full and session.play("qui now") == quit_in_full
+  expect play(edit session, "a") == adjourn_in_full
+    and play(edit session, "adjour") == adjourn_in_full
+  expect play(edit session, "q") == quit_in_full and play(edit session, "qui now") == quit_in_full
   expect session == Session(1)
-  expect session.play("adjourn").starts_with("==== THE RECORD OF YEAR 1 ====")
-  expect session.play("quit") == "The Speaker dismounts.\n" and session.has_quit
+  expect play(edit session, "adjourn").starts_with("==== THE RECORD OF YEAR 1 ====")
+  expect play(edit session, "quit") == "The Speaker dismounts.\n" and session.has_quit
 }
 
-test "so they do once the game is over" {
+test "adjourn and quit have to be typed in full even once the game is over" {
   var session = Session(1)
-  expect session.play("adjourn; adjourn; adjourn").ends_with(guide.after_the_end)
-  expect session.play("A") == adjourn_in_full and session.play("Q") == quit_in_full
+  expect play(edit session, "adjourn; adjourn; adjourn").ends_with(guide.after_the_end)
+  expect play(edit session, "A") == adjourn_in_full and play(edit session, "Q") == quit_in_full
   expect not session.has_quit
-  expect session.play("QUIT") == "The Speaker dismounts.\n" and session.has_quit
+  expect play(edit session, "QUIT") == "The Speaker dismounts.\n" and session.has_quit
 }
 
 test "no command that's cut short ends the year or leaves the game" {
   verb = each(commands.Verb.all)
   var start = Session(1)
-  _ = start.play(each("look", "adjourn; adjourn; adjourn"))
+  _ = play(edit start, each("look", "adjourn; adjourn; adjourn"))
   for size in 1..verb.name.size {
     for rest in ["", " ", " now", " 2", " dunwold", " tax wool"] {
       for word in [verb.name[..size].lower_ascii(), verb.name[..size].upper_ascii()] {
@@ -669,9 +692,11 @@ test "no command that's cut short ends the year or leaves the game" {
 
 test "the book and the reminder say that a visit is a hearing, which a sitting may not be" {
   var session = Session(1)
-  expect session.play("offer brackmoor visit for tax wool; move tax wool; ride brackmoor; sit")
-    .contains("  You owe Brackmoor a hearing in its town.\n")
-  expect session.play("adjourn; promises").lines() == [
+  expect play(
+    edit session,
+    "offer brackmoor visit for tax wool; move tax wool; ride brackmoor; sit",
+  ).contains("  You owe Brackmoor a hearing in its town.\n")
+  expect play(edit session, "adjourn; promises").lines() == [
     "  Promise 1, year 1: Bellwether, Birkett, Blount and Burr of Brackmoor",
     "    pledged to tax wool, in return for a hearing in its town before winter.",
     "    BROKEN.",
@@ -681,45 +706,45 @@ test "the book and the reminder say that a visit is a hearing, which a sitting m
 test "pledges for one road can't be bought with another, without the money for both" {
   var session = Session(1)
   offer = "offer dunwold petition for pave dunwold-emberley"
-  expect session.play("offer hartvale petition for pave d e").starts_with("  Promise 1,")
-  expect session.play(offer).starts_with("  Promise 2,") and session.game.realm.treasury == 40
-  _ = session.play("void dunwold; sit")
+  expect play(edit session, "offer hartvale petition for pave d e").starts_with("  Promise 1,")
+  expect play(edit session, offer).starts_with("  Promise 2,") and session.game.realm.treasury == 40
+  _ = play(edit session, "void dunwold; sit")
   before = session.game
-  expect session.play(offer)
+  expect play(edit session, offer)
     == "There isn't the money both to pave Dunwold-Emberley and to pave\nAshfell-Dunwold.\n"
   expect session.game == before
 
   // One road is enough for the petition itself, for pledges against, and for a visit.
   terms = each("petition for pave a d", "petition against pave d e", "visit for pave d e")
-  expect session.play("offer dunwold {terms}").starts_with("  Promise 2,")
+  expect play(edit session, "offer dunwold {terms}").starts_with("  Promise 2,")
 }
 
 test "pledges for one bill can't be bought with another law, without the days for both" {
   var session = Session(1)
   offer = "offer brackmoor petition for tax wine"
-  expect session.play("wait 50; ride brackmoor; wait 2; {offer}").starts_with("  Promise 1,")
-  expect session.play("void brackmoor; wait").contains("(3 days to winter)")
+  expect play(edit session, "wait 50; ride brackmoor; wait 2; {offer}").starts_with("  Promise 1,")
+  expect play(edit session, "void brackmoor; wait").contains("(3 days to winter)")
   before = session.game
-  expect session.play(offer) == "There isn't time both to tax wine and to ease wool.\n"
-  expect session.play("offer brackmoor petition for tax wool")
+  expect play(edit session, offer) == "There isn't time both to tax wine and to ease wool.\n"
+  expect play(edit session, "offer brackmoor petition for tax wool")
     == "The house can't both tax wool and ease wool in one year.\n"
   expect session.game == before
-  expect session.play("offer brackmoor petition {each("for ease wool", "against tax wine")}")
+  expect play(edit session, "offer brackmoor petition {each("for ease wool", "against tax wine")}")
     .starts_with("  Promise 1,")
 }
 
 test "if both the days and the money are short, the refusal names the days" {
   var session = Session(1)
-  _ = session.play("sit; wait 50; ride dunwold; wait")
+  _ = play(edit session, "sit; wait 50; ride dunwold; wait")
   expect session.game.realm.treasury == 20 and session.game.house.date.day == 58
-  expect session.play("offer dunwold petition for pave dunwold-emberley")
+  expect play(edit session, "offer dunwold petition for pave dunwold-emberley")
     == "There isn't time both to pave Dunwold-Emberley and to pave Ashfell-Dunwold.\n"
 }
 
 test "the map ends with the fences and paving that are defied, just when there are any" {
   var session = Session(1)
-  expect session.play("sit; adjourn; map").ends_with(" a year coming in.\n")
-  expect session.play("adjourn; map").lines().last_items(3) == [
+  expect play(edit session, "sit; adjourn; map").ends_with(" a year coming in.\n")
+  expect play(edit session, "adjourn; map").lines().last_items(3) == [
     "  Treasury: 126 of the Hall's 700 crowns, and 34 a year coming in.",
     "  Defied, but still the law: Fenmarch's fences, Goldcombe's fences and the",
     "    Emberley-Fenmarch paving.",
