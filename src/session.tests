@@ -1,5 +1,8 @@
 import ./screen { business_in, rows_in, votes_in }
 
+// How the order of business lists the motion as seed 1 opens.
+pub const emberleys_motion = "pave Emberley-Fenmarch, moved by Eames: would pass 8-7"
+
 // Answers lines that are separated by semicolons, and returns the last answer.
 pub fn play(edit session: Session, lines: Str) -> Text {
   var last = ""
@@ -34,60 +37,6 @@ test "no bill is forecast to pass on the last day, when it's too late to sit" {
     .contains("would pass")
   expect play(edit session, "wait").contains("1. ease grain: too late to sit\n")
   expect play(edit session, "sit").starts_with("That takes 2 days, and winter comes in 1 day.")
-}
-
-fn out_of_reach(town: Str) -> Text {
-  "Parliament can't reach {town} in time to sit there before winter.\n"
-}
-
-test "a visit that's too far off is refused, and the province may still bargain" {
-  var session = Session(1)
-
-  // Ashfell and Emberley are each three days' gallop away. These are days 56 and 57.
-  expect play(edit session, "wait 50; ride brackmoor; wait; offer ashfell visit for tax wine")
-    .starts_with("  Promise 1, year 1: Abney, Arkwright and Askew of Ashfell pledged")
-  expect play(edit session, "wait; offer emberley visit for tax wine") == out_of_reach("Emberley")
-  expect play(edit session, "offer emberley petition for tax wine")
-    .starts_with("  Promise 2, year 1: Eames, Egerton, Elwes and Everard of Emberley pledged")
-
-  // Any other refusal comes first.
-  expect play(edit session, "offer ashfell visit for tax wine")
-    == "Ashfell has struck its bargain for this year.\n"
-  expect play(edit session, "offer goldcombe visit for tax wine")
-    == "No member for Goldcombe is here to bargain with.\n"
-}
-
-test "paving can bring a visit within reach" {
-  var session = Session(1)
-  _ = play(
-    edit session,
-    "move pave brackmoor-emberley; sit; ride brackmoor; wait 33; ride emberley; wait 13",
-  )
-  expect play(edit session, "offer dunwold visit for tax wine") == out_of_reach("Dunwold")
-  expect play(edit session, "offer brackmoor visit for tax wine")
-    .starts_with("  Promise 1, year 1: Bellwether and Birkett of Brackmoor")
-}
-
-test "each ride on the way to a visit takes whole days" {
-  var session = Session(1)
-  _ = play(edit session, "wait 20; ride dunwold; ride goldcombe; wait 21")
-
-  // There are eight days for 75 leagues, but the three roads take three days each.
-  expect play(edit session, "offer brackmoor visit for tax wine") == out_of_reach("Brackmoor")
-  expect play(edit session, "promises") == "The book of promises is blank.\n"
-  expect play(edit session, "offer dunwold visit for tax wine")
-    .starts_with("  Promise 1, year 1: Dapple and Dorling of Dunwold pledged")
-}
-
-test "a bill can't be bought with its own repeal, and the province may still bargain" {
-  var session = Session(1)
-  expect play(edit session, "offer brackmoor petition for tax wool")
-    == "The house can't both tax wool and ease wool in one year.\n"
-  expect play(edit session, "promises") == "The book of promises is blank.\n"
-  expect play(edit session, "offer brackmoor petition for ease wool")
-    .contains("pledged to ease wool, in return for a law to ease wool before winter.")
-  expect play(edit session, "offer hartvale petition for tax wool")
-    .ends_with("Today's count to tax wool: would pass 11-9.\n")
 }
 
 test "the map shows petitions for a road, an easier tax and an open pasture" {
@@ -262,8 +211,6 @@ test "once the game is over, no move can be made, but the books can be read" {
   expect session.answer("promises").contains("BROKEN.")
   expect session.answer("record 1").contains("YEAR 1")
 }
-
-const emberleys_motion = "pave Emberley-Fenmarch, moved by Eames: would pass 8-7"
 
 test "the host's motion can't be withdrawn, and a sitting takes it like any bill" {
   var session = Session(1)
@@ -474,131 +421,6 @@ test "a sitting goes on to the motion, and grudges count only in the vote before
   ]
 }
 
-fn struck(town: Str) -> Text { "Your promise to {town} is struck from the book.\n" }
-
-test "a void undoes its bargain, and shows the order of business" {
-  var session = Session(1)
-  agenda = play(edit session, "move tax wine")
-  before = session.game
-  expect business_in(agenda) == ["1. tax wine: would fail 7-13", "2. {emberleys_motion}"]
-  expect play(edit session, "offer dunwold {each("visit", "petition")} for tax wine")
-    .ends_with("would fail 10-10.\n")
-  expect play(edit session, "void dunwold") == struck("Dunwold") + agenda
-  expect play(edit session, "promises") == "The book of promises is blank.\n"
-    and session.game == before
-}
-
-test "a void needs a town that's owed something, which may then bargain again" {
-  var session = Session(1)
-  expect play(edit session, "void").starts_with("Which province? Say Ashfell,")
-  expect play(edit session, "void paris") == "The clerk knows of no such province. Try help.\n"
-  expect play(edit session, "void dunwold") == "You owe Dunwold nothing.\n"
-  expect play(edit session, "offer dunwold visit for tax wine; void brackmoor")
-    == "You owe Brackmoor nothing.\n"
-  expect play(edit session, "void dunwold; void dunwold") == "You owe Dunwold nothing.\n"
-  expect play(edit session, "offer dunwold petition for tax wool").ends_with("would pass 12-8.\n")
-  expect play(edit session, "promises").lines() == [
-    "  Promise 1, year 1: Dapple, Dibble, Dorling and Drage of Dunwold pledged to",
-    "    tax wool, in return for a law to pave Ashfell-Dunwold before winter. OWED.",
-  ]
-}
-
-test "the promises after a voided one move up a number" {
-  var session = Session(1)
-  _ = play(edit session, "offer brackmoor visit for tax wine; offer dunwold visit for tax wine")
-  _ = play(edit session, "offer hartvale petition against tax wine; void dunwold")
-  expect play(edit session, "promises").lines() == [
-    "  Promise 1, year 1: Bellwether, Birkett, Blount and Burr of Brackmoor",
-    "    pledged to tax wine, in return for a hearing in its town before winter.",
-    "    OWED.",
-    "  Promise 2, year 1: Heriot, Hilder, Hogshead and Hurdle of Hartvale pledged",
-    "    not to tax wine, in return for a law to ease wine before winter. OWED.",
-  ]
-  expect play(edit session, "offer fenmarch visit for tax wool").starts_with("  Promise 3, year 1:")
-}
-
-test "voided pledges don't sway the vote" {
-  var session = Session(1), plain = Session(1)
-  expect play(edit session, "offer fenmarch visit against pave e f").ends_with("would fail 4-9.\n")
-  sitting = play(edit session, "void fenmarch; sit")
-  expect sitting.contains("CARRIED 8-7") and sitting == play(edit plain, "sit")
-}
-
-test "a promise can be voided from afar, after a vote on another bill, and costs nothing" {
-  var session = Session(1)
-  _ = play(
-    edit session,
-    "offer brackmoor visit for tax wine; offer dunwold visit for tax wine; sit",
-  )
-  expect play(edit session, "ride hartvale; ride inchport; void brackmoor")
-    .starts_with(struck("Brackmoor"))
-  record = play(edit session, "adjourn")
-  expect record.contains("Brackmoor: pays 6, loyalty 50 (neglected -8)\n")
-  expect record.contains("Dunwold: pays 6, loyalty 35 (neglected -8, promise broken -15)\n")
-  expect play(edit session, "promises").starts_with("  Promise 1, year 1: Dapple,")
-}
-
-test "a promise that's been kept or broken can't be voided" {
-  var session = Session(1)
-  _ = play(edit session, "offer brackmoor visit for tax wine; offer dunwold visit for tax wine")
-  expect play(edit session, "ride brackmoor; sit; void brackmoor") == "You owe Brackmoor nothing.\n"
-  expect play(edit session, "adjourn; void dunwold") == "You owe Dunwold nothing.\n"
-  expect session.game.book.entries.map(promise => promise.status) == [:kept, :broken]
-}
-
-test "voiding this year's promise leaves last year's, and its grudge" {
-  var session = Session(1)
-  book = play(edit session, "offer dunwold visit for tax wine; adjourn; promises")
-  expect play(edit session, "move tax wool; offer dunwold visit for tax wool")
-    .ends_with("pass 11-9.\n")
-  expect business_in(play(edit session, "void dunwold"))[0] == "1. tax wool: would fail 8-12"
-  expect play(edit session, "promises") == book and book.ends_with("BROKEN.\n")
-
-  // A vote that counts the old grudge doesn't hold the Speaker to a new promise.
-  expect play(edit session, "offer dunwold visit for tax wine; sit; why 1")
-    .contains("broke promise 1")
-  expect play(edit session, "void dunwold").starts_with(struck("Dunwold"))
-}
-
-test "a promise stands once a vote has counted its pledges, however they or the bill fared" {
-  (town, terms, verdict) = each(
-    ("Dunwold", "visit for tax wool", "CARRIED 12-8"),
-    ("Dunwold", "petition against tax wool", "LOST 8-12"),
-    ("Brackmoor", "visit against tax wool", "CARRIED 11-9"),  // These pledges change no vote.
-  )
-
-  var session = Session(1)
-  expect play(edit session, "sit; move tax wool; offer {town} {terms}; sit").contains(verdict)
-  before = session.game
-  expect play(edit session, "void {town}")
-    == "{town}'s pledges were counted in vote 2, so your promise stands.\n"
-  expect session.game == before
-}
-
-test "a vote on the pledged bill is no bar, if it came before the bargain or without its members" {
-  var session = Session(1)
-  _ = play(
-    edit session,
-    each(
-      "move tax wine; sit; offer brackmoor visit for tax wine",
-      // They're at the shearing.
-      "offer brackmoor visit for tax wine; wait 10; move tax wine; sit",
-    ),
-  )
-  expect session.game.journal.divisions[0].bill == :tax(:wine)
-  expect play(edit session, "void brackmoor").starts_with(struck("Brackmoor"))
-}
-
-test "a past vote names the same promise after that has moved up a number" {
-  var session = Session(1)
-  _ = play(edit session, "offer brackmoor visit for tax cargo; offer dunwold visit for tax wine")
-  why = prose.unwrap_items(play(edit session, "move tax wine; sit; why 1"))
-  expect why.count("pledged in promise 2 (+5)") == 4
-  expect prose.unwrap_items(
-    play(edit session, "void brackmoor; offer hartvale visit for tax wool; why 1")
-  ) == why.replace("promise 2", "promise 1")
-}
-
 const pause = "The order of business has changed, so the sitting pauses. Say sit to go on.\n"
 
 test "a sitting pauses before a bill that would now pass, in time to bargain against it" {
@@ -688,57 +510,6 @@ test "no command that's cut short ends the year or leaves the game" {
       }
     }
   }
-}
-
-test "the book and the reminder say that a visit is a hearing, which a sitting may not be" {
-  var session = Session(1)
-  expect play(
-    edit session,
-    "offer brackmoor visit for tax wool; move tax wool; ride brackmoor; sit",
-  ).contains("  You owe Brackmoor a hearing in its town.\n")
-  expect play(edit session, "adjourn; promises").lines() == [
-    "  Promise 1, year 1: Bellwether, Birkett, Blount and Burr of Brackmoor",
-    "    pledged to tax wool, in return for a hearing in its town before winter.",
-    "    BROKEN.",
-  ]
-}
-
-test "pledges for one road can't be bought with another, without the money for both" {
-  var session = Session(1)
-  offer = "offer dunwold petition for pave dunwold-emberley"
-  expect play(edit session, "offer hartvale petition for pave d e").starts_with("  Promise 1,")
-  expect play(edit session, offer).starts_with("  Promise 2,") and session.game.realm.treasury == 40
-  _ = play(edit session, "void dunwold; sit")
-  before = session.game
-  expect play(edit session, offer)
-    == "There isn't the money both to pave Dunwold-Emberley and to pave\nAshfell-Dunwold.\n"
-  expect session.game == before
-
-  // One road is enough for the petition itself, for pledges against, and for a visit.
-  terms = each("petition for pave a d", "petition against pave d e", "visit for pave d e")
-  expect play(edit session, "offer dunwold {terms}").starts_with("  Promise 2,")
-}
-
-test "pledges for one bill can't be bought with another law, without the days for both" {
-  var session = Session(1)
-  offer = "offer brackmoor petition for tax wine"
-  expect play(edit session, "wait 50; ride brackmoor; wait 2; {offer}").starts_with("  Promise 1,")
-  expect play(edit session, "void brackmoor; wait").contains("(3 days to winter)")
-  before = session.game
-  expect play(edit session, offer) == "There isn't time both to tax wine and to ease wool.\n"
-  expect play(edit session, "offer brackmoor petition for tax wool")
-    == "The house can't both tax wool and ease wool in one year.\n"
-  expect session.game == before
-  expect play(edit session, "offer brackmoor petition {each("for ease wool", "against tax wine")}")
-    .starts_with("  Promise 1,")
-}
-
-test "if both the days and the money are short, the refusal names the days" {
-  var session = Session(1)
-  _ = play(edit session, "sit; wait 50; ride dunwold; wait")
-  expect session.game.realm.treasury == 20 and session.game.house.date.day == 58
-  expect play(edit session, "offer dunwold petition for pave dunwold-emberley")
-    == "There isn't time both to pave Dunwold-Emberley and to pave Ashfell-Dunwold.\n"
 }
 
 test "the map ends with the fences and paving that are defied, just when there are any" {
