@@ -249,12 +249,23 @@ fn audit_forecast(edit play: Session, bill: Str) -> List<Text> {
   count
 }
 
+// The game as it stood just before `sit`, and what the player was shown of it.
+data BeforeSitting {
+  game: Game,
+  present: List<Text>,   // the names that the roll called present
+  forecast: List<Text>,  // the count of the first bill
+  listed: List<Text>,    // the order of business
+}
+
 // A bill that can't be put has to be forecast as such, and for the same reason.
-fn audit_refusal(refusal: Str, forecast: Str) {
+fn audit_refusal(refusal: Str, before: BeforeSitting, after: Game) {
+  forecast = before.forecast[0]
   expect not forecast.contains("would")
   expect forecast.contains("too late") == refusal.starts_with("That takes 2 days")
   expect forecast.contains("too dear") == refusal.contains("costs 20 crowns")
   expect forecast.contains("no quorum") == refusal.starts_with("No vote can be held")
+  if refusal.starts_with("No vote can be held") { expect before.present.size < 15 }
+  expect after == before.game
 }
 
 // Checks the vote that these rows begin with against the game as it stood, and takes it there too.
@@ -309,53 +320,77 @@ fn goes_as_listed(vote: Division, listed: [Text]) -> Bool {
   row.contains(if vote.ayes > vote.noes { ": would pass " } else { ": would fail " })
 }
 
-// Sits, with this bill first in the order of business.
-fn audit_sitting(edit play: Session, bill: Str) {
-  present = audit_roll(edit play)
-  forecast = audit_forecast(edit play, bill)
-  (listed, held) = (business_in(play.answer("look")), play.game.journal.divisions.size)
-  var game = copy play.game
-  sitting = ask(edit play, "sit")
-  if not sitting[0].starts_with("Vote") {
-    audit_refusal(sitting[0], forecast[0])
-    expect play.game == game
-    if sitting[0].starts_with("No vote can be held") { expect present.size < 15 }
-    _ = ask(edit play, "drop {bill}")
-    return
-  }
-
-  ballots = audit_vote(edit play, sitting, edit game)
+// The first vote of a sitting has to match its forecast, ballot for ballot.
+fn audit_first_vote(sitting: [Text], ballots: [Text], before: BeforeSitting) {
   (ayes, noes) = (lobby(sitting, "Ayes"), lobby(sitting, "Noes"))
   fate = if ayes.size > noes.size { "pass" } else { "fail" }
-  expect forecast[0].ends_with("would {fate} {ayes.size}-{noes.size}.")
-  expect forecast[1..] == ballots and ballots.map(row => first_word(row)) == present
+  expect before.forecast[0].ends_with("would {fate} {ayes.size}-{noes.size}.")
+  expect before.forecast[1..] == ballots and ballots.map(row => first_word(row)) == before.present
+}
 
-  for at in 1..sitting.size {
-    if sitting[at].starts_with("Vote") { _ = audit_vote(edit play, sitting[at..], edit game) }
+// Checks each vote that the sitting printed, and returns the game as those votes alone leave it.
+fn audit_votes(edit play: Session, sitting: [Text], before: BeforeSitting) -> Game {
+  var game = copy before.game
+  for at, row in sitting {
+    if not row.starts_with("Vote") { continue }
+    ballots = audit_vote(edit play, sitting[at..], edit game)
+    if at == 0 { audit_first_vote(sitting, ballots, before) }
   }
 
-  for vote in game.journal.divisions[held..] { expect goes_as_listed(vote, listed) }
+  held = game.journal.divisions[before.game.journal.divisions.size..]
+  for vote in held { expect goes_as_listed(vote, before.listed) }
 
   // The sitting printed every vote that it held.
   expect play.game.journal == game.journal
   expect ask(edit play, "why") == ask(edit play, "why {game.journal.divisions.size}")
+  game
+}
 
-  // It stopped only when no more could be, or else paused before a bill whose fate had turned.
-  is_paused = sitting.any(row => row.contains("the sitting pauses"))
+// The vote that would be held next if nothing paused, or none if no more could be.
+fn vote_after(game: Game) -> Division? {
   var unpaused = copy game
-  unpaused.hold_vote() catch _ {
-    expect not is_paused
-    return
-  }
+  unpaused.hold_vote() catch _ { return none }
+  unpaused.journal.divisions[game.journal.divisions.size]
+}
 
-  at = game.journal.divisions.size
-  expect is_paused and not goes_as_listed(unpaused.journal.divisions[at], listed)
-
-  // The pause changed nothing, and sitting again holds the very vote that it put off.
-  expect play.game == game
+// A pause changes nothing, and sitting again holds the very vote that it put off.
+fn audit_pause(play: Session, after_votes: Game, put_off: Division) {
+  expect play.game == after_votes
   var resumed = copy play
   _ = resumed.answer("sit")
-  expect resumed.game.journal.divisions[at] == unpaused.journal.divisions[at]
+  expect resumed.game.journal.divisions[after_votes.journal.divisions.size] == put_off
+}
+
+// Sits, with this bill first in the order of business. Returns whether any vote was held.
+fn audit_sitting(edit play: Session, bill: Str) -> Bool {
+  present = audit_roll(edit play)
+  forecast = audit_forecast(edit play, bill)
+  listed = business_in(play.answer("look"))
+  before = BeforeSitting { game: play.game, present, forecast, listed }
+  sitting = ask(edit play, "sit")
+  if not sitting[0].starts_with("Vote") {
+    audit_refusal(sitting[0], before, play.game)
+    return false
+  }
+
+  after_votes = audit_votes(edit play, sitting, before)
+
+  // It stopped only when no more could be held, or else paused before a bill whose fate had turned.
+  next = vote_after(after_votes)
+  expect sitting.any(row => row.contains("the sitting pauses")) == (next is not none)
+  if next is some(put_off) {
+    expect not goes_as_listed(put_off, before.listed)
+    audit_pause(play, after_votes, put_off)
+  }
+
+  true
+}
+
+// Sits if there's any business. A first bill that can't be put is dropped, so that it doesn't hold
+// up the rest of a random game.
+fn sit_or_drop(edit play: Session) {
+  bill = (play.game.business().first() else return).title()
+  if not audit_sitting(edit play, bill) { _ = ask(edit play, "drop {bill}") }
 }
 
 // Checks that adjourning now would charge parliament with just what's gone from the barns.
@@ -506,10 +541,7 @@ fn audit_game(seed: Int) -> Int {
     audit_business(edit play)
 
     // A motion with nothing before it is sometimes left waiting.
-    is_sitting = not play.game.agenda.is_empty() or rng.chance(0.3)
-    if is_sitting and play.game.business().first() is some(bill) {
-      audit_sitting(edit play, bill.title())
-    }
+    if not play.game.agenda.is_empty() or rng.chance(0.3) { sit_or_drop(edit play) }
 
     while explained.size < play.game.journal.divisions.size {
       explained.push(explanation(edit play, explained.size + 1))
@@ -546,7 +578,7 @@ test "long sittings go as the order of business said" {
       _ = ask(edit play, "move {bills[rng.below(bills.size)].title()}")
     }
 
-    if play.game.business().first() is some(bill) { audit_sitting(edit play, bill.title()) }
+    sit_or_drop(edit play)
     towns = play.game.host().neighbors()
     _ = ask(edit play, "ride {towns[rng.below(towns.size)].title} {Pace.all[rng.below(3)].name}")
     if play.game.house.date.days_left() < 3 { _ = ask(edit play, "adjourn") }
