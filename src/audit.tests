@@ -16,7 +16,10 @@ import ./calendar
 import ./commands
 import ./prose
 
-fn random_line(edit rng: random.Rng, game: Game) -> Text {
+// A line to type, and the bill that it bargains over if it's an offer.
+data Turn { line: Text, bargained_over: Text? = none }
+
+fn random_turn(edit rng: random.Rng, game: Game) -> Turn {
   host = game.host()
   var bills = laws.all_bills()
 
@@ -30,14 +33,15 @@ fn random_line(edit rng: random.Rng, game: Game) -> Text {
   town = towns[rng.below(towns.size)].title
   glances = ["map", "bills", "scout", "count tax wool", "promises", "record", "why 3", "rules"]
   match rng.below(20) {
-    0..=4 => "ride {town} {Pace.all[rng.below(3)].name}"
-    5..=7 => "wait {rng.between(1, 4)}"
+    0..=4 => Turn { line: "ride {town} {Pace.all[rng.below(3)].name}" }
+    5..=7 => Turn { line: "wait {rng.between(1, 4)}" }
     8..=10 => {
       price = if rng.chance(0.5) { "visit" } else { "petition" }
-      "offer {town} {price} {if rng.chance(0.5) { "for" } else { "against" }} {bill}"
+      side = if rng.chance(0.5) { "for" } else { "against" }
+      Turn { line: "offer {town} {price} {side} {bill}", bargained_over: bill }
     }
-    11..=17 => "move {bill}"
-    else => glances[rng.below(glances.size)]
+    11..=17 => Turn { line: "move {bill}" }
+    else => Turn { line: glances[rng.below(glances.size)] }
   }
 }
 
@@ -516,22 +520,25 @@ fn audit_void(edit play: Session, town: Str) {
   _ = audit_book(edit play)
 }
 
+// Types the turn's line, and checks what it showed or brought about.
+fn audit_turn(edit play: Session, turn: Turn, edit spring: Game) {
+  _ = audit_roll(edit play)
+  _ = ask(edit play, turn.line)
+  if turn.line == "scout" { audit_scouts(edit play) }
+  if turn.line == "map" { audit_map(edit play, spring) }
+  audit_record(edit play, edit spring)
+}
+
 // Returns how many votes were held. A random Speaker may never find a quorum.
 fn audit_game(seed: Int) -> Int {
   var play = Session(seed), rng = random.new(seed), explained = List<Text>()
   var spring = copy play.game
   while play.game.ending() is none {
-    _ = audit_roll(edit play)
-    line = random_line(edit rng, play.game)
-    _ = ask(edit play, line)
-    if line == "scout" { audit_scouts(edit play) }
-    if line == "map" { audit_map(edit play, spring) }
-    audit_record(edit play, edit spring)
+    turn = random_turn(edit rng, play.game)
+    audit_turn(edit play, turn, edit spring)
 
-    // A bill that has just been bargained for is put at once, so that pledges are seen.
-    if line.replace(" against ", " for ").cut_text(" for ").1 is some(bill) {
-      _ = ask(edit play, "move {bill}")
-    }
+    // A bill that has just been bargained over is put at once, so that pledges are seen.
+    if turn.bargained_over is some(bill) { _ = ask(edit play, "move {bill}") }
 
     if play.game.ending() is not none { break }
     if rng.chance(0.1) and rng.choice(play.game.book.entries.last_items(3)) is some(promise) {
