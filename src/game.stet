@@ -1,6 +1,8 @@
 // The whole game, and the moves that the Speaker can make. This file starts a game and answers the
 // questions that every part asks.
-part game/state  // the Game type, and the claims that hold for every move
+part game/state   // the Game type, and the claims that hold for every move
+part game/travel  // riding and resting
+part game/winter  // the end of a year, and of the game
 
 import random
 import ./assembly { Assembly }
@@ -17,13 +19,6 @@ import ./realm { Realm, Record }
 
 const capital = Province.emberley
 pub const days_per_vote = 2
-pub const term_years = 5
-pub const hall_cost = 700
-
-// With this many provinces in defiance, which is most of them, there's nothing left to govern.
-pub const defiant_to_dissolve = 5
-
-pub type Ending = whole_realm | smaller_realm | no_hall | dissolved
 
 pub type Refusal =
   | no_road(Province)
@@ -87,67 +82,6 @@ pub fn Game.laws_in_force(self) -> Laws {
   @journal.laws.defied_by(@realm.defiant())
 }
 
-// In a recess, members find their own food.
-fn Game.pass_day(edit self, bound_for: Province, pace: Pace = :walk, is_recess: Bool = false) {
-  claim @year() == old @year() or (@year() == old @year() + 1 and @house.date.day == 1)
-  claim @house.date.days_since(old @house.date) == 1
-  claim if old @house.camp == :town(bound_for) { @house.camp == old @house.camp }
-
-  // A journey that has come this far goes on by one day.
-  claim every start: Assembly {
-    if assembly.could_ride(start, old @house, old @laws_in_force()) {
-      assembly.could_ride(start, @house, @laws_in_force())
-    }
-  }
-
-  claim every member in @house.members {
-    members.heeds_home(member, @house.date.day, bound_for, not @realm.obeys(member.home))
-  }
-
-  // Only the host feeds anyone, and only those who are present.
-  claim every province: Province {
-    mouths = if province == @host() and not is_recess { @house.headcount() } else { 0 }
-    @realm.standing(province).stores.rations
-      == max((old @realm).standing(province).stores.rations - mouths, 0)
-  }
-
-  @house.pass_day(bound_for, pace, @laws_in_force(), @realm.defiant())
-  @house.sup(is_recess or @realm.feed(@host(), @house.roll().size))
-
-  // Eating changes no loyalty, so tomorrow's paving is the same as today's.
-  prove @laws_in_force() == old @laws_in_force()
-}
-
-fn Game.pass_days(edit self, days: Int, bound_for: Province, pace: Pace = :walk) {
-  claim @house.date.days_since(old @house.date) == max(days, 0)
-  claim if old @house.camp == :town(bound_for) { @house.camp == old @house.camp }
-
-  for passed in 0..days {
-    invariant @house.date.days_since(old @house.date) == passed
-
-    // The days so far make one journey from where the move began.
-    invariant assembly.could_ride(old @house, @house, @laws_in_force())
-
-    @pass_day(bound_for, pace)
-  }
-}
-
-fn Game.await_spring(edit self) {
-  claim @realm.has_fair_petitions(@journal.laws)
-  claim @year() == old @year() + 1 and @house.date.day == 1
-  claim if old @house.camp is :town(_) { @house.camp == old @house.camp }
-
-  year = @year()
-  while @year() == year {
-    invariant assembly.could_ride(old @house, @house, @laws_in_force())
-
-    @pass_day(@host(), is_recess: true)
-  }
-
-  var rng = random.stream(@seed, @year())
-  @realm.gather_petitions(@journal.laws, edit rng)
-}
-
 fn Game.check_time_for(self, days: Int) {
   if days > @house.date.days_left() { fail Refusal.winter_first(days) }
 }
@@ -155,48 +89,6 @@ fn Game.check_time_for(self, days: Int) {
 pub fn Game.has_time_to_vote(self) -> Bool { days_per_vote <= @house.date.days_left() }
 
 pub fn Game.can_afford(self, bill: Bill) -> Bool { bill.cost() <= @realm.treasury }
-
-fn Game.days_between(self, from: Place, town: Province, pace: Pace) -> Int {
-  var camp = from, days = 0
-  while camp != Place.town(town) {
-    camp = assembly.next_camp(camp, town, pace, @laws_in_force())
-    days += 1
-  }
-
-  days
-}
-
-pub fn Game.days_to(self, town: Province, pace: Pace) -> Int {
-  @days_between(@house.camp, town, pace)
-}
-
-// The days that the quickest series of gallops would take. With paving, and whole days for each
-// ride, that needn't be the shortest way, which `days_to` follows.
-fn Game.fewest_days_to(self, town: Province) -> Int {
-  land.least_cost(@host(), town, road => @days_between(:town(road.start), road.end, :gallop))
-}
-
-pub fn Game.ride(edit self, town: Province, pace: Pace) {
-  claim succeeds
-    == old (land.road_between(@host(), town) is not none
-      and @house.date.day + @days_to(town, pace) <= 61)
-  claim if succeeds {
-    @house.date.days_since(old @house.date) == old @days_to(town, pace)
-  }
-
-  if land.road_between(@host(), town) is none { fail Refusal.no_road(town) }
-  days = @days_to(town, pace)
-  @check_time_for(days)
-  @pass_days(days, town, pace)
-}
-
-pub fn Game.rest(edit self, days: Int) {
-  claim succeeds == (old @house.date.day + days <= 61)
-  claim if succeeds { @house.date.days_since(old @house.date) == max(days, 0) }
-
-  @check_time_for(days)
-  @pass_days(days, @host())
-}
 
 // Why the bill can't be moved this year. A bill that was lost may be tried again at once.
 pub fn Game.objection_to(self, bill: Bill) -> Refusal? {
@@ -474,44 +366,4 @@ pub fn Game.hold_vote(edit self) {
   if outcome == :carried { @realm.spend(bill.cost()) }
   @agenda = @agenda.filter(other => other != bill and @objection_to(other) is none)
   @pass_days(days_per_vote, @host())
-}
-
-// The record that would be written if the year ended now.
-pub fn Game.outlook(self) -> Record {
-  var book = copy @book, provinces = copy @realm
-  book.close_year()
-  provinces.close_year(@year(), @journal, book)
-}
-
-// Writes the year's record, and unless that ends the game, winters where parliament stands.
-pub fn Game.adjourn(edit self) {
-  claim @book.entries == (old @book.entries).map(promise => promise.at_winter())
-  claim @records.last() is some(record)
-    and @records == old @records + [record]
-    and record.year == old @year()
-    and realm.is_true_record(record, old @realm, @realm, @journal, @book)
-  claim @ending() is not none or (@year() == old @year() + 1 and @house.date.day == 1)
-
-  @book.close_year()
-  @records.push(@realm.close_year(@year(), @journal, @book))
-  if @ending() is none { @await_spring() }
-}
-
-pub fn Game.ending(self) -> Ending? {
-  spec lost = Province.all.count(province => @realm.standing(province).loyalty < 30)
-  claim (result == :dissolved) == (lost >= 5)
-  claim (result is none) == (lost < 5 and @records.size < 5)
-
-  spec has_hall = lost < 5 and @records.size >= 5 and @realm.treasury >= 700
-  claim (result == :whole_realm) == (has_hall and lost == 0)
-  claim (result == :smaller_realm) == (has_hall and lost > 0)
-
-  judge(@records.size, @realm.defiant().size, @realm.treasury)
-}
-
-fn judge(years: Int, defiant: Int, treasury: Int) -> Ending? {
-  if defiant >= defiant_to_dissolve { return :dissolved }
-  if years < term_years { return none }
-  if treasury < hall_cost { return :no_hall }
-  if defiant == 0 { :whole_realm } else { :smaller_realm }
 }
