@@ -151,13 +151,14 @@ spec fn new_vote(before: Game, after: Game) -> Division? {
   after.journal.divisions.get(before.journal.divisions.size)
 }
 
-// The bill that a move carried, if it carried one.
-spec fn new_law(before: Game, after: Game) -> Bill? {
+// The bill that a move carried, if it carried one. This and `newly_heard` would be private, but
+// `stet check` then misses their use in claims on other parts' methods, and calls them unused.
+internal spec fn new_law(before: Game, after: Game) -> Bill? {
   if new_vote(before, after) is some(vote) and division.is_carried(vote) { vote.bill } else { none }
 }
 
 // The host, if a move held a vote on its motion, or held any vote while it had none.
-spec fn newly_heard(before: Game, after: Game) -> Province? {
+internal spec fn newly_heard(before: Game, after: Game) -> Province? {
   vote = new_vote(before, after) else return none
   if vote.motion is some(motion) and motion.bill != vote.bill { none } else { vote.host }
 }
