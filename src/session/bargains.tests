@@ -105,3 +105,24 @@ test "the book and the reminder say that a visit is a hearing, which a sitting m
     "    BROKEN.",
   ]
 }
+
+// In each case, the refusal that's expected and a later one both apply.
+test "an offer is refused for its bill first, then its province, and then its price" {
+  spent = "move pave e b; move pave e d; sit"
+  bargained = "offer dunwold visit for tax wine"
+  (moves, offer, refusal) = each(
+    ("wait 59", "inchport visit for open dunwold", "A bill to open Dunwold would change nothing."),
+    ("{spent}; wait 55", "emberley visit for pave a d", "Nobody will bargain now,"),
+    ("{bargained}; {spent}", "dunwold visit for pave a d", "To pave Ashfell-Dunwold costs"),
+    ("{spent}", "emberley petition for pave a d", "To pave Ashfell-Dunwold costs"),
+    ("{bargained}; wait 32", "dunwold visit for tax wine", "Dunwold has struck its bargain"),
+    ("wait 27", "emberley visit for tax wine", "No member for Emberley is here"),
+    ("sit; wait 50; ride b", "emberley visit for tax wine", "Parliament has already come"),
+    ("wait 50; ride b; wait 2", "emberley visit against pave e f", "Parliament can't reach"),
+    ("move tax wool; sit; wait 48; ride b; wait", "b petition for tax wine", "The house voted"),
+    ("{spent}; wait 53", "emberley petition for tax wine", "To pave Emberley-Fenmarch costs"),
+  )
+
+  var session = Session(1)
+  expect play(edit session, "{moves}; offer {offer}").starts_with(refusal)
+}
