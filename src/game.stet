@@ -85,11 +85,10 @@ pub fn Game.laws_in_force(self) -> Laws {
   @journal.laws.defied_by(@realm.defiant())
 }
 
-fn Game.check_time_for(self, days: Int) {
-  if days > @house.date.days_left() { fail Refusal.winter_first(days) }
-}
+// Whether this many days, counting today, are left before winter.
+fn Game.has_time_for(self, days: Int) -> Bool { days <= @house.date.days_left() }
 
-pub fn Game.has_time_to_vote(self) -> Bool { days_per_vote <= @house.date.days_left() }
+pub fn Game.has_time_to_vote(self) -> Bool { @has_time_for(days_per_vote) }
 
 pub fn Game.can_afford(self, bill: Bill) -> Bool { bill.cost() <= @realm.treasury }
 

@@ -69,7 +69,7 @@ fn Game.check_can_bargain_over(self, bill: Bill) {
 
 fn Game.check_can_pass_both(self, bill: Bill, price: Bill) {
   if bill.repeal() == price { fail Refusal.own_repeal(bill, price) }
-  if 2 * days_per_vote > @house.date.days_left() { fail Refusal.no_time_for_both(bill, price) }
+  if not @has_time_for(2 * days_per_vote) { fail Refusal.no_time_for_both(bill, price) }
   if bill.cost() + price.cost() > @realm.treasury { fail Refusal.no_money_for_both(bill, price) }
 }
 
@@ -77,7 +77,7 @@ fn Game.price_of(self, offer: Offer, province: Province, bill: Bill, side: Side)
   match offer {
     :visit => {
       if province == @host() or @is_heard(province) { fail Refusal.already_visited(province) }
-      if @fewest_days_to(province) + days_per_vote > @house.date.days_left() {
+      if not @has_time_for(@fewest_days_to(province) + days_per_vote) {
         fail Refusal.out_of_reach(province)
       }
 

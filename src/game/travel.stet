@@ -11,7 +11,7 @@ pub fn Game.ride(edit self, town: Province, pace: Pace) {
 
   if land.road_between(@host(), town) is none { fail Refusal.no_road(town) }
   days = @days_to(town, pace)
-  @check_time_for(days)
+  if not @has_time_for(days) { fail Refusal.winter_first(days) }
   @pass_days(days, town, pace)
 }
 
@@ -19,7 +19,7 @@ pub fn Game.rest(edit self, days: Int) {
   claim succeeds == (old @house.date.day + days <= 61)
   claim if succeeds { @house.date.days_since(old @house.date) == max(days, 0) }
 
-  @check_time_for(days)
+  if not @has_time_for(days) { fail Refusal.winter_first(days) }
   @pass_days(days, @host())
 }
 

@@ -18,7 +18,7 @@ pub fn Game.count(self, bill: Bill) -> Division {
 // How the first bill would fare at this moment, if it can be put.
 pub fn Game.next_vote(self) -> Division {
   bill = @business().first() else fail Refusal.no_business
-  @check_time_for(days_per_vote)
+  if not @has_time_to_vote() { fail Refusal.winter_first(days_per_vote) }
   if not @can_afford(bill) { fail Refusal.too_dear(bill) }
   vote = @count(bill)
   if vote.outcome() == :no_quorum { fail Refusal.no_quorum }
