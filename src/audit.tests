@@ -295,7 +295,8 @@ fn audit_vote(edit play: Session, rows: [Text], edit game: Game) -> List<Text> {
 
   is_hearing = mover is not none or plain_motion(before) is none
   expect game.is_heard(game.host()) == is_hearing
-  if game.book.made_to(game.host(), date.year) is some(promise) and promise.price == :visit {
+  cited = Citation { province: game.host(), year: date.year }
+  if game.book.get(cited) is some(promise) and promise.price == :visit {
     expect (promise.status == :kept) == is_hearing
   }
 

@@ -21,7 +21,7 @@ pub data Promise {
   status: Status = :owed,
 }
 
-// How a vote refers to a promise. Unlike the promise's number, this never changes.
+// How a promise is looked up, and how a vote refers to one. Unlike its number, this never changes.
 pub data Citation { province: Province, year: Int }
 
 pub fn Promise.citation(self) -> Citation { Citation { province: @province, year: @year } }
@@ -59,7 +59,7 @@ pub spec fn Book.has(self, cited: Citation) -> Bool {
 }
 
 pub fn Book.record(edit self, take promise: Promise) {
-  require @made_to(promise.province, promise.year) is none
+  require @get(promise.citation()) is none
 
   @entries.push(promise)
 }
@@ -71,13 +71,14 @@ pub fn Book.strike_out(edit self, cited: Citation) {
   _ = @entries.remove(@number_of(cited) - 1)
 }
 
-pub fn Book.made_to(self, province: Province, year: Int) -> read Promise? {
-  @entries.first_where(promise => promise.province == province and promise.year == year)
+fn Book.find(self, cited: Citation) -> Size? {
+  @entries.find_where(promise => promise.citation() == cited)
 }
 
+pub fn Book.get(self, cited: Citation) -> read Promise? { @entries[try @find(cited)] }
+
 pub fn Book.number_of(self, cited: Citation) -> Int {
-  at = @entries.find_where(promise => promise.citation() == cited)
-    else panic("only a promise in the book is cited")
+  at = @find(cited) else panic("only a promise in the book is cited")
   at + 1
 }
 

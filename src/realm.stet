@@ -4,7 +4,7 @@ import ./accounts { Account, Loyalty, Treatment }
 import ./journal { Journal }
 import ./land { Province, Road }
 import ./laws { Bill, Laws }
-import ./promises { Book }
+import ./promises { Book, Citation }
 import ./stores { Stores }
 
 pub data Standing { loyalty: Loyalty, stores: Stores, petition: Bill? = none }
@@ -110,7 +110,7 @@ fn Realm.account(self, province: Province, year: Int, journal: Journal, book: Bo
   treatment = Treatment {
     years_unheard: year - journal.year_last_heard(province),
     is_petition_granted: standing.petition is some(bill) and journal.passed_in(year).has(bill),
-    is_promise_broken: book.made_to(province, year)?.status == :broken,
+    is_promise_broken: book.get(Citation { province, year })?.status == :broken,
     stores: standing.stores,
   }
 

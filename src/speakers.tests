@@ -4,7 +4,7 @@ import ./horses { Pace }
 import ./land { Province }
 import ./laws { Bill, Laws }
 import ./ledger { Year }
-import ./promises { Side }
+import ./promises { Citation, Side }
 import ./views/annals
 
 // A greedy Speaker passes whatever brings in money, and lets nothing pass that would lose some. A
@@ -140,7 +140,8 @@ fn arrivals(play: Game, paces: [Pace]) -> List<Game> {
 
 fn need(town: Province, play: Game) -> Int {
   if play.is_heard(town) { return 0 }
-  promised = if play.book.made_to(town, play.year()) is none { 0 } else { 100 }
+  cited = Citation { province: town, year: play.year() }
+  promised = if play.book.get(cited) is none { 0 } else { 100 }
   promised
     + 50 * (play.year() - play.journal.year_last_heard(town))
     + 100

@@ -49,7 +49,10 @@ pub fn Game.bargain(
   }
 
   @check_can_bargain_over(bill)
-  if @book.made_to(province, @year()) is not none { fail Refusal.already_bargained(province) }
+  if @book.get(Citation { province, year: @year() }) is not none {
+    fail Refusal.already_bargained(province)
+  }
+
   pledged = @house.roll().filter(seat => @house.members[seat].home == province)
   if pledged.is_empty() { fail Refusal.nobody_from(province) }
   price = @price_of(offer, province, bill, side)
@@ -111,8 +114,8 @@ pub fn Game.void(edit self, province: Province) {
   // Nothing is left to sway a vote, to be broken at winter or to bar another bargain.
   claim if succeeds { not @book.has(this_years) }
 
-  if @book.made_to(province, @year())?.status != :owed { fail Refusal.nothing_owed(province) }
   cited = Citation { province, year: @year() }
+  if @book.get(cited)?.status != :owed { fail Refusal.nothing_owed(province) }
 
   // Every vote has to stay explained by recorded promises.
   if @journal.divisions.find_where(vote => vote.cites(cited)) is some(at) {
