@@ -83,9 +83,7 @@ pub fn Division.new(house: Assembly, question: Question) -> Division {
 }
 
 // Who moved the bill, if it's the host's motion.
-pub fn Division.mover(self) -> Seat? {
-  if @motion is some(motion) and motion.bill == @bill { motion.mover } else { none }
-}
+pub fn Division.mover(self) -> Seat? { interests.mover_of(@bill, @motion) }
 
 // While the host has a motion, no vote on anything else makes it heard.
 pub fn Division.hears_host(self) -> Bool {

@@ -154,6 +154,11 @@ pub fn interests_in(bill: Bill, member: Member, law: Laws) -> List<Interest> {
 // The host's petition, as one of its own members puts it to the house.
 pub data Motion { bill: Bill, mover: Seat }
 
+// The member who moves the bill if it's the host's motion, and none for any other bill.
+pub fn mover_of(bill: Bill, motion: Motion?) -> Seat? {
+  if motion is some(moved) and moved.bill == bill { moved.mover } else { none }
+}
+
 // A bill, and all that members may consider as they vote on it.
 pub data Question {
   bill: Bill,
@@ -163,8 +168,6 @@ pub data Question {
   petitioners: List<Province>,
   promises: List<Promise>,
 }
-
-fn Question.is_on_motion(self) -> Bool { @motion?.bill == @bill }
 
 // Whether the reason is true of this member.
 spec fn applies(reason: Reason, seat: Seat, member: Member, question: Question) -> Bool {
@@ -223,7 +226,7 @@ pub fn reasons(seat: Seat, member: Member, question: Question) -> List<Reason> {
     }
 
     // A grudge is against the Speaker, and a motion isn't the Speaker's bill.
-    if question.is_on_motion() { continue }
+    if mover_of(question.bill, question.motion) is not none { continue }
     if promise.year == question.year - 1 and promise.status == :broken {
       found.push_unique(:grudge(promise.citation()))
     }

@@ -85,8 +85,8 @@ pub fn agenda(game: Game) -> Text {
   var text = "  Order of business, as the house stands today:\n"
   for at, bill in business {
     text += "    {at + 1}. {bill.title()}"
-    if motion is some(moved) and moved.bill == bill {
-      text += ", moved by {game.house.members[moved.mover].name}"
+    if interests.mover_of(bill, motion) is some(seat) {
+      text += ", moved by {game.house.members[seat].name}"
     }
 
     text += ": {forecast(bill, game)}\n"
