@@ -1,9 +1,8 @@
 // Reads a line of the player's. Case doesn't matter, and nearly any word can be cut short.
-import ./game { Offer }
 import ./horses { Pace }
 import ./land { Province, Road, Trade }
 import ./laws { Bill }
-import ./promises { Side }
+import ./promises { Offer, Side }
 import ./prose
 
 pub type Command =

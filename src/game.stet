@@ -17,7 +17,7 @@ import ./journal { Journal }
 import ./land { Place, Province, Road }
 import ./laws { Bill, Laws }
 import ./members
-import ./promises { Book, Citation, Price, Promise, Side }
+import ./promises { Book, Citation, Offer, Price, Promise, Side }
 import ./realm { Realm, Record }
 
 const capital = Province.emberley

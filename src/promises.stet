@@ -3,7 +3,10 @@ import ./assembly { Seat }
 import ./land { Province }
 import ./laws { Bill }
 
-// What the Speaker owes a province before winter.
+// What the Speaker can offer a province: to hear it in its town, or to pass its petition.
+pub type Offer = visit | petition
+
+// What an offer comes to once it's struck, which the Speaker owes before winter.
 pub type Price = visit | law(Bill)
 
 pub type Status = owed | kept | broken

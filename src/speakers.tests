@@ -1,5 +1,5 @@
 // Plays whole games by simple policies, to keep the game winnable, but not by rote.
-import ./game { Ending, Game, Offer }
+import ./game { Ending, Game }
 import ./horses { Pace }
 import ./land { Province }
 import ./laws { Bill, Laws }

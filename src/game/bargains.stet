@@ -1,8 +1,6 @@
 // Buying pledges with a promise, and taking a promise back.
 part of game
 
-pub type Offer = visit | petition
-
 // Buys pledges on the bill from those of the province's members who are here to shake hands.
 pub fn Game.bargain(
   edit self,
@@ -48,51 +46,49 @@ pub fn Game.bargain(
     }
   }
 
-  @check_can_bargain_over(bill)
-  if @book.get(Citation { province, year: @year() }) is not none {
-    fail Refusal.already_bargained(province)
-  }
-
-  pledged = @house.roll().filter(seat => @house.members[seat].home == province)
-  if pledged.is_empty() { fail Refusal.nobody_from(province) }
-  price = @price_of(offer, province, bill, side)
-  if side == :against and @realm.standing(province).petition == bill {
-    fail Refusal.own_petition(province)
-  }
-
-  @book.record(Promise { year: @year(), province, pledged, bill, side, price })
+  @book.record(@negotiate(province, offer, bill, side))
 }
 
-// Pledges lapse and promises break at winter, so each bill of a bargain has to be put by then.
-fn Game.check_can_bargain_over(self, bill: Bill) {
+// Returns the promise that an offer comes to, or refuses it. The player is told only the first
+// refusal that applies, so their order here is a rule of the game.
+fn Game.negotiate(self, province: Province, offer: Offer, bill: Bill, side: Side) -> Promise {
+  // Pledges lapse at winter, so the bill has to be one that could be put by then.
   if @objection_to(bill) is some(objection) { fail objection }
   if not @has_time_to_vote() { fail Refusal.too_late_to_bargain }
   if not @can_afford(bill) { fail Refusal.too_dear(bill) }
-}
 
-fn Game.check_can_pass_both(self, bill: Bill, price: Bill) {
-  if bill.repeal() == price { fail Refusal.own_repeal(bill, price) }
-  if not @has_time_for(2 * days_per_vote) { fail Refusal.no_time_for_both(bill, price) }
-  if bill.cost() + price.cost() > @realm.treasury { fail Refusal.no_money_for_both(bill, price) }
-}
+  // The province has to be free to bargain, and have someone here to do it.
+  year = @year()
+  if @book.get(Citation { province, year }) is not none { fail Refusal.already_bargained(province) }
+  pledged = @house.roll().filter(seat => @house.members[seat].home == province)
+  if pledged.is_empty() { fail Refusal.nobody_from(province) }
 
-fn Game.price_of(self, offer: Offer, province: Province, bill: Bill, side: Side) -> Price {
-  match offer {
+  // Promises break at winter, so the price has to be one that could be paid by then.
+  petition = @realm.standing(province).petition
+  price: Price = match offer {
     :visit => {
       if province == @host() or @is_heard(province) { fail Refusal.already_visited(province) }
-      if not @has_time_for(@fewest_days_to(province) + days_per_vote) {
-        fail Refusal.out_of_reach(province)
-      }
-
+      days = @fewest_days_to(province) + days_per_vote
+      if not @has_time_for(days) { fail Refusal.out_of_reach(province) }
       :visit
     }
     :petition => {
-      wish = @realm.standing(province).petition else fail Refusal.no_petition(province)
-      @check_can_bargain_over(wish)
-      if side == :in_favor and wish != bill { @check_can_pass_both(bill, wish) }
+      wish = petition else fail Refusal.no_petition(province)
+      if @objection_to(wish) is some(objection) { fail objection }
+      if not @can_afford(wish) { fail Refusal.too_dear(wish) }
       :law(wish)
     }
   }
+
+  // If pledges for one bill are bought with another, the house has to be able to pass both.
+  if side == :in_favor and price is :law(wish) and wish != bill {
+    if bill.repeal() == wish { fail Refusal.own_repeal(bill, wish) }
+    if not @has_time_for(2 * days_per_vote) { fail Refusal.no_time_for_both(bill, wish) }
+    if bill.cost() + wish.cost() > @realm.treasury { fail Refusal.no_money_for_both(bill, wish) }
+  }
+
+  if side == :against and petition == bill { fail Refusal.own_petition(province) }
+  Promise { year, province, pledged, bill, side, price }
 }
 
 // Takes back this year's bargain with the province. Winter has settled any earlier one.
@@ -124,6 +120,9 @@ pub fn Game.void(edit self, province: Province) {
 
   @book.strike_out(cited)
 }
+
+// The rest of this file is for the claims on `bargain`, and is kept apart from `negotiate` so that
+// one slip can't change both.
 
 // Whether the law, the days and the money allow a vote on the bill. None of them eases before
 // winter.
