@@ -32,7 +32,6 @@ pub type Refusal =
   | hosts_motion
   | no_business
   | no_quorum
-  | fate_has_turned
   | too_dear(Bill)
   | too_late_to_bargain
   | nobody_from(Province)

@@ -113,33 +113,54 @@ fn Session.pass_time(edit self, move: fn(edit Game) fails Refusal) -> Text {
   company.comings_and_goings(before, @game.house)
 }
 
-// Holds the next vote, unless it would have gone the other way as the sitting opened.
-fn Session.hold_vote(edit self, opening: Game) -> Text {
-  claim if goes_as_forecast(opening, old @game) { goes_as_forecast(opening, @game) }
+// What happens when a sitting comes to its next bill.
+type SittingStep = voted(report: Text) | finished | stopped(Refusal) | paused
 
-  // A pause changes nothing, and nor does a bill that can't be put.
-  claim if fails { identical(self, old self) }
-
-  vote = @game.next_vote()
-  if vote.outcome() != opening.count(vote.bill).outcome() { fail Refusal.fate_has_turned }
-  news = @pass_time((edit game) => game.hold_vote())
-  votes.roll_call(@game.journal.divisions.size, @game)
-    + if news.is_empty() { news } else { "While the clerks write it up:\n{news}" }
-}
-
-// Takes the bills in order, until one can't be put or its fate has turned. That one and the rest
-// wait for the next sitting.
+// Takes the bills in order. Any that the sitting doesn't reach wait for the next one.
 fn Session.sit(edit self) -> Text {
   claim goes_as_forecast(old @game, @game)
 
-  opening = @game
-  var text = @hold_vote(opening)
-  while not @game.business().is_empty() and not @game.house.date.is_winter() {
-    next = @hold_vote(opening) catch reason { return "{text}\n{guide.refusal(reason, @game)}" }
-    text += "\n{next}"
+  // The first bill's fate can't have turned yet. If it can't be put, `sit` itself is refused.
+  game_at_sit = @game
+  var text = @vote_and_report()
+  loop {
+    match @continue_sitting(game_at_sit) {
+      :voted(report) => text += "\n{report}"
+      :finished => return text
+      :stopped(reason) => return "{text}\n{guide.refusal(reason, @game)}"
+      :paused => return "{text}\n{guide.pause}"
+    }
   }
+}
 
-  text
+// A sitting is finished when its business or its year is. Until then, it stops at a bill that can't
+// be put, pauses before one that would have gone the other way when the player said `sit`, and
+// votes on any other.
+fn Session.continue_sitting(edit self, game_at_sit: Game) -> SittingStep {
+  claim if goes_as_forecast(game_at_sit, old @game) { goes_as_forecast(game_at_sit, @game) }
+
+  // A pause changes nothing, and nor does a bill that can't be put.
+  claim if result is not :voted(_) { identical(self, old self) }
+
+  if @game.business().is_empty() or @game.house.date.is_winter() { return :finished }
+
+  // A vote can't be taken back, so the house is counted first to see how it would go.
+  {
+    vote = @game.next_vote()
+    has_turned = vote.outcome() != game_at_sit.count(vote.bill).outcome()
+    if has_turned { :paused } else { :voted(@vote_and_report()) }
+  } catch reason {
+    :stopped(reason)
+  }
+}
+
+// Holds the vote on the first bill, and tells how it went and who came and went meanwhile.
+fn Session.vote_and_report(edit self) -> Text {
+  claim goes_as_forecast(old @game, @game)
+
+  news = @pass_time((edit game) => game.hold_vote())
+  votes.roll_call(@game.journal.divisions.size, @game)
+    + if news.is_empty() { news } else { "While the clerks write it up:\n{news}" }
 }
 
 fn Session.end_turn(edit self) -> Text {

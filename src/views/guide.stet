@@ -12,6 +12,8 @@ import ./company
 pub const after_the_end =
   "The game is over. You can still ask for why, record or promises, or quit.\n"
 
+pub const pause = "The order of business has changed, so the sitting pauses. Say sit to go on.\n"
+
 pub fn welcome(seed: Int) -> Text {
   "PARLIAMENT IN THE SADDLE (seed {seed})\n\n"
     + prose.paragraph(
@@ -129,7 +131,5 @@ pub fn refusal(reason: Refusal, game: Game) -> Text {
     :already_counted(province, vote) =>
       "{province.title}'s pledges were counted in vote {vote}, so your promise stands."
     :no_quorum => "No vote can be held: {company.attendance(game.house)}."
-    :fate_has_turned =>
-      "The order of business has changed, so the sitting pauses. Say sit to go on."
   })
 }
