@@ -144,6 +144,12 @@ fn Words.number(edit self) -> Int? {
   fail Misread { message: "The clerk expected a number, such as 1 or 2." }
 }
 
+// Takes what follows `scout`, which is the word "motions", a bill or nothing.
+fn Words.scouting(edit self) -> Command {
+  if @skip("motions") { return :scout_motions }
+  :scout(if @is_done() { none } else { @bill() })
+}
+
 fn Words.command(edit self, verb: Verb) -> Command {
   match verb {
     :ride => :ride(@province(), @pace())
@@ -153,8 +159,7 @@ fn Words.command(edit self, verb: Verb) -> Command {
     :offer => :offer(@province(), @offer(), @side(), @bill())
     :void => :void(@province())
     :promises => :promises
-    :scout if @skip("motions") => :scout_motions
-    :scout => :scout(if @is_done() { none } else { @bill() })
+    :scout => @scouting()
     :rules => :rules
     :sit => :sit
     :bills => :bills

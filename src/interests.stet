@@ -213,6 +213,9 @@ pub fn reasons(seat: Seat, member: Member, question: Question) -> List<Reason> {
   var found =
     interests_in(question.bill, member, question.laws).map(interest => Reason.interest(interest))
   if question.petitioners.has(member.home) { found.push(:petition) }
+
+  // A Book never has two promises with one citation, but a Question's plain list could. So it takes
+  // `push_unique` to make the claim that no reason counts twice true of any list.
   for at, promise in question.promises {
     invariant every reason: Reason {
       is_found =

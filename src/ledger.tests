@@ -37,8 +37,8 @@ pub fn Year.dues(self, town: Province) -> Int {
 fn Year.shifts(self, town: Province) -> List<(Text, Int)> {
   year = @spring.year()
   standing = @spring.realm.standing(town)
-  sittings = @winter.journal.divisions.filter(vote => is_hearing_of(town, vote))
-  unheard = year - (sittings.map(vote => vote.date.year).max() else 0)
+  hearings = @winter.journal.divisions.filter(vote => is_hearing_of(town, vote))
+  unheard = year - (hearings.map(vote => vote.date.year).max() else 0)
 
   var found = List<(Text, Int)>()
   found.push(if unheard == 0 { ("heard", 10) } else { ("neglected", -8 * unheard) })

@@ -22,10 +22,10 @@ test "a province's petition is drawn from all the bills that would serve it" (la
   }
 }
 
-test "neglect costs 8 for each year since a province was last heard" (sittings: [Bool; 5]) {
+test "neglect costs 8 for each year since a province was last heard" (hearings: [Bool; 5]) {
   var rng = random.new(1), journal = Journal(Laws {}), years_unheard = 0
   spring = Realm(edit rng)
-  for at, is_heard in sittings {
+  for at, is_heard in hearings {
     year = at + 1
     if is_heard {
       journal.enter(fixtures.wool_tax_vote(farmers: 0, graziers: 15, year: year))

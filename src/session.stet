@@ -45,12 +45,15 @@ pub fn Session.answer(edit self, line: Str) -> Text {
   }
 }
 
+fn works_after_the_end(command: Command) -> Bool {
+  command is :why(_) | :record(_) | :promises | :rules | :help | :quit
+}
+
 fn Session.obey(edit self, command: Command) -> Text {
   // A command that's refused changes nothing.
   claim if fails { identical(self, old self) }
 
-  is_about_past = command is :why(_) | :record(_) | :promises | :rules | :help | :quit
-  if @game.ending() is not none and not is_about_past { return guide.after_the_end }
+  if @game.ending() is not none and not works_after_the_end(command) { return guide.after_the_end }
 
   match command {
     :ride(town, pace) => {
