@@ -8,8 +8,9 @@ import ./promises { Citation }
 
 pub const quorum = 15
 
-pub type Vote = aye | no | abstain
-pub data Ballot { seat: Seat, reasons: List<Reason>, vote: Vote }
+// How one member votes.
+pub type Choice = aye | no | abstain
+pub data Ballot { seat: Seat, reasons: List<Reason>, choice: Choice }
 pub type Outcome = carried | lost | no_quorum
 
 pub type Division {
@@ -23,18 +24,18 @@ pub type Division {
   pub readonly abstentions: Int,
 }
   // The tally matches the roll, and nobody is on the roll twice.
-  claim @ayes == @ballots.count(ballot => ballot.vote == :aye)
-  claim @noes == @ballots.count(ballot => ballot.vote == :no)
-  claim @abstentions == @ballots.count(ballot => ballot.vote == :abstain)
+  claim @ayes == @ballots.count(ballot => ballot.choice == :aye)
+  claim @noes == @ballots.count(ballot => ballot.choice == :no)
+  claim @abstentions == @ballots.count(ballot => ballot.choice == :abstain)
   claim @ayes + @noes + @abstentions == @ballots.size
   claim every i in 1..@ballots.size { @ballots[i - 1].seat < @ballots[i].seat }
 
-  // Each vote goes the way that its recorded reasons add up.
+  // Each ballot goes the way that its recorded reasons add up.
   claim every ballot in @ballots { follows_reasons(ballot, @bill) }
 
 spec fn follows_reasons(ballot: Ballot, bill: Bill) -> Bool {
   total = ballot.reasons.sum(reason => reason.weight(bill))
-  (ballot.vote == :aye) == (total > 0) and (ballot.vote == :no) == (total < 0)
+  (ballot.choice == :aye) == (total > 0) and (ballot.choice == :no) == (total < 0)
 }
 
 fn ballot_of(seat: Seat, house: Assembly, question: Question) -> Ballot {
@@ -42,7 +43,8 @@ fn ballot_of(seat: Seat, house: Assembly, question: Question) -> Ballot {
 
   reasons = interests.reasons(seat, house.members[seat], question)
   total = reasons.sum(reason => reason.weight(question.bill))
-  Ballot { seat, reasons, vote: if total > 0 { :aye } else if total < 0 { :no } else { :abstain } }
+  choice: Choice = if total > 0 { :aye } else if total < 0 { :no } else { :abstain }
+  Ballot { seat, reasons, choice }
 }
 
 // Whether those who voted are just those who are with the Speaker.
@@ -75,9 +77,9 @@ pub fn Division.new(house: Assembly, question: Question) -> Division {
     date: house.date,
     host: house.camp.province(),
     motion: question.motion,
-    ayes: ballots.count(ballot => ballot.vote == :aye),
-    noes: ballots.count(ballot => ballot.vote == :no),
-    abstentions: ballots.count(ballot => ballot.vote == :abstain),
+    ayes: ballots.count(ballot => ballot.choice == :aye),
+    noes: ballots.count(ballot => ballot.choice == :no),
+    abstentions: ballots.count(ballot => ballot.choice == :abstain),
     ballots,
   }
 }

@@ -1,5 +1,5 @@
 // What the player is told about bills and votes.
-import ../division { Ballot, Division, Vote }
+import ../division { Ballot, Division, Choice }
 import ../game { Game }
 import ../interests { Reason }
 import ../laws { Bill }
@@ -24,8 +24,8 @@ fn verdict(vote: Division) -> Text {
   "{if vote.outcome() == :carried { "CARRIED" } else { "LOST" }} {tally(vote)}"
 }
 
-fn lobby(label: Str, side: Vote, total: Int, vote: Division, game: Game) -> Text {
-  voters = vote.ballots.filter(ballot => ballot.vote == side)
+fn lobby(label: Str, choice: Choice, total: Int, vote: Division, game: Game) -> Text {
+  voters = vote.ballots.filter(ballot => ballot.choice == choice)
   names = voters.map(ballot => game.house.members[ballot.seat].name).join(", ")
   prose.item("{label} {total}{if names.is_empty() { "" } else { ": " }}{names}")
 }
@@ -58,7 +58,7 @@ fn explain_ballot(ballot: Ballot, bill: Bill, game: Game) -> Text {
     reason => "{reason_text(reason, game.book)} ({prose.signed(reason.weight(bill))})"
   )
   name = game.house.members[ballot.seat].name
-  prose.item("{name}, {ballot.vote.name.upper_ascii()}: {reasons.join("; ")}")
+  prose.item("{name}, {ballot.choice.name.upper_ascii()}: {reasons.join("; ")}")
 }
 
 fn explain_ballots(vote: Division, game: Game) -> Text {
