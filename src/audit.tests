@@ -2,7 +2,6 @@
 // would. The proofs stop at the game's records, and this covers the way from there to the screen.
 import random
 import ./accounts { Cause }
-import ./division { Ballot, Division }
 import ./game { Game }
 import ./horses { Pace }
 import ./land { Province, Road }
@@ -15,6 +14,7 @@ import ./session { Session }
 import ./calendar
 import ./commands
 import ./prose
+import ./voting { Ballot, Vote }
 
 // A line to type, and the bill that it bargains over if it's an offer.
 data Turn { line: Text, bargained_over: Text? = none }
@@ -131,7 +131,7 @@ fn audit_roll(edit play: Session) -> List<Text> {
 // Whether the Speaker has done what a row of the book says is owed, taking it at its word.
 fn is_done_as_worded(row: Str, promise: Promise, game: Game) -> Bool {
   debt = (row.cut_text(" in return for ").1 else "").cut_text(" before winter.").0
-  held = game.journal.divisions.filter(vote => vote.date.year == promise.year)
+  held = game.journal.votes.filter(vote => vote.date.year == promise.year)
   match debt {
     "a hearing in its town" => held.any(vote => ledger.is_hearing_of(promise.province, vote))
     else => held.any(vote => vote.ayes > vote.noes and debt == "a law to {vote.bill.title()}")
@@ -183,7 +183,7 @@ fn audit_wording(line: Str, ballot: Ballot, bill: Bill, game: Game) {
 
 // The host's motion and its mover's name, from the rules' own words and not by `Game.motion`.
 fn plain_motion(game: Game) -> (Bill, Text)? {
-  this_year = game.journal.divisions.filter(vote => vote.date.year == game.year())
+  this_year = game.journal.votes.filter(vote => vote.date.year == game.year())
   if this_year.any(vote => ledger.is_hearing_of(game.host(), vote)) { return none }
 
   // A petition would change the law in spring, so only this year's laws can stand in its way.
@@ -276,7 +276,7 @@ fn audit_refusal(refusal: Str, before: BeforeSitting, after: Game) {
 // Returns the lines that explain its ballots.
 fn audit_vote(edit play: Session, rows: [Text], edit game: Game) -> List<Text> {
   present = game.house.roll().map(seat => game.house.members[seat].name)
-  (number, date) = (game.journal.divisions.size + 1, game.house.date)
+  (number, date) = (game.journal.votes.size + 1, game.house.date)
   (bill, mover) = plain_business(game)[0]
   var heading: List<Text> = [
     "Vote {number}, at {game.host().title}, year {date.year}, day {date.day}: {bill.title()}",
@@ -309,7 +309,7 @@ fn audit_vote(edit play: Session, rows: [Text], edit game: Game) -> List<Text> {
   expect why.last() == "{verdict} {ayes.size}-{noes.size}."
 
   book = audit_book(edit play)
-  vote = play.game.journal.divisions[number - 1]
+  vote = play.game.journal.votes[number - 1]
   for at, line in ballots {
     expect mover is none or not line.contains("you broke")
     audit_reasons(line, bill.title(), book)
@@ -320,7 +320,7 @@ fn audit_vote(edit play: Session, rows: [Text], edit game: Game) -> List<Text> {
 }
 
 // Whether the vote has the fate that this printed order of business gave its bill.
-fn goes_as_listed(vote: Division, listed: [Text]) -> Bool {
+fn goes_as_listed(vote: Vote, listed: [Text]) -> Bool {
   row = listed.first_where(line => line.contains(". {vote.bill.title()}")) else panic("not listed")
   row.contains(if vote.ayes > vote.noes { ": would pass " } else { ": would fail " })
 }
@@ -342,28 +342,28 @@ fn audit_votes(edit play: Session, sitting: [Text], before: BeforeSitting) -> Ga
     if at == 0 { audit_first_vote(sitting, ballots, before) }
   }
 
-  held = game.journal.divisions[before.game.journal.divisions.size..]
+  held = game.journal.votes[before.game.journal.votes.size..]
   for vote in held { expect goes_as_listed(vote, before.listed) }
 
   // The sitting printed every vote that it held.
   expect play.game.journal == game.journal
-  expect ask(edit play, "why") == ask(edit play, "why {game.journal.divisions.size}")
+  expect ask(edit play, "why") == ask(edit play, "why {game.journal.votes.size}")
   game
 }
 
 // The vote that would be held next if nothing paused, or none if no more could be.
-fn vote_after(game: Game) -> Division? {
+fn vote_after(game: Game) -> Vote? {
   var unpaused = copy game
   unpaused.hold_vote() catch _ { return none }
-  unpaused.journal.divisions[game.journal.divisions.size]
+  unpaused.journal.votes[game.journal.votes.size]
 }
 
 // A pause changes nothing, and sitting again holds the very vote that it put off.
-fn audit_pause(play: Session, after_votes: Game, put_off: Division) {
+fn audit_pause(play: Session, after_votes: Game, put_off: Vote) {
   expect play.game == after_votes
   var resumed = copy play
   _ = resumed.answer("sit")
-  expect resumed.game.journal.divisions[after_votes.journal.divisions.size] == put_off
+  expect resumed.game.journal.votes[after_votes.journal.votes.size] == put_off
 }
 
 // Sits, with this bill first in the order of business. Returns whether any vote was held.
@@ -443,10 +443,9 @@ fn audit_map(edit play: Session, spring: Game) {
     expect look.any(line => line.starts_with("As things stand") and line.contains(town.title))
       == (loyalty < 30)
     expect row.ends_with("granted") == year.passed().any(bill => standing.petition == bill)
-    expect row.starts_with("{town.title}*")
-      == now.journal.divisions[spring.journal.divisions.size..].any(
-        vote => ledger.is_hearing_of(town, vote)
-      )
+    expect row.starts_with("{town.title}*") == now.journal.votes[spring.journal.votes.size..].any(
+      vote => ledger.is_hearing_of(town, vote)
+    )
     expect food == "{standing.stores.rations}"
     expect (grass == "fenced") == (obeys and now.journal.laws.is_enclosed(town))
     expect map.any(line => line.lower_ascii().contains("{town.name}!")) == not obeys
@@ -504,7 +503,7 @@ fn audit_void(edit play: Session, town: Str) {
     return
   }
 
-  for vote in 1..=before.journal.divisions.size {
+  for vote in 1..=before.journal.votes.size {
     if ask(edit play, "why {vote}").any(row => row.contains("promise {at + 1} (")) {
       expect ask(edit play, "void {town}")
         == ["{town}'s pledges were counted in vote {vote}, so your promise stands."]
@@ -551,7 +550,7 @@ fn audit_game(seed: Int) -> Int {
     // A motion with nothing before it is sometimes left waiting.
     if not play.game.agenda.is_empty() or rng.chance(0.3) { sit_or_drop(edit play) }
 
-    while explained.size < play.game.journal.divisions.size {
+    while explained.size < play.game.journal.votes.size {
       explained.push(explanation(edit play, explained.size + 1))
     }
 

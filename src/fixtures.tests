@@ -1,15 +1,15 @@
 // Small houses whose votes are known.
 import ./assembly { Assembly }
 import ./calendar { Date }
-import ./division { Division }
 import ./interests { Question }
 import ./land { Trade }
 import ./laws { Laws }
 import ./members { Member }
+import ./voting { Vote }
 
 // A vote at Emberley on taxing wool, which farmers are for and graziers against. Nine more farmers
 // are still on the road from Dunwold.
-pub fn wool_tax_vote(farmers: Size, graziers: Size, year: Int = 1) -> Division {
+pub fn wool_tax_vote(farmers: Size, graziers: Size, year: Int = 1) -> Vote {
   trades = List.filled(farmers, Trade.grain) + List.filled(graziers, Trade.wool)
   present = trades.map(trade => Member("Here", :emberley, trade, :steady, :pony))
   late = List.filled(9, Member("Late", :dunwold, :grain, :steady, :pony))
@@ -24,5 +24,5 @@ pub fn wool_tax_vote(farmers: Size, graziers: Size, year: Int = 1) -> Division {
     promises: [],
   }
 
-  Division(house, question)
+  Vote(house, question)
 }

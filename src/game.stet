@@ -10,7 +10,6 @@ part game/winter    // the end of a year, and of the game
 import random
 import ./assembly { Assembly }
 import ./calendar { Date }
-import ./division { Division }
 import ./horses { Pace }
 import ./interests { Motion, Question }
 import ./journal { Journal }
@@ -19,6 +18,7 @@ import ./laws { Bill, Laws }
 import ./members
 import ./promises { Book, Citation, Offer, Price, Promise, Side }
 import ./realm { Realm, Record }
+import ./voting { Vote }
 
 const capital = Province.emberley
 pub const days_per_vote = 2

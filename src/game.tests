@@ -96,7 +96,7 @@ test "a vote is taken on the day that it's called, and the house moves on" {
   game.hold_vote()
 
   // Brackmoor's shearing begins between the two votes.
-  expect game.journal.divisions.map(vote => (vote.bill, vote.date.day, vote.ballots.size))
+  expect game.journal.votes.map(vote => (vote.bill, vote.date.day, vote.ballots.size))
     == [(:pave(:high_drove), 10, 20), (:pave(:coast_road), 12, 16)]
   expect game.business() == [:pave(:causeway)]
   game.hold_vote()
@@ -155,7 +155,7 @@ fn Game.hear_host(edit self) {
 test "a parliament that never leaves the capital loses the realm" (seed: Int) {
   var game = Game(seed)
   while game.ending() is none {
-    if game.house.roll().size >= division.quorum { game.hear_host() }
+    if game.house.roll().size >= voting.quorum { game.hear_host() }
     game.adjourn()
   }
 
@@ -374,14 +374,14 @@ test "a promised law isn't paid for by losing a vote on it" {
   game.bargain(:hartvale, :petition, :tax(:wool))
   game.move(wish)
   game.hold_vote()
-  expect game.journal.divisions[0].outcome() == :lost and game.book.entries[0].status == :owed
+  expect game.journal.votes[0].outcome() == :lost and game.book.entries[0].status == :owed
 }
 
 test "a road that's voted down costs nothing" {
   var game = Game(1)
   game.move(:pave(:coast_road))
   game.hold_vote()
-  expect game.journal.divisions[0].outcome() == :lost and game.realm.treasury == 40
+  expect game.journal.votes[0].outcome() == :lost and game.realm.treasury == 40
 }
 
 test "each spring brings new petitions, even if no law has changed" {

@@ -1,22 +1,22 @@
 // A plain model of the yearly record. It works from the votes and the promises, and mustn't call
 // the game's own sums, since a slip in one would then be in both.
-import ./division { Division }
 import ./game { Game }
 import ./land { Province, Road }
 import ./laws { Bill }
 import ./prose
+import ./voting { Vote }
 
 // The game as a year began, and just after its record was written.
 pub data Year { spring: Game, winter: Game }
 
 pub fn Year.passed(self) -> List<Bill> {
-  @winter.journal.divisions[@spring.journal.divisions.size..]
+  @winter.journal.votes[@spring.journal.votes.size..]
     .filter(vote => vote.ayes > vote.noes)
     .map(vote => vote.bill)
 }
 
 // A host is heard only by a vote on its motion, or by one that's taken while it has none.
-pub fn is_hearing_of(town: Province, vote: Division) -> Bool {
+pub fn is_hearing_of(town: Province, vote: Vote) -> Bool {
   vote.host == town and (vote.motion?.bill else vote.bill) == vote.bill
 }
 
@@ -37,7 +37,7 @@ pub fn Year.dues(self, town: Province) -> Int {
 fn Year.shifts(self, town: Province) -> List<(Text, Int)> {
   year = @spring.year()
   standing = @spring.realm.standing(town)
-  hearings = @winter.journal.divisions.filter(vote => is_hearing_of(town, vote))
+  hearings = @winter.journal.votes.filter(vote => is_hearing_of(town, vote))
   unheard = year - (hearings.map(vote => vote.date.year).max() else 0)
 
   var found = List<(Text, Int)>()

@@ -16,8 +16,8 @@ pub type Session { pub readonly game: Game, pub readonly has_quit: Bool = false 
   claim every pub method { goes_as_forecast(old @game, @game) }
 
 spec fn goes_as_forecast(before: Game, after: Game) -> Bool {
-  every at, vote in after.journal.divisions {
-    at < before.journal.divisions.size or vote.outcome() == before.count(vote.bill).outcome()
+  every at, vote in after.journal.votes {
+    at < before.journal.votes.size or vote.outcome() == before.count(vote.bill).outcome()
   }
 }
 
@@ -162,7 +162,7 @@ fn Session.vote_and_report(edit self) -> Text {
   claim goes_as_forecast(old @game, @game)
 
   news = @pass_time((edit game) => game.hold_vote())
-  votes.roll_call(@game.journal.divisions.size, @game)
+  votes.roll_call(@game.journal.votes.size, @game)
     + if news.is_empty() { news } else { "While the clerks write it up:\n{news}" }
 }
 

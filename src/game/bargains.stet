@@ -97,7 +97,7 @@ pub fn Game.void(edit self, province: Province) {
   claim succeeds
     == old (@book.entries.any(
       promise => promise.citation() == this_years and promise.status == :owed
-    ) and @journal.divisions.all(vote => not vote.cites(this_years)))
+    ) and @journal.votes.all(vote => not vote.cites(this_years)))
 
   // Just that promise goes. The others keep their order, and nothing else in the game changes.
   claim if succeeds {
@@ -114,7 +114,7 @@ pub fn Game.void(edit self, province: Province) {
   if @book.get(cited)?.status != :owed { fail Refusal.nothing_owed(province) }
 
   // Every vote has to stay explained by recorded promises.
-  if @journal.divisions.find_where(vote => vote.cites(cited)) is some(at) {
+  if @journal.votes.find_where(vote => vote.cites(cited)) is some(at) {
     fail Refusal.already_counted(province, at + 1)
   }
 

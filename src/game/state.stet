@@ -11,8 +11,8 @@ pub type Game {
   pub readonly seed: Int,
 }
   // No province has its motion put more than once in a year.
-  claim every later, second in @journal.divisions {
-    every earlier, first in @journal.divisions {
+  claim every later, second in @journal.votes {
+    every earlier, first in @journal.votes {
       if earlier < later and first.mover() is not none and second.mover() is not none {
         first.host != second.host or first.date.year != second.date.year
       }
@@ -20,13 +20,13 @@ pub type Game {
   }
 
   // That's because no vote is dated ahead, and a hearing is remembered for the rest of its year.
-  claim every vote in @journal.divisions {
+  claim every vote in @journal.votes {
     vote.date.year <= @year()
       and (not vote.hears_host() or vote.date.year <= @journal.year_last_heard(vote.host))
   }
 
   // Every promise that a vote has counted is still in the book.
-  claim every vote in @journal.divisions { rests_on(vote, @book) }
+  claim every vote in @journal.votes { rests_on(vote, @book) }
 
   // While the host has a motion, nothing but a vote on it hears anyone, or keeps any visit.
   claim every method {
@@ -55,14 +55,14 @@ pub type Game {
   // Whatever the move, a vote that it records was cast by just those who were present as it began,
   // for the reasons that the laws, the petitions and the book then gave them.
   claim every method {
-    @journal.divisions == old @journal.divisions
-      or (@journal.divisions.last() is some(vote)
-        and @journal.divisions == old @journal.divisions + [vote]
-        and division.is_roll_of(vote, old @house)
+    @journal.votes == old @journal.votes
+      or (@journal.votes.last() is some(vote)
+        and @journal.votes == old @journal.votes + [vote]
+        and voting.is_roll_of(vote, old @house)
         and vote.date == old @house.date
         and vote.host == old @host()
         and vote.motion == old @motion()
-        and division.is_explained_by(vote, old @house, Question {
+        and voting.is_explained_by(vote, old @house, Question {
           bill: vote.bill,
           motion: vote.motion,
           year: vote.date.year,
@@ -140,21 +140,21 @@ pub type Game {
     if fails { identical(self, old self) }
   }
 
-spec fn rests_on(vote: Division, book: Book) -> Bool {
+spec fn rests_on(vote: Vote, book: Book) -> Bool {
   every cited: Citation {
     if vote.cites(cited) { book.has(cited) }
   }
 }
 
 // The vote that a move recorded, if it held one.
-spec fn new_vote(before: Game, after: Game) -> Division? {
-  after.journal.divisions.get(before.journal.divisions.size)
+spec fn new_vote(before: Game, after: Game) -> Vote? {
+  after.journal.votes.get(before.journal.votes.size)
 }
 
 // The bill that a move carried, if it carried one. This and `newly_heard` would be private, but
 // `stet check` then misses their use in claims on other parts' methods, and calls them unused.
 internal spec fn new_law(before: Game, after: Game) -> Bill? {
-  if new_vote(before, after) is some(vote) and division.is_carried(vote) { vote.bill } else { none }
+  if new_vote(before, after) is some(vote) and voting.is_carried(vote) { vote.bill } else { none }
 }
 
 // The host, if a move held a vote on its motion, or held any vote while it had none.

@@ -2,10 +2,10 @@
 part of game
 
 // How the house would vote at this moment.
-pub fn Game.count(self, bill: Bill) -> Division {
+pub fn Game.count(self, bill: Bill) -> Vote {
   claim rests_on(result, @book)
 
-  Division(@house, Question {
+  Vote(@house, Question {
     bill,
     motion: @motion(),
     year: @year(),
@@ -16,7 +16,7 @@ pub fn Game.count(self, bill: Bill) -> Division {
 }
 
 // How the first bill would fare at this moment, if it can be put.
-pub fn Game.next_vote(self) -> Division {
+pub fn Game.next_vote(self) -> Vote {
   bill = @business().first() else fail Refusal.no_business
   if not @has_time_to_vote() { fail Refusal.winter_first(days_per_vote) }
   if not @can_afford(bill) { fail Refusal.too_dear(bill) }
@@ -38,9 +38,7 @@ pub fn Game.hold_vote(edit self) {
     new_vote(old self, self) is some(held) and held.bill == old @business().first()
   }
 
-  claim if succeeds {
-    @journal.divisions == old (@journal.divisions + [@next_vote()])
-  }
+  claim if succeeds { @journal.votes == old (@journal.votes + [@next_vote()]) }
 
   vote = @next_vote()
   (bill, outcome) = (vote.bill, vote.outcome())

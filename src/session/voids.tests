@@ -114,7 +114,7 @@ test "a vote on the pledged bill is no bar, if it came before the bargain or wit
       "offer brackmoor visit for tax wine; wait 10; move tax wine; sit",
     ),
   )
-  expect session.game.journal.divisions[0].bill == :tax(:wine)
+  expect session.game.journal.votes[0].bill == :tax(:wine)
   expect play(edit session, "void brackmoor").starts_with(struck("Brackmoor"))
 }
 

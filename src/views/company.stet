@@ -1,10 +1,10 @@
 // What the player is told about the members and their travels.
 import ../assembly { Assembly }
 import ../calendar
-import ../division { quorum }
 import ../land { Province }
 import ../members { Member }
 import ../prose
+import ../voting { quorum }
 
 pub fn attendance(house: Assembly) -> Text {
   present = house.roll().size

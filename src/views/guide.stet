@@ -2,11 +2,11 @@
 import ../accounts
 import ../calendar
 import ../commands { Verb }
-import ../division { quorum }
 import ../game { Game, Refusal, defiant_to_dissolve, hall_cost, term_years }
 import ../horses { Pace }
 import ../laws
 import ../prose
+import ../voting { quorum }
 import ./company
 
 pub const after_the_end =

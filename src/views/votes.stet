@@ -1,12 +1,12 @@
 // What the player is told about bills and votes.
-import ../division { Ballot, Division, Choice }
 import ../game { Game }
 import ../interests { Reason }
 import ../laws { Bill }
 import ../promises { Book }
 import ../prose
+import ../voting { Ballot, Vote, Choice }
 
-fn tally(vote: Division) -> Text { "{vote.ayes}-{vote.noes}" }
+fn tally(vote: Vote) -> Text { "{vote.ayes}-{vote.noes}" }
 
 pub fn forecast(bill: Bill, game: Game) -> Text {
   if not game.has_time_to_vote() { return "too late to sit" }
@@ -20,23 +20,23 @@ pub fn forecast(bill: Bill, game: Game) -> Text {
   }
 }
 
-fn verdict(vote: Division) -> Text {
+fn verdict(vote: Vote) -> Text {
   "{if vote.outcome() == :carried { "CARRIED" } else { "LOST" }} {tally(vote)}"
 }
 
-fn lobby(label: Str, choice: Choice, total: Int, vote: Division, game: Game) -> Text {
+fn lobby(label: Str, choice: Choice, total: Int, vote: Vote, game: Game) -> Text {
   voters = vote.ballots.filter(ballot => ballot.choice == choice)
   names = voters.map(ballot => game.house.members[ballot.seat].name).join(", ")
   prose.item("{label} {total}{if names.is_empty() { "" } else { ": " }}{names}")
 }
 
-fn heading(number: Int, vote: Division, game: Game) -> Text {
+fn heading(number: Int, vote: Vote, game: Game) -> Text {
   "Vote {number}, at {vote.host.title}, {vote.date.title()}: {vote.bill.title()}\n"
     + if vote.mover() is some(seat) { "  Moved by {game.house.members[seat].name}.\n" } else { "" }
 }
 
 pub fn roll_call(number: Int, game: Game) -> Text {
-  vote = game.journal.divisions[number - 1]
+  vote = game.journal.votes[number - 1]
   heading(number, vote, game)
     + lobby("Ayes", :aye, vote.ayes, vote, game)
     + lobby("Noes", :no, vote.noes, vote, game)
@@ -61,16 +61,16 @@ fn explain_ballot(ballot: Ballot, bill: Bill, game: Game) -> Text {
   prose.item("{name}, {ballot.choice.name.upper_ascii()}: {reasons.join("; ")}")
 }
 
-fn explain_ballots(vote: Division, game: Game) -> Text {
+fn explain_ballots(vote: Vote, game: Game) -> Text {
   vote.ballots.map(ballot => explain_ballot(ballot, vote.bill, game)).join("")
 }
 
 // Gives the reasons that were recorded on the day, for the latest vote if there's no number.
 pub fn why(asked: Int?, game: Game) -> Text {
-  held = game.journal.divisions.size
+  held = game.journal.votes.size
   if held == 0 { return "There has been no vote yet.\n" }
   number = asked else held
-  vote = game.journal.divisions.get(number - 1) else return "The latest vote is number {held}.\n"
+  vote = game.journal.votes.get(number - 1) else return "The latest vote is number {held}.\n"
   heading(number, vote, game) + explain_ballots(vote, game) + "  {verdict(vote)}.\n"
 }
 

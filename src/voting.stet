@@ -13,7 +13,7 @@ pub type Choice = aye | no | abstain
 pub data Ballot { seat: Seat, reasons: List<Reason>, choice: Choice }
 pub type Outcome = carried | lost | no_quorum
 
-pub type Division {
+pub type Vote {
   pub readonly bill: Bill,
   pub readonly date: Date,
   pub readonly host: Province,
@@ -48,7 +48,7 @@ fn ballot_of(seat: Seat, house: Assembly, question: Question) -> Ballot {
 }
 
 // Whether those who voted are just those who are with the Speaker.
-pub spec fn is_roll_of(vote: Division, house: Assembly) -> Bool {
+pub spec fn is_roll_of(vote: Vote, house: Assembly) -> Bool {
   vote.ballots.all(ballot => ballot.seat < house.members.size)
     and every seat, member in house.members {
       vote.ballots.any(ballot => ballot.seat == seat)
@@ -57,7 +57,7 @@ pub spec fn is_roll_of(vote: Division, house: Assembly) -> Bool {
 }
 
 // Whether each ballot gives all of that member's own reasons, once each, and no others.
-pub spec fn is_explained_by(vote: Division, house: Assembly, question: Question) -> Bool {
+pub spec fn is_explained_by(vote: Vote, house: Assembly, question: Question) -> Bool {
   every ballot in vote.ballots {
     house.members.get(ballot.seat) is some(member)
       and interests.are_reasons_of(ballot.reasons, ballot.seat, member, question)
@@ -65,14 +65,14 @@ pub spec fn is_explained_by(vote: Division, house: Assembly, question: Question)
 }
 
 // Counts the house as it stands. This changes nothing, so it also serves as a forecast.
-pub fn Division.new(house: Assembly, question: Question) -> Division {
+pub fn Vote.new(house: Assembly, question: Question) -> Vote {
   claim is_roll_of(result, house)
   claim is_explained_by(result, house, question)
   claim result.bill == question.bill and result.motion == question.motion
   claim result.date == house.date and result.host == house.camp.province()
 
   ballots = house.roll().map(seat => ballot_of(seat, house, question))
-  Division {
+  Vote {
     bill: question.bill,
     date: house.date,
     host: house.camp.province(),
@@ -85,17 +85,17 @@ pub fn Division.new(house: Assembly, question: Question) -> Division {
 }
 
 // Who moved the bill, if it's the host's motion.
-pub fn Division.mover(self) -> Seat? { interests.mover_of(@bill, @motion) }
+pub fn Vote.mover(self) -> Seat? { interests.mover_of(@bill, @motion) }
 
 // While the host has a motion, no vote on anything else makes it heard.
-pub fn Division.hears_host(self) -> Bool {
+pub fn Vote.hears_host(self) -> Bool {
   claim result == not (@motion is some(motion) and motion.bill != @bill)
 
   @motion is none or @mover() is not none
 }
 
 // Whether the promise is among any member's reasons, even if their interests outweighed it.
-pub fn Division.cites(self, cited: Citation) -> Bool {
+pub fn Vote.cites(self, cited: Citation) -> Bool {
   claim result == any ballot in @ballots {
     any reason in ballot.reasons {
       reason is :pledge(named, _) | :grudge(named) and named == cited
@@ -105,10 +105,10 @@ pub fn Division.cites(self, cited: Citation) -> Bool {
   @ballots.any(ballot => ballot.reasons.any(reason => reason.citation() == cited))
 }
 
-pub spec fn is_carried(vote: Division) -> Bool { vote.ballots.size >= 15 and vote.ayes > vote.noes }
+pub spec fn is_carried(vote: Vote) -> Bool { vote.ballots.size >= 15 and vote.ayes > vote.noes }
 
 // The Speaker has no vote, so a tie is lost.
-pub fn Division.outcome(self) -> Outcome {
+pub fn Vote.outcome(self) -> Outcome {
   claim (result == :carried) == is_carried(self)
   claim (result == :no_quorum) == (@ballots.size < 15)
 
