@@ -123,7 +123,10 @@ type SittingStep = voted(report: Text) | finished | stopped(Refusal) | paused
 fn Session.sit(edit self) -> Text {
   claim goes_as_forecast(old @game, @game)
 
-  // The first bill's fate can't have turned yet. If it can't be put, `sit` itself is refused.
+  // If the first bill can't be put, `sit` itself is refused, before anything is copied.
+  _ = @game.next_vote()
+
+  // That bill's fate can't have turned yet, so a sitting never begins with a pause.
   game_at_sit = @game
   var text = @vote_and_report()
   loop {
