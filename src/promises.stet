@@ -62,7 +62,7 @@ pub spec fn Book.has(self, cited: Citation) -> Bool {
 }
 
 pub fn Book.record(edit self, take promise: Promise) {
-  require @get(promise.citation()) is none
+  proved require @get(promise.citation()) is none
 
   @entries.push(promise)
 }
@@ -74,14 +74,13 @@ pub fn Book.strike_out(edit self, cited: Citation) {
   _ = @entries.remove(@number_of(cited) - 1)
 }
 
-fn Book.find(self, cited: Citation) -> Size? {
-  @entries.find_where(promise => promise.citation() == cited)
+pub fn Book.get(self, cited: Citation) -> read Promise? {
+  @entries.first_where(promise => promise.citation() == cited)
 }
 
-pub fn Book.get(self, cited: Citation) -> read Promise? { @entries[try @find(cited)] }
-
 pub fn Book.number_of(self, cited: Citation) -> Int {
-  at = @find(cited) else panic("only a promise in the book is cited")
+  at = @entries.find_where(promise => promise.citation() == cited)
+    else panic("only a promise in the book is cited")
   at + 1
 }
 
