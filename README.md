@@ -1,150 +1,147 @@
 # Parliament in the Saddle
 
-The Hall of Verrany has burned down, and its parliament has taken to the road. You are the Speaker,
-with five years to save 700 crowns for a new Hall and keep all nine provinces obeying. Only the
-members who keep up with you can vote, so your route, pace and order of business decide what passes.
+This is a terminal game about governing from the road. The Hall of Verrany has burned down, and its
+parliament now rides from province to province, eating each host's stores. Only the members who keep
+up can vote, so your route, your pace and the order of business decide what passes.
 
-    stet build
-    tmp/main --seed 1
+You are the Speaker. You have five years to save 700 crowns for a new Hall, and to keep all nine
+provinces obeying. Taxes, fences and paved roads bring in money, but a province that's neglected or
+squeezed stops obeying and pays nothing. If five are defiant at once, the realm dissolves.
 
-Leave out `--seed` for a new parliament. The same seed and commands always give the same game.
-Type a command on each line, such as these:
+## How to play
+Build the game with `stet build`, and start it with `tmp/main`. Add `--seed 1`, or any other number,
+to get the same parliament each time. There are no saved games, but the same seed and commands
+always give the same game. Not every seed is known to be winnable.
 
-    move tax wool
-    scout
-    ride hartvale
-    offer goldcombe visit for tax wool
-    sit
-    why
+Type one command on each line. You `move` a bill, `scout` how it would fare down each road, `ride`
+to a neighboring town and `sit` to vote. A vote needs 15 members present, and `why` gives each one's
+reasons. A year ends after 60 days, or when you `adjourn`. `map` shows who is about to defy you, and
+ends with any fences and paving that are defied but still the law. `help` lists every command, and
+`rules` explains the game. You can cut any word short, except `adjourn` and `quit`.
 
-`scout` shows how the bill would fare down each road, at each pace. Among its rows are:
+### An example
+This plays one year. Paste it into a shell, or start the game on seed 1 and type its lines yourself.
 
-    To         Pace    Days  Present  Coming  Food  tax wool
-    Fenmarch   walk    5     24       0       180   would fail 11-13
-    Fenmarch   trot    3     18       6       204   would pass 10-8
-    Fenmarch   gallop  2     11       13      218   no quorum, 6-5
+```sh
+stet build
+tmp/main --seed 1 <<END
+ride dunwold
+ride goldcombe
+move tax cargo
+scout
+sit
+offer dunwold visit against pave dunwold-goldcombe
+void dunwold
+offer hartvale visit against pave dunwold-goldcombe
+sit
+why
+ride hartvale
+sit
+adjourn
+END
+```
 
-Each host moves its own petition, which stands last in the order of business. You can't withdraw
-that motion, and while it stands no other vote makes the town heard. So outvote it, pay, or buy
-pledges against it, as in `offer brackmoor visit against open fenmarch`. `scout motions` shows what
-waits down each road:
+A province loses loyalty each year unless it's heard, by a vote in its town. Goldcombe has moved its
+own petition, which stands after your bill. You can't withdraw that motion, and while it stands no
+other vote makes the town heard. `scout motions` shows which motion waits down each road.
 
-    To         Pace    Days  Motion                On arrival
-    Dunwold    gallop  3     none
-    Fenmarch   trot    3     open Fenmarch         would pass 8-7
+```text
+  Order of business, as the house stands today:
+    1. tax cargo: would pass 9-8
+    2. pave Dunwold-Goldcombe, moved by Gascon: would fail 6-7
+```
 
-Members come and go between votes. So a sitting pauses before a bill that would now pass, but would
-have failed when you said `sit`, or the reverse. No time is lost: bargain if you like, and `sit` again.
+The scouts say that your tax would fail in the next town, so you sit here.
 
-`void dunwold` takes back the promise that you owe Dunwold, from any town and at no cost. Its members
-are free of their pledges, and it may bargain again that year. But once a vote has counted those
-pledges, the promise stands, since the book has to explain that vote.
+```text
+  To        Pace    Days  Present  Coming  Food  tax cargo
+  Dunwold   walk    8     18       0       59    would fail 9-9
+  Dunwold   trot    5     15       7       100   would fail 7-8
+```
 
-`help` lists the commands, `rules` explains the game, and `map` shows who is about to defy you.
-The map ends with any fences and paving that are defied, but are still the law. Any word can be cut
-short, except `adjourn` and `quit`.
+The tax passes, but members come and go between votes, and now the road would pass too, at a cost
+of 20 crowns. A sitting pauses before any bill whose fate has turned since you said `sit`. No time
+is lost, and you may bargain before you go on.
+
+```text
+The order of business has changed, so the sitting pauses. Say sit to go on.
+```
+
+You can buy a province's pledges, for a bill or against it, by promising to hear its town (`visit`)
+or to pass its `petition`. A promise that you haven't kept by winter costs loyalty and votes, and
+nothing stops you from making more than you can keep.
+
+```text
+  Promise 1, year 1: Dapple, Dibble, Dorling and Drage of Dunwold pledged
+    not to pave Dunwold-Goldcombe, in return for a hearing in its town before
+    winter. OWED.
+Today's count to pave Dunwold-Goldcombe: would fail 4-11.
+
+Your promise to Dunwold is struck from the book.
+```
+
+You would rather go on to Hartvale than back to Dunwold, so you `void` that promise and bargain with
+Hartvale instead. You can void a promise from any town and at no cost, until a vote has counted its
+pledges. The motion is then lost, which still makes Goldcombe heard, and `why` shows what did it.
+
+```text
+  Hilder, NO: this road serves a neighbor (+1); grudges the cost (-2);
+    pledged in promise 1 (-5)
+```
+
+You keep your promise by hearing Hartvale's motion, and the year's record shows where you stand.
+
+```text
+  Inchport: pays 8, loyalty 37 (neglected -8, taxes -2)
+Every province obeys.
+The year brought in 64 crowns. The treasury has 104 of the Hall's 700.
+```
 
 ## What's proved
-These hold for the game's own records, in every game. They rest on a few jobs that are only tested:
-- Reading a command, making the move that it names, and printing the answer.
-- Setting up a new game, and bringing on winter after day 60.
-- Starting every province unheard each spring.
+`stet prove` shows that these hold of the game's own records, in every game and for every move that
+finishes. They rely on the jobs in the next section. `stet prove --list-claims` lists every claim.
 
-**Votes and laws**
-- A vote is cast by just the members who are present, once each, and its ayes, noes and abstentions
-  match its roll. A member who's only in town for the harvest, or on the way home, isn't present.
-- Each member votes the way that their recorded reasons add up. Those are just the interests,
-  petition, pledge and broken promise that are true of that member on the day, and each counts
-  once. A broken promise doesn't count on a motion. What a reason weighs, such as a pledge for or
-  against, and which trade buys from which, are only tested.
-- The first bill is put to a vote just when there are 15 present, two days left and the money for it.
-- No bill is carried or lost against its forecast, as that stood when you last said `sit`. That a
-  sitting pauses for nothing else, and that a pause changes no vote, are only tested.
-- A bill with at least 15 present and more ayes than noes changes just the law that it names.
-  Nothing else changes a law.
-- A bill can be moved just when it would change the law, and neither it nor its repeal has passed
-  this year. The Speaker's own bills wait through rides and winters. What's left of them after a
-  vote, and which bill repeals which, are only tested.
-- A command that's refused changes nothing. Nor does the bill at which a sitting stops or pauses.
+- **Votes.** Just the members who are present vote, once each, and every tally matches its roll.
+  Each votes the way that their reasons add up, and those are just the interests, petition and
+  promises that apply to them that day.
+- **Laws.** A bill with at least 15 present and more ayes than noes changes just the law that it
+  names. Nothing else changes a law.
+- **Sittings.** No bill is carried or lost against its forecast, as that stood when you said `sit`.
+  A pause changes nothing, and nor does a command that's refused.
+- **Motions.** You can't withdraw a motion, and while it stands no other vote makes a town heard or
+  keeps a promised visit. No province has its motion put twice in a year.
+- **Travel.** Members ride only along the map's roads, and no farther in a day than their horses can
+  go on that road. Each night outside the winter recess, the host gives up a ration for each member
+  present, while it has any.
+- **Bargains.** A bargain pledges just the province's members who are present. Pledges for a bill
+  are never bought with its repeal, or with a law that the days or the treasury couldn't cover too.
+- **Promises.** A promise is kept just when a vote hears the promised town or carries the promised
+  law, and is broken if it's still owed at winter. It can be voided just while it's owed and no vote
+  has counted it, and that removes it from the book and changes nothing else.
+- **The year.** The record marks as defiant just the provinces whose loyalty is under 30, and they
+  pay nothing. The treasury changes only by the others' dues, and by 20 crowns for each road paved.
+- **The end.** The realm dissolves just when five or more provinces are defiant. Otherwise the game
+  ends with the fifth record, and the Hall is built just when there are 700 crowns or more.
+  After that, nothing that you type changes the game.
 
-**Motions**
-- The host has a motion just while it's unheard this year, one of its members is present, and its
-  petition could be moved and paid for. The motion is that petition, and the first such member on
-  the roll moves it.
-- The motion stands last in the order of business, unless the Speaker has moved that bill too, and
-  it's still there after any `drop`. The rules above for votes and laws hold for it as for any bill.
-- A host is heard just by a vote on its motion, or by a vote that's taken while it has none. While
-  it has one, nothing else makes any town heard, or keeps any promised visit.
-- No province has its motion put more than once in a year. If it's lost, the Speaker can still move
-  the same bill.
+## What's only tested
+`stet test --scripts` checks these on examples and on random games.
 
-**Travel**
-- In any move, each member makes one day's ride for each day that passes. It follows one road of the
-  map, for no more than their horse's pace that morning, with three leagues more on paving. The
-  horse tires by the leagues beyond a walk, and mends only by standing still.
-- So nobody ends a move farther off than a fresh horse of their breed could have gone. How much a
-  tired horse slows, and how many days the Speaker's own ride takes, are only tested.
-- Parliament waits, sits and winters in the town where it stands. That a ride ends in the town that
-  was named is only tested.
-- Paving speeds members just while both of its ends obey. Fences slow a horse's mending just while
-  their province obeys.
-- Each day, all but merchants are away if it's their harvest, and a defiant province's members
-  attend only if parliament is bound for their town. From the day that it arrives there, only the
-  harvest keeps that town's members from attending or riding to it. That each harvest falls on the
-  days that the map shows is only tested.
-- Each night outside a recess, the host gives up a ration for each member present, while it has
-  any. No other province does. Which province is the host on a road, and that a recess runs just
-  from adjourning to spring, are only tested.
+- **The screen.** The tests cover reading a command, making the move that it names and printing the
+  answer. They audit random games from what's printed, compare each yearly record with a plain
+  model, and replay the example above.
+- **The calendar.** They cover setting up a game, bringing on winter after day 60, when the recess
+  begins and ends, starting every province unheard each spring, and the dates of the harvests.
+- **The amounts.** They cover what each reason weighs, which trade buys from which, how much a tired
+  horse slows, and how loyalty and dues are reckoned.
+- **The riding.** They cover who sets out, goes hungry or turns back, that riders take the shortest
+  way, and which province is the host on a road. They also cover how long your own ride takes and
+  where it ends, and whether a promised visit could be made in time.
+- **The business.** They cover which bill repeals which, what's left of your bills after a vote, and
+  which refusal you're given. They check that a sitting pauses only for a turned fate, and that
+  sitting again holds the same vote.
+- **The balance.** The tests play 100 seeds with each of three automatic Speakers. Over seeds 0 to
+  999, a careful one who plans each year's route won 757 games. A greedy one who hears no motion
+  that would lose money won none, and one who taxes as greedily but hears every motion won 332.
 
-**Promises**
-- A bargain pledges just the province's members who are present. It's struck just when all of these
-  hold:
-  - One of them is present, and the book has no promise to that province this year.
-  - The law, the days and the money allow a vote on the bill, and on any law that's promised.
-  - If pledges for one bill are bought with a different law, four days are left, and there are 40
-    crowns if both are roads. Other bargains aren't counted, so you can still promise too much.
-  - The pledges aren't against the province's own petition.
-  - A promised law is the province's petition, and wouldn't undo a bill that it buys pledges for.
-  - A promised visit is to a town that isn't the host, hasn't been heard this year, and could be
-    reached by day 59. Finding the quickest gallops there is only tested.
-- A promise is kept just when a vote makes the promised town heard, or carries the promised law.
-  One that's still owed at winter is broken. None changes again after that, or is ever reworded, and
-  none is lost unless it's voided.
-- A province's promise of this year can be voided just when it's still owed, and no vote has counted
-  it among a member's reasons. Every promise that a vote has counted stays in the book. That `why`
-  gives it the right number is only tested.
-- A `void` removes just that promise. The others keep their terms, their status and their order, and
-  nothing else in the game changes. Only promises in the book sway a vote or are charged at winter,
-  so a voided one does neither.
-
-**The year**
-- Loyalty changes only at winter. The record then marks as defiant just the provinces whose loyalty
-  is under 30. They pay nothing, and the treasury gains exactly the others' dues.
-- The treasury's only other change is 20 crowns for each paving bill that's carried.
-- Each spring, a province petitions for a law that it lacks: to pave one of its roads, ease its
-  staple or open its pasture. It goes without only if none is left. That each of them can come up in
-  the draw is only tested.
-- A petition stands until winter, and the record credits it just when it was carried that year.
-- The record cites a broken promise just when the book has one, made to that province that year.
-- The record charges a province 8 for each year since it was last heard. Adding that charge to its
-  loyalty, and the rest of how loyalty and dues are reckoned, are only tested.
-- The realm dissolves just when five or more provinces are defiant. Otherwise the game ends with
-  the fifth record, and the Hall is built just when there are 700 crowns or more. After the end,
-  nothing that's typed changes the game.
-
-## What else is only tested
-- That the screen agrees with those records. Random games are audited from their printed rolls,
-  tallies, reasons, promises, maps, orders of business and scouted motions. Each yearly record is
-  compared, word for word, with a plain model in src/ledger.tests. That model takes the loyalty
-  lost for eaten stores on trust, and the audit checks it against what's gone from the barns.
-- That a visit can be promised just when it could be made in time. Offers on each late day are
-  compared with gallops that are really ridden, on random paving.
-- Who else sets out, goes hungry or turns back, and that they take the shortest way. Each temper's
-  distances are tried between every two towns.
-- The balance. Over seeds 0 to 999, a careful automatic Speaker who plans each year's route wins 757
-  games. A greedy one, who passes whatever brings in money and hears no motion that would lose some,
-  wins none. One who taxes as greedily but hears every motion wins 332. The tests play the first 100
-  seeds. Not every seed is known to be winnable.
-
-The proofs are about moves that finish. Indexes, arithmetic and `require` lines that the compiler
-can't prove safe are checked at run time.
+Indexes, arithmetic and `require` lines that the compiler can't prove safe are checked at run time.
